@@ -1,0 +1,133 @@
+// A paragraph's text, and the cross-references in it.
+import scan { Scanner }
+import ./designation { Position }
+
+pub type SectionNumber = Int where it >= 0
+
+// Names a paragraph by its section and designation, as "section 2(c)" does.
+pub data Citation { section: SectionNumber, position: Position }
+
+pub Citation is Shown {
+  fn text(self) -> Text { "section {@section}{designation.label(@position)}" }
+}
+
+pub type Piece =
+  | words(Text)
+  | reference(Citation)  // [section 2(c)]
+  | struck(Citation)     // [section 2(c), struck], with the last designation that it had
+
+pub data Prose { pieces: List<Piece> }
+
+// Says what's wrong with some input. The caller knows which line it came from.
+pub data Malformed { message: Text }
+
+const reference_start = "[section "
+const digits = ascii_set("0123456789")
+const lower_case = ascii_set_where(c => c is 'a'..='z')
+
+// Reads a number that isn't negative. `what` names it for the error.
+pub fn read_number(edit scanner: Scanner, what: Str) -> Int {
+  claim if succeeds { result >= 0 }
+
+  word = scanner.eat_word(digits)
+  if word.is_empty() { fail Malformed { message: "expected {what}" } }
+  word.parse_digits(10) else fail Malformed { message: "{word} is too large for {what}" }
+}
+
+// Reads a designation in its parentheses.
+pub fn read_designation(edit scanner: Scanner) -> Position {
+  if scanner.eat_token("(") {
+    position = designation.position_of(scanner.eat_while(lower_case))
+    if position is some(found) and scanner.eat(")") { return found }
+  }
+
+  fail Malformed { message: "expected a designation, such as (c) or (bb)" }
+}
+
+// Refuses text that could make a terminal show a line, or a designation, that isn't there.
+pub fn check_printable(text: Str) {
+  for char in text.chars {
+    if char.is_unsafe_to_print() and char != '\t' {
+      fail Malformed { message: "the text has a control character" }
+    }
+  }
+}
+
+pub fn has_reference(text: Str) -> Bool { text.contains(reference_start) }
+
+// Reads what follows "[section ".
+fn read_reference(edit scanner: Scanner) -> Piece {
+  section = read_number(edit scanner, "a section number in the cross-reference")
+  citation = Citation { section, position: read_designation(edit scanner) }
+  if scanner.eat("]") { return :reference(citation) }
+  if scanner.eat(", struck]") { return :struck(citation) }
+  fail Malformed { message: "expected ] after the cross-reference to {citation}" }
+}
+
+// Anything that begins like a cross-reference has to be one, since it would otherwise go stale
+// unnoticed.
+pub fn parse(text: Str) -> Prose {
+  if text.is_blank() { fail Malformed { message: "the paragraph has no text" } }
+  check_printable(text)
+
+  var scanner = scan.new(text.trim()), pieces = List<Piece>()
+  while not scanner.is_at_end() {
+    pieces.push(
+      if scanner.eat(reference_start) {
+        read_reference(edit scanner)
+      } else {
+        :words(scanner.eat_until_text(reference_start))
+      }
+    )
+  }
+
+  Prose { pieces }
+}
+
+pub fn Prose.print_to(self, edit output: Text) {
+  for piece in @pieces {
+    match piece {
+      :words(words) => output.add(words)
+      :reference(citation) => output.add("[{citation}]")
+      :struck(citation) => output.add("[{citation}, struck]")
+    }
+  }
+}
+
+// Returns the paragraphs that this text refers to, apart from struck ones.
+pub fn Prose.citations(self) -> List<Citation> {
+  @pieces.filter_map(piece => if piece is :reference(citation) { citation } else { none })
+}
+
+// Where an amendment put each of a section's paragraphs. `destinations` is indexed by a paragraph's
+// old position, and has none for one that was struck.
+pub data Moves { section: SectionNumber, destinations: List<Position?> }
+
+// Says that `after` means what `before` did, once the paragraphs have moved.
+pub spec fn means_the_same(before: Piece, after: Piece, moves: Moves) -> Bool {
+  if before is :reference(cited) and cited.section == moves.section {
+    match after {
+      :reference(now) => now.section == cited.section
+        and moves.destinations.get(cited.position) == some(some(now.position))
+      :struck(last) => last == cited and moves.destinations.get(cited.position) == some(none)
+      :words(_) => false
+    }
+  } else {
+    after == before
+  }
+}
+
+// Points each cross-reference into the amended section at its paragraph's new designation.
+pub fn Prose.follow(edit self, moves: Moves) {
+  claim @pieces.size == (old @pieces).size
+  claim every at, piece in @pieces { means_the_same((old @pieces)[at], piece, moves) }
+
+  for edit piece in @pieces {
+    if piece is :reference(cited) and cited.section == moves.section {
+      piece = match moves.destinations[cited.position] {
+        some(position) => :reference(Citation { ..cited, position })
+        none => :struck(cited)
+      }
+    }
+  }
+}
