@@ -1,0 +1,89 @@
+// Makes section 2, with one paragraph for each word.
+fn section_of(words: Str) -> Section {
+  Section.new(2, "Terms", 0, words.words().map(word => prose.parse(word)))
+}
+
+fn Section.words(self) -> Text {
+  @printed().lines()[1..].map(line => line.cut(' ').1 else panic("no text")).join(" ")
+}
+
+fn at(letters: Str) -> Position {
+  designation.position_of(letters) else panic("no designation")
+}
+
+fn cite(letters: Str) -> Citation { Citation { section: 2, position: at(letters) } }
+
+fn change(
+  strike: Str = "",
+  redesignate: [(Str, Str)] = [],
+  insert: [(Position?, Str)] = [],
+  revision: Revision = 0,
+) -> Change {
+  var fates = Map<Position, Fate>()
+  for letters in strike.words() { fates[at(letters)] = :struck }
+  for (from, to) in redesignate { fates[at(from)] = :redesignated(at(to)) }
+  insertions = insert.map(((after, text)) => Insertion { after, prose: prose.parse(text) })
+  Change { section: 2, drafted_against: revision, fates, insertions }
+}
+
+test "strike (c) and redesignate (d) through (f) as (c) through (e)" {
+  stated = change(strike: "c", redesignate: [("d", "c"), ("e", "d"), ("f", "e")])
+
+  // The paragraphs close up whether or not the amendment says so.
+  amended = section_of("A B C D E F").amended(each(stated, change(strike: "c")))
+  expect amended.section.printed()
+    == "Section 2 (revision 1). Terms\n(a) A\n(b) B\n(c) D\n(d) E\n(e) F\n"
+  expect amended.moves.destinations == [0, 1, none, 2, 3, 4]
+}
+
+test "new paragraphs go where they're told, in the order given" {
+  inserts =
+    change(strike: "c", insert: [(at("b"), "X"), (none, "W"), (at("c"), "Z"), (at("b"), "Y")])
+  expect section_of("A B C D").amended(inserts).section.words() == "W A B X Y Z D"
+}
+
+test "a section can be emptied and filled again" {
+  empty = section_of("A B").amended(change(strike: "a b")).section
+  expect empty.amended(change(insert: [(none, "X")])).section.words() == "X"
+}
+
+test "an insertion pushes (z) on to (aa)" {
+  amended = section_of("P ".repeat(25) + "Z").amended(change(insert: [(at("a"), "X")]))
+  expect amended.section.printed().ends_with("(z) P\n(aa) Z\n")
+}
+
+test "paragraphs can trade places, but can't collide or leave a gap" {
+  start = section_of("A B C")
+  expect start.amended(change(redesignate: [("a", "c"), ("c", "a")])).section.words() == "C B A"
+  expect start.amended(change(redesignate: [("a", "c")])) fails Refusal.would_repeat(cite("c"))
+  expect start.amended(change(redesignate: [("c", "d")])) fails Refusal.would_leave_gap(cite("d"))
+}
+
+test "a designation that was struck, was moved or never existed is refused" {
+  now = section_of("A B C D").amended(change(strike: "b")).section
+  gone = each("b", "c", "d", "e")
+  stale = each(
+    change(strike: gone),
+    change(redesignate: [(gone, "a")]),
+    change(insert: [(at(gone), "X")]),
+  )
+
+  expect now.amended(stale) fails Refusal.not_found(cite(gone), 0)
+}
+
+test "an old draft still applies to paragraphs that haven't moved" {
+  replaced = section_of("A B C").amended(change(strike: "b", insert: [(at("b"), "X")])).section
+  expect replaced.amended(change(strike: "a c")).section.words() == "X"
+  expect replaced.amended(change(strike: "b")) fails Refusal.not_found(cite("b"), 0)
+  expect replaced.amended(change(strike: "b", revision: 1)).section.words() == "A C"
+}
+
+test "a draft can't be against a revision that's still to come" {
+  early = each(change(strike: "a", revision: 1), change(insert: [(none, "X")], revision: 1))
+  expect section_of("A").amended(early) fails Refusal.no_such_revision(2, 1)
+}
+
+test "the highest revision number isn't passed" {
+  last = Section.new(2, "Terms", Int.max_value(), [])
+  expect last.amended(change(insert: [(none, "X")])) fails Refusal.out_of_revisions(2)
+}
