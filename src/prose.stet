@@ -104,7 +104,7 @@ pub fn Prose.citations(self) -> List<Citation> {
 pub data Moves { section: SectionNumber, destinations: List<Position?> }
 
 // Says that `after` means what `before` did, once the paragraphs have moved.
-pub spec fn means_the_same(before: Piece, after: Piece, moves: Moves) -> Bool {
+spec fn means_the_same(before: Piece, after: Piece, moves: Moves) -> Bool {
   if before is :reference(cited) and cited.section == moves.section {
     match after {
       :reference(now) => now.section == cited.section
@@ -117,10 +117,14 @@ pub spec fn means_the_same(before: Piece, after: Piece, moves: Moves) -> Bool {
   }
 }
 
+pub spec fn Prose.has_followed(self, before: Prose, moves: Moves) -> Bool {
+  @pieces.size == before.pieces.size
+    and every at, piece in @pieces { means_the_same(before.pieces[at], piece, moves) }
+}
+
 // Points each cross-reference into the amended section at its paragraph's new designation.
 pub fn Prose.follow(edit self, moves: Moves) {
-  claim @pieces.size == (old @pieces).size
-  claim every at, piece in @pieces { means_the_same((old @pieces)[at], piece, moves) }
+  claim @has_followed(old self, moves)
 
   for edit piece in @pieces {
     if piece is :reference(cited) and cited.section == moves.section {

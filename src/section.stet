@@ -33,6 +33,10 @@ pub data Change {
   insertions: List<Insertion>,
 }
 
+pub spec fn Change.names(self, position: Position) -> Bool {
+  @fates.has(position) or any insertion in @insertions { insertion.after == position }
+}
+
 pub type Refusal =
   | no_such_section(SectionNumber)
   | no_such_revision(SectionNumber, Revision)
@@ -97,8 +101,21 @@ fn Layout.add_arrivals(edit self, insertions: List<Insertion>?) {
   }
 }
 
+spec fn obeys(destination: Position?, fate: Fate?) -> Bool {
+  match fate {
+    some(:struck) => destination is none
+    some(:redesignated(stated)) => destination == stated
+    none => destination is not none
+  }
+}
+
 // Paragraphs close up, or make room, unless the change gives them a designation itself.
 fn lay_out(old_size: Size, change: Change) -> Layout {
+  claim result.destinations.size == old_size
+  claim every from, destination in result.destinations {
+    obeys(destination, change.fates.get(from))
+  }
+
   insertions = change.insertions.group_by(insertion => insertion.after)
   var layout = Layout {}
   layout.add_arrivals(insertions.get(none))
@@ -117,10 +134,99 @@ fn lay_out(old_size: Size, change: Change) -> Layout {
   layout
 }
 
-fn place(edit places: [Paragraph?], at: Citation, take paragraph: Paragraph) {
-  if at.position >= places.size { fail Refusal.would_leave_gap(at) }
-  if places[at.position] is not none { fail Refusal.would_repeat(at) }
-  places[at.position] = paragraph
+// The section's next revision, while its paragraphs are being put in their places.
+type Draft { number: SectionNumber, revision: Revision, places: List<Paragraph?> }
+
+fn Draft.place(edit self, position: Position, take paragraph: Paragraph) {
+  at = Citation { section: @number, position }
+  if position >= @places.size { fail Refusal.would_leave_gap(at) }
+  if @places[position] is not none { fail Refusal.would_repeat(at) }
+  @places[position] = paragraph
+}
+
+fn Draft.keep(edit self, paragraphs: [Paragraph], destinations: [Position?]) {
+  require destinations.size == paragraphs.size
+  proved require every filled in @places { filled is none }
+
+  claim @revision == old @revision
+  claim if succeeds { @has_each_kept(paragraphs, destinations, paragraphs.size) }
+  claim if succeeds { @has_nothing_stale(paragraphs, destinations) }
+  claim if succeeds { are_distinct(destinations, paragraphs.size) }
+
+  for from, paragraph in paragraphs {
+    invariant @revision == old @revision
+    invariant @has_each_kept(paragraphs, destinations, from)
+    invariant @has_nothing_stale(paragraphs, destinations)
+    invariant are_distinct(destinations, from)
+
+    to = destinations[from] else continue
+    designated_in = if to == from { paragraph.designated_in } else { @revision }
+    @place(to, Paragraph { prose: paragraph.prose, designated_in })
+  }
+}
+
+fn Draft.insert(edit self, arrivals: [(Position, Prose)]) {
+  claim @has_only_added_to(old self)
+
+  for (position, prose) in arrivals {
+    invariant @has_only_added_to(old self)
+
+    @place(position, Paragraph { prose, designated_in: @revision })
+  }
+}
+
+fn Draft.finish(take self) -> List<Paragraph> {
+  claim result.size == (old @places).size
+  claim every at, paragraph in result { (old @places)[at] == paragraph }
+
+  var paragraphs = List<Paragraph>()
+  for filled in take @places {
+    paragraphs.push(filled else panic("there are as many paragraphs as places, and none share one"))
+  }
+
+  paragraphs
+}
+
+// Says that each of the first `count` paragraphs that wasn't struck is at its destination.
+spec fn Draft.has_each_kept(
+  self,
+  paragraphs: [Paragraph],
+  destinations: [Position?],
+  count: Int,
+) -> Bool {
+  every from in 0..count {
+    if destinations[from] is some(to) {
+      to < @places.size and @places[to] is some(placed) and placed.prose == paragraphs[from].prose
+    }
+  }
+}
+
+// Says that every paragraph is marked as newly designated, unless it's just as it was.
+spec fn Draft.has_nothing_stale(self, paragraphs: [Paragraph], destinations: [Position?]) -> Bool {
+  every at, filled in @places {
+    if filled is some(placed) and placed.designated_in != @revision {
+      at < paragraphs.size and placed == paragraphs[at] and destinations[at] == at
+    }
+  }
+}
+
+spec fn Draft.has_only_added_to(self, before: Draft) -> Bool {
+  @revision == before.revision
+    and @places.size == before.places.size
+    and every at, filled in @places {
+      filled == before.places[at]
+        or (before.places[at] is none
+          and filled is some(placed)
+          and placed.designated_in == @revision)
+    }
+}
+
+spec fn are_distinct(destinations: [Position?], count: Int) -> Bool {
+  every from in 0..count {
+    every earlier in 0..from {
+      destinations[from] is none or destinations[from] != destinations[earlier]
+    }
+  }
 }
 
 pub data Amended { section: Section, moves: Moves }
@@ -128,6 +234,54 @@ pub data Amended { section: Section, moves: Moves }
 // Returns the section's next revision. Its cross-references, like any others into this section,
 // have still to follow the moves.
 pub fn Section.amended(self, change: Change) -> Amended {
+  // It's refused if it names a designation that's gone, and the refusal gives such a designation.
+  claim every position: Position {
+    if change.names(position) and not @has_held(position, change.drafted_against) {
+      if change.drafted_against <= @revision { fails Refusal.not_found(_, _) } else { fails }
+    }
+  }
+
+  claim if fails Refusal.not_found(cited, _) {
+    cited.section == @number
+      and change.names(cited.position)
+      and not @has_held(cited.position, change.drafted_against)
+  }
+
+  // Just the struck paragraphs go. Each of the others has its text at its destination, which is
+  // the one stated for it, if any, and which it shares with no other.
+  claim if succeeds {
+    result.moves.section == @number and result.moves.destinations.size == @paragraphs.size
+  }
+
+  claim if succeeds {
+    every from, destination in result.moves.destinations {
+      obeys(destination, change.fates.get(from))
+    }
+  }
+
+  claim if succeeds {
+    every from, destination in result.moves.destinations {
+      if destination is some(to) {
+        to < result.section.paragraphs.size
+          and result.section.paragraphs[to].prose == @paragraphs[from].prose
+      }
+    }
+  }
+
+  claim if succeeds { are_distinct(result.moves.destinations, @paragraphs.size) }
+
+  // The harm: an earlier draft's designation never comes to mean a different paragraph.
+  claim if succeeds { result.section.revision == @revision + 1 }
+  claim if succeeds {
+    every position, paragraph in result.section.paragraphs {
+      if paragraph.designated_in <= @revision {
+        position < @paragraphs.size
+          and paragraph == @paragraphs[position]
+          and result.moves.destinations[position] == position
+      }
+    }
+  }
+
   if change.drafted_against > @revision {
     fail Refusal.no_such_revision(@number, change.drafted_against)
   }
@@ -139,38 +293,24 @@ pub fn Section.amended(self, change: Change) -> Amended {
 
   revision = @revision.checked_add(1) else fail Refusal.out_of_revisions(@number)
   layout = lay_out(@paragraphs.size, change)
-  var places = List<Paragraph?>.filled(layout.size, none)
-  for from, paragraph in @paragraphs {
-    position = layout.destinations[from] else continue
-    designated_in = if position == from { paragraph.designated_in } else { revision }
-    place(
-      edit places,
-      Citation { section: @number, position },
-      Paragraph { ..paragraph, designated_in },
-    )
-  }
-
-  for (position, prose) in layout.arrivals {
-    place(
-      edit places,
-      Citation { section: @number, position },
-      Paragraph { prose, designated_in: revision },
-    )
-  }
-
-  var paragraphs = List<Paragraph>()
-  for filled in take places {
-    paragraphs.push(filled else panic("there are as many paragraphs as places, and none share one"))
-  }
+  var draft = Draft { number: @number, revision, places: List.filled(layout.size, none) }
+  draft.keep(@paragraphs, layout.destinations)
+  draft.insert(layout.arrivals)
 
   Amended {
-    section: Section { number: @number, heading: @heading, revision, paragraphs },
+    section: Section { number: @number, heading: @heading, revision, paragraphs: draft.finish() },
     moves: Moves { section: @number, destinations: layout.destinations },
   }
 }
 
 // Updates this section's cross-references into the section that was amended.
 pub fn Section.follow(edit self, moves: Moves) {
+  claim @revision == old @revision and @paragraphs.size == (old @paragraphs).size
+  claim every at, paragraph in @paragraphs {
+    paragraph.designated_in == (old @paragraphs)[at].designated_in
+      and paragraph.prose.has_followed((old @paragraphs)[at].prose, moves)
+  }
+
   for edit paragraph in @paragraphs { paragraph.prose.follow(moves) }
 }
 
