@@ -1,0 +1,64 @@
+fn reprinted(text: Str) -> Text {
+  bill = parse(text)
+  assemble(bill.title, bill.sections.map(each => each.printed()))
+}
+
+const sample = """
+  A bill
+  to light the harbors.
+
+  Section 101 (revision 3). Lamps
+  (a) A lamp is as in [section 7(a)].
+  (b) See [section 7(z), struck].
+
+  Section 7 (revision 0). Terms
+  (a) A "lamp" is a light.
+
+  Section 8 (revision 1). Reserved
+
+  """
+
+expect reprinted(sample) == sample
+
+test "blank lines, indents and CR LF don't matter, and the revision may be left out" {
+  expect reprinted("\r\n  Section 1.  Terms \r\n\r\n\t(a)   A \r\n")
+    == "Section 1 (revision 0). Terms\n(a) A\n"
+}
+
+fn expect_refused(text: Str, line_number: Int?, message: Str) {
+  _ = parse(text) catch e {
+    expect e == BadBill { line_number, message }
+    return
+  }
+
+  expect false
+}
+
+test "a bill can't start with a gap or a repeat" {
+  expect_refused("Section 1. T\n(b) B", 2, "expected (a), but found (b)")
+  expect_refused("Section 1. T\n(a) A\n(c) C", 3, "expected (b), but found (c)")
+  expect_refused("Section 1. T\n(a) A\n(a) A", 3, "expected (b), but found (a)")
+  expect_refused("Section 1. T\nSection 1. U", 2, "there's already a section 1")
+}
+
+test "a bill can't start with a cross-reference that's broken, or couldn't be kept up" {
+  expect_refused("Section 1. T\n(a) [section 1(b)]", 2, "can't find section 1(b)")
+  expect_refused("Section 1. T\n(a) [section 2(a)]", 2, "can't find section 2(a)")
+  expect_refused("Section 1. [section 1(a)]", 1, "only a paragraph can have a cross-reference")
+  expect_refused("[section 1(a)]\nSection 1. T", 1, "only a paragraph can have a cross-reference")
+}
+
+test "no line is dropped for being out of place" {
+  expect_refused("", none, "the bill has no sections")
+  expect_refused("(a) A\nSection 1. T", 1, "a paragraph has to be in a section")
+  expect_refused("Section 1. T\n(a) A\nmore", 3, "expected a designation, such as (c) or (bb)")
+  expect_refused("Section 1.", 1, "expected a heading, such as: Section 2. Definitions")
+}
+
+test "a damaged bill is refused, or else reads back as it's printed" (at: u16, new_byte: u8?) {
+  var damaged = copy sample.bytes
+  index = Int(at) % damaged.size
+  if new_byte is some(byte) { damaged[index] = byte } else { damaged.truncate(index) }
+  printed = reprinted(damaged.utf8_lossy()) catch BadBill(_) { return }
+  expect reprinted(printed) == printed
+}
