@@ -1,0 +1,173 @@
+// Reads the lines that committees and readers send:
+//
+//     fetch bill
+//     fetch section 2
+//     in section 2, strike (c) and redesignate (d) through (f) as (c) through (e)
+//     in section 2 revision 1, insert after (b) "See [section 4(a)]."; citing section 4 revision 3
+import scan { Scanner }
+import ./designation { Position }
+import ./prose { Malformed, Prose, SectionNumber }
+import ./section { Change, Fate, Insertion, Revision }
+
+// `read_amendment` gives at least one change, and no two to the same section.
+pub type Amendment { pub readonly changes: List<Change>, revisions: Map<SectionNumber, Revision> }
+
+// Returns the revision in which this amendment's designations for a section are to be read.
+pub fn Amendment.drafted_against(self, number: SectionNumber) -> Revision {
+  @revisions.get(number) else 0
+}
+
+pub type Request = fetch_bill | fetch_section(SectionNumber) | amend(Amendment)
+
+const letters = ascii_set_where(c => c is 'a'..='z' | 'A'..='Z')
+
+fn eat(edit scanner: Scanner, word: Str) -> Bool { scanner.eat_keyword(word, letters) }
+
+fn expect_word(edit scanner: Scanner, word: Str) {
+  if not eat(edit scanner, word) { fail Malformed { message: "expected \"{word}\"" } }
+}
+
+fn read_section_number(edit scanner: Scanner) -> SectionNumber {
+  expect_word(edit scanner, "section")
+  prose.read_number(edit scanner, "a section number")
+}
+
+// Reads "(d)" or "(d) through (f)", and returns each position in that run.
+fn read_run(edit scanner: Scanner) -> List<Position> {
+  first = prose.read_designation(edit scanner)
+  last = if eat(edit scanner, "through") { prose.read_designation(edit scanner) } else { first }
+  if last < first {
+    fail Malformed { message: "{designation.label(last)} is before {designation.label(first)}" }
+  }
+
+  List<Position>.filled_by(last - first + 1, offset => first + offset)
+}
+
+// Reads text in quotes, where "" stands for one quote.
+fn read_quoted(edit scanner: Scanner) -> Prose {
+  if not scanner.eat_token("\"") {
+    fail Malformed { message: "expected the new paragraph's text, in quotes" }
+  }
+
+  var text = ""
+  loop {
+    text.add(scanner.eat_until('"'))
+    if not scanner.eat("\"") { fail Malformed { message: "the text has no closing quote" } }
+    if not scanner.eat("\"") { return prose.parse(text) }
+    text.push('"')
+  }
+}
+
+fn set_fate(edit change: Change, position: Position, fate: Fate) {
+  if change.fates.has(position) {
+    fail Malformed { message: "{designation.label(position)} is struck or redesignated twice" }
+  }
+
+  change.fates[position] = fate
+}
+
+fn read_redesignation(edit scanner: Scanner, edit change: Change) {
+  from = read_run(edit scanner)
+  expect_word(edit scanner, "as")
+  to = read_run(edit scanner)
+  if from.size != to.size {
+    fail Malformed {
+      message: "can't redesignate {from.size.with_noun("paragraph", "paragraphs")} as {to.size}",
+    }
+  }
+
+  for index, position in from { set_fate(edit change, position, :redesignated(to[index])) }
+}
+
+fn read_insertion(edit scanner: Scanner) -> Insertion {
+  if eat(edit scanner, "first") {
+    return Insertion { after: none, prose: read_quoted(edit scanner) }
+  }
+
+  expect_word(edit scanner, "after")
+  after = prose.read_designation(edit scanner)
+  Insertion { after, prose: read_quoted(edit scanner) }
+}
+
+fn read_instruction(edit scanner: Scanner, edit change: Change) {
+  if eat(edit scanner, "strike") {
+    for position in read_run(edit scanner) { set_fate(edit change, position, :struck) }
+  } else if eat(edit scanner, "redesignate") {
+    read_redesignation(edit scanner, edit change)
+  } else if eat(edit scanner, "insert") {
+    change.insertions.push(read_insertion(edit scanner))
+  } else {
+    fail Malformed { message: "expected \"strike\", \"redesignate\" or \"insert\"" }
+  }
+}
+
+// Reads "section 2" or "section 2 revision 3", and records the revision.
+fn Amendment.read_basis(edit self, edit scanner: Scanner) -> SectionNumber {
+  number = read_section_number(edit scanner)
+  if @revisions.has(number) {
+    fail Malformed { message: "section {number} has two clauses" }
+  }
+
+  @revisions[number] = if eat(edit scanner, "revision") {
+    prose.read_number(edit scanner, "a revision number")
+  } else {
+    0
+  }
+
+  number
+}
+
+// Reads a clause, from just after its "in".
+fn Amendment.read_change(edit self, edit scanner: Scanner) {
+  number = @read_basis(edit scanner)
+  _ = scanner.eat_token(",")
+  var change = Change {
+    section: number,
+    drafted_against: @drafted_against(number),
+    fates: Map(),
+    insertions: [],
+  }
+
+  read_instruction(edit scanner, edit change)
+  while eat(edit scanner, "and") { read_instruction(edit scanner, edit change) }
+  @changes.push(change)
+}
+
+// Reads an amendment, from just after its first "in".
+fn read_amendment(edit scanner: Scanner) -> Amendment {
+  var amendment = Amendment { changes: [], revisions: Map() }
+  amendment.read_change(edit scanner)
+  while scanner.eat_token(";") {
+    if eat(edit scanner, "in") {
+      amendment.read_change(edit scanner)
+    } else if eat(edit scanner, "citing") {
+      _ = amendment.read_basis(edit scanner)
+    } else {
+      fail Malformed { message: "expected \"in\" or \"citing\"" }
+    }
+  }
+
+  amendment
+}
+
+fn read_request(edit scanner: Scanner) -> Request {
+  if eat(edit scanner, "in") { return :amend(read_amendment(edit scanner)) }
+  if not eat(edit scanner, "fetch") { fail Malformed { message: "expected \"in\" or \"fetch\"" } }
+  if eat(edit scanner, "bill") {
+    :fetch_bill
+  } else {
+    :fetch_section(read_section_number(edit scanner))
+  }
+}
+
+pub fn parse(line: Str) -> Request {
+  var scanner = scan.new(line)
+  request = read_request(edit scanner)
+  if scanner.skip_to_token() is not none {
+    fail Malformed {
+      message: "unexpected text at column {scan.position(line, scanner.offset()).column}",
+    }
+  }
+
+  request
+}

@@ -1,0 +1,72 @@
+fn amendment_of(line: Str) -> Amendment {
+  :amend(amendment) = parse(line) else panic("not an amendment")
+  amendment
+}
+
+expect parse("fetch bill") == :fetch_bill
+expect parse("  fetch section 12 ") == :fetch_section(12)
+
+test "a strike with its redesignations" {
+  line = "in section 2, strike (c) and redesignate (d) through (f) as (c) through (e)"
+  var fates = Map<Position, Fate>()
+  fates[2] = :struck
+  for from in 3..=5 { fates[from] = :redesignated(from - 1) }
+  expect amendment_of(line).changes
+    == [Change { section: 2, drafted_against: 0, fates, insertions: [] }]
+}
+
+test "a run can go past (z)" {
+  expect amendment_of("in section 1, strike (y) through (bb)").changes[0].fates.keys()
+    == [24, 25, 26, 27]
+}
+
+test "inserted text can have quotes, semicolons and keywords" {
+  line = `in section 2, insert after (b) "A ""lamp""; and in section 3" and insert first "B"`
+  expect amendment_of(line).changes[0].insertions == [
+    Insertion { after: 1, prose: prose.parse(`A "lamp"; and in section 3`) },
+    Insertion { after: none, prose: prose.parse("B") },
+  ]
+}
+
+test "each section is read in its own revision, which is 0 unless it's given" {
+  amendment = amendment_of(
+    "in section 1 revision 4, strike (a); citing section 3 revision 7; in section 2, strike (a)"
+  )
+
+  expect amendment.changes.map(change => (change.section, change.drafted_against))
+    == [(1, 4), (2, 0)]
+  expect [1, 2, 3, 4].map(number => amendment.drafted_against(number)) == [4, 0, 7, 0]
+}
+
+fn complaint(line: Str) -> Text {
+  _ = parse(line) catch e { return e.message }
+  "no complaint"
+}
+
+test "a line that's malformed or contradicts itself is explained" {
+  (line, expected) = each(
+    ("strike (a)", `expected "in" or "fetch"`),
+    ("fetch section", "expected a section number"),
+    ("in section 1", `expected "strike", "redesignate" or "insert"`),
+    ("in section 1, strike (ab)", "expected a designation, such as (c) or (bb)"),
+    ("in section 1, strike (a) (b)", "unexpected text at column 26"),
+    ("in section 1, strike (c) through (a)", "(a) is before (c)"),
+    ("in section 1, strike (a) and redesignate (a) as (b)", "(a) is struck or redesignated twice"),
+    ("in section 1, redesignate (b) through (c) as (a)", "can't redesignate 2 paragraphs as 1"),
+    (`in section 1, insert after (a) "A`, "the text has no closing quote"),
+    (`in section 1, insert after (a) ""`, "the paragraph has no text"),
+    ("in section 1, strike (a); in section 1, strike (b)", "section 1 has two clauses"),
+    ("in section 1, strike (a);", `expected "in" or "citing"`),
+  )
+
+  expect complaint(line) == expected
+}
+
+test "a damaged line doesn't crash the parser" (at: u16, new_byte: u8?) {
+  sample = `in section 2 revision 1, strike (a) through (b) and redesignate (c) as (a) and `
+    + `insert after (c) "A ""b"" [section 4(a)]"; citing section 4 revision 3`
+  var damaged = copy sample.bytes
+  index = Int(at) % damaged.size
+  if new_byte is some(byte) { damaged[index] = byte } else { damaged.truncate(index) }
+  _ = complaint(damaged.utf8_lossy())
+}
