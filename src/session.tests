@@ -1,3 +1,5 @@
+import ./model { Cite, Clause, Insert, Model, Step }
+
 const introduced = """
   Section 10 (revision 0). Duties
   (a) See [section 20(b)] and [section 20(c)].
@@ -67,5 +69,98 @@ test "an amendment that's refused in its last part changes nothing" {
   with Sections = take sections {
     expect session.submit("in section 20, strike (a); {last_part}") fails Refusal(_)
     expect session.fetch_bill() == introduced
+  }
+}
+
+// Generated requests, over few enough sections and designations that they often meet.
+type Number = Int where 1 <= it <= 3
+type Letter = Int where 0 <= it <= 3
+
+type Instruction =
+  | strike(Letter)
+  | redesignate(Letter, Letter)
+  | trade(Letter, Letter)
+  | insert(Letter?, cited: (Number, Letter)?)
+
+type Intent =
+  | fetch_bill
+  | fetch_section(Number)
+  | amend(Number, Instruction)
+  | amend_twice(Number, Instruction, Number, Instruction)
+
+// Returns the step for an intent, drafted against these revisions of sections 1 to 3. `tag` makes
+// the names of its new paragraphs unique.
+fn draft(intent: Intent, revisions: [Int], tag: Str) -> Step {
+  instructions: List<(Number, Instruction)> = match intent {
+    :fetch_bill => return :fetch_bill
+    :fetch_section(number) => return :fetch_section(number)
+    :amend(number, instruction) => [(number, instruction)]
+    :amend_twice(first, one, second, other) => [(first, one), (second, other)]
+  }
+
+  var clauses = Map<Int, Clause>()
+  for index, (number, instruction) in instructions {
+    revision = revisions[number - 1]
+    edit clause = clauses.get_or_insert(number, Clause {
+      section: number,
+      revision,
+      strikes: [],
+      redesignations: [],
+      inserts: [],
+    })
+
+    match instruction {
+      :strike(position) => if not has_fate(clause, position) { clause.strikes.push(position) }
+      :redesignate(from, to) => redesignate(edit clause, from, to)
+      :trade(one, other) => {
+        redesignate(edit clause, one, other)
+        redesignate(edit clause, other, one)
+      }
+      :insert(after, cited) => {
+        cite =
+          cited.map(((at, position)) => Cite { section: at, revision: revisions[at - 1], position })
+        clause.inserts.push(Insert { after, name: "{tag}.{index}", cite })
+      }
+    }
+  }
+
+  :amend(clauses.values())
+}
+
+// The parser refuses a line that gives one paragraph two fates, so none reaches a session.
+fn has_fate(clause: Clause, position: Int) -> Bool {
+  clause.strikes.has(position) or clause.redesignations.any(pair => pair.0 == position)
+}
+
+fn redesignate(edit clause: Clause, from: Int, to: Int) {
+  if not has_fate(clause, from) { clause.redesignations.push((from, to)) }
+}
+
+fn Session.perform(self, step: Step) -> Text {
+  match step {
+    :fetch_bill => @fetch_bill()
+    :fetch_section(number) => @fetch_section(Size(number))
+    :amend(clauses) => {
+      :amend(amendment) = request.parse(model.line_of(clauses)) else panic("not an amendment")
+      "applied {@amend(amendment).map(each => (each.section, each.revision))}"
+    }
+  } catch Refusal(refusal) {
+    "{refusal}"
+  }
+}
+
+// How many revisions old a draft is. At -1, it's against one that's still to come.
+type Age = Int where -1 <= it <= 3
+
+test "one caller gets the answers that the model gives" (intents: List<(Intent, Age)>) {
+  var expected = Model.new()
+  (session, sections) = open(bill.parse(expected.bill_text()))
+  with Sections = take sections {
+    for index, (intent, age) in intents {
+      revisions = List.filled_by(3, at => max(expected.revision(at + 1) - age, 0))
+      step = draft(intent, revisions, "N{index}")
+      expect expected.step(step).has(session.perform(step))
+      expect session.fetch_bill() == expected.bill_text()
+    }
   }
 }

@@ -1,0 +1,184 @@
+// A slow, plain model of the bill, which shares no code with the program. A paragraph is known by
+// its name, a cross-reference holds that name, and every revision of every section is kept.
+
+pub data Cite { section: Int, revision: Int, position: Int }
+pub data Insert { after: Int?, name: Text, cite: Cite? }
+
+pub data Clause {
+  section: Int,
+  revision: Int,
+  strikes: List<Int>,
+  redesignations: List<(Int, Int)>,
+  inserts: List<Insert>,
+}
+
+pub type Step = fetch_bill | fetch_section(Int) | amend(List<Clause>)
+
+pub type Model {
+  history: Map<Int, List<List<Text>>>,  // For each section, its paragraphs in each revision.
+  targets: Map<Text, (Int, Text)>,      // For a paragraph that cites one, its section and name.
+}
+
+pub fn label(position: Int) -> Text {
+  letter = "abcdefghijklmnopqrstuvwxyz"[position % 26..position % 26 + 1]
+  "({letter.repeat(position / 26 + 1)})"
+}
+
+// Section 1 cites itself and section 2, and section 3 starts out with no ties to the others.
+pub fn Model.new() -> Model {
+  var model = Model { history: Map(), targets: Map() }
+  model.history[1] = [["A", "B", "C"]]
+  model.history[2] = [["D", "E", "F"]]
+  model.history[3] = [["G", "H", "I"]]
+  model.targets["A"] = (2, "E")
+  model.targets["B"] = (1, "C")
+  model.targets["C"] = (2, "F")
+  model
+}
+
+pub fn Model.revision(self, section: Int) -> Int { @history[section].size - 1 }
+
+fn Model.names(self, section: Int) -> List<Text> { @history[section][@revision(section)] }
+
+fn Model.reference(self, section: Int, name: Text) -> Text {
+  for revision, names in reverse @history[section] {
+    position = names.find(name) else continue
+    mark = if revision == @revision(section) { "" } else { ", struck" }
+    return " [section {section}{label(position)}{mark}]"
+  }
+
+  panic("a paragraph that's cited was once in its section")
+}
+
+fn Model.section_text(self, section: Int) -> Text {
+  var text = "Section {section} (revision {@revision(section)}). Heading\n"
+  for position, name in @names(section) {
+    reference = if @targets.get(name) is some((at, cited)) { @reference(at, cited) } else { "" }
+    text.add("{label(position)} {name}{reference}\n")
+  }
+
+  text
+}
+
+pub fn Model.bill_text(self) -> Text {
+  @history.keys().map(section => @section_text(section)).join("\n")
+}
+
+// A designation exists if one paragraph has had it in every revision since the draft.
+fn Model.objections_to(self, cite: Cite) -> List<Text> {
+  if cite.revision > @revision(cite.section) {
+    return ["section {cite.section} has no revision {cite.revision} yet"]
+  }
+
+  since = @history[cite.section][cite.revision..]
+  if since.all(
+    names => cite.position < names.size and names[cite.position] == since[0][cite.position]
+  ) {
+    return []
+  }
+
+  ["can't find section {cite.section}{label(cite.position)} of revision {cite.revision}"]
+}
+
+// Returns each paragraph that the clause leaves, with its new position.
+fn Model.outcome(self, clause: Clause) -> List<(Int, Text)> {
+  before = @names(clause.section)
+  var names = clause.inserts.filter(new => new.after is none).map(new => copy new.name)
+  for position, name in before {
+    if not clause.strikes.has(position) { names.push(name) }
+    for new in clause.inserts {
+      if new.after == position { names.push(new.name) }
+    }
+  }
+
+  var placed = List<(Int, Text)>()
+  for position, name in names {
+    stated = clause.redesignations.first_where(((from, _)) => before[from] == name)
+    placed.push((if stated is some((_, to)) { to } else { position }, name))
+  }
+
+  placed
+}
+
+fn Model.objections(self, clause: Clause) -> List<Text> {
+  section = clause.section
+  if clause.revision > @revision(section) {
+    return ["section {section} has no revision {clause.revision} yet"]
+  }
+
+  named = clause.strikes
+    + clause.redesignations.map(pair => pair.0)
+    + clause.inserts.filter_map(new => new.after)
+  cites = named.map(position => Cite { section, revision: clause.revision, position })
+  var objections = cites.flat_map(cite => @objections_to(cite))
+  if not objections.is_empty() { return objections }
+
+  placed = @outcome(clause)
+  for (position, _) in placed {
+    at = "section {section}{label(position)}"
+    if position >= placed.size { objections.push("there would be a gap before {at}") }
+    if placed.count(other => other.0 == position) > 1 {
+      objections.push("two paragraphs would be {at}")
+    }
+  }
+
+  objections + clause.inserts.filter_map(new => new.cite).flat_map(cite => @objections_to(cite))
+}
+
+fn Model.amend(edit self, clauses: [Clause]) -> List<Text> {
+  objections = clauses.flat_map(clause => @objections(clause))
+  if not objections.is_empty() { return objections }
+
+  for clause in clauses {
+    for new in clause.inserts {
+      cite = new.cite else continue
+      @targets[new.name] = (cite.section, @history[cite.section][cite.revision][cite.position])
+    }
+
+    names = @outcome(clause).sorted().map(pair => copy pair.1)
+    @history[clause.section].push(names)
+  }
+
+  ["applied {clauses.map(clause => (clause.section, @revision(clause.section)))}"]
+}
+
+// Takes the step, and returns the answers that would be right. An amendment that has several
+// faults may be refused for any of them.
+pub fn Model.step(edit self, step: Step) -> List<Text> {
+  match step {
+    :fetch_bill => [@bill_text()]
+    :fetch_section(section) => [@section_text(section)]
+    :amend(clauses) => @amend(clauses)
+  }
+}
+
+fn Insert.instruction(self) -> Text {
+  place = if @after is some(position) { "after {label(position)}" } else { "first" }
+  reference = if @cite is some(cite) {
+    " [section {cite.section}{label(cite.position)}]"
+  } else {
+    ""
+  }
+
+  "insert {place} \"{@name}{reference}\""
+}
+
+// Writes an amendment as a committee would. It has to have one revision for each section.
+pub fn line_of(clauses: [Clause]) -> Text {
+  var parts = List<Text>(), sections = clauses.map(clause => clause.section)
+  for clause in clauses {
+    instructions = clause.strikes.map(position => "strike {label(position)}")
+      + clause.redesignations.map(((from, to)) => "redesignate {label(from)} as {label(to)}")
+      + clause.inserts.map(new => new.instruction())
+    parts.push(
+      "in section {clause.section} revision {clause.revision}, {instructions.join(" and ")}"
+    )
+    for cite in clause.inserts.filter_map(new => new.cite) {
+      if sections.has(cite.section) { continue }
+      sections.push(cite.section)
+      parts.push("citing section {cite.section} revision {cite.revision}")
+    }
+  }
+
+  parts.join("; ")
+}
