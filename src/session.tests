@@ -1,3 +1,5 @@
+import concurrency_check { Call, Timing }
+import cores
 import ./model { Cite, Clause, Insert, Model, Step }
 
 const introduced = """
@@ -163,4 +165,77 @@ test "one caller gets the answers that the model gives" (intents: List<(Intent, 
       expect session.fetch_bill() == expected.bill_text()
     }
   }
+}
+
+type Record = Call<Step, Text>
+
+fn Session.record(self, step: Step) -> Record {
+  concurrency_check.call(step, Timing {}, each => @perform(each))
+}
+
+// Drafts each intent against the last copy of the whole bill that this caller fetched.
+fn Session.act_as(self, caller: Int, intents: [Intent]) -> List<Record> {
+  var records = List<Record>(), revisions: List<Int> = [0, 0, 0]
+  for index, intent in intents {
+    record = @record(draft(intent, revisions, "N{caller}.{index}"))
+    if intent is :fetch_bill and record.result is some(text) {
+      fetched = bill.parse(text) catch e { panic("a reader got a broken bill: {e.message}") }
+      revisions = fetched.sections.map(each => Int(each.revision))
+    }
+
+    records.push(record)
+  }
+
+  records
+}
+
+// Runs each caller on a core of its own, and expects their answers, and the bill that they leave,
+// to be those of some order of their calls.
+fn expect_as_if_in_turn(callers: [List<Intent>]) {
+  (session, sections) = open(bill.parse(Model.new().bill_text()))
+  with Sections = take sections {
+    indexes = List.filled_by(callers.size, index => index)
+    var records =
+      simulate(only: [], () => cores.map(indexes, at => session.act_as(at, callers[at])))
+    records.push([session.record(:fetch_bill)])
+
+    calls = concurrency_check.merge(records)
+    expect calls.all(call => call.result is not none)
+    expect concurrency_check.find_violation(
+      Model.new(),
+      calls,
+      (edit expected, call) => expected.step(call.request).has(call.result else panic("no answer")),
+    ) is none
+  }
+}
+
+type Intents = List<Intent> where it.size <= 5
+
+test "concurrent committees and readers match some order of their calls" (
+  first: Intents,
+  second: Intents,
+  third: Intents,
+) {
+  expect_as_if_in_turn([first, second, third])
+}
+
+test "two committees strike the same paragraph, while a reader watches" {
+  strike = Intent.amend(2, :strike(0))
+  expect_as_if_in_turn([[strike], [strike], [:fetch_section(2), :fetch_section(1), :fetch_bill]])
+}
+
+test "a section gains its first citer while it's being renumbered" {
+  expect_as_if_in_turn([
+    [:amend(1, :insert(none, (3, 2))), :fetch_section(1)],
+    [:amend(3, :strike(0)), :fetch_section(1)],
+    [:fetch_section(3), :fetch_section(1), :fetch_bill],
+  ])
+}
+
+test "two amendments take the same sections in opposite orders" {
+  expect_as_if_in_turn([
+    [:amend_twice(1, :strike(2), 3, :insert(2, (2, 1)))],
+    [:amend_twice(3, :trade(0, 1), 1, :strike(1))],
+    [:amend(2, :strike(0)), :fetch_bill],
+  ])
 }
