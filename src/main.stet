@@ -1,16 +1,77 @@
-// markup BILL
+// markup BILL [REQUESTS...] [--out FILE]
 import cli
 import io
 import system
-import ./bill
+import ./bill { Bill }
+import ./session { Sections }
+import ./worker
 
-// Checks a bill, and prints it.
-data Options { bill: cli.File }
+// Applies many committees' amendments to a bill at once, while readers fetch it.
+data Options {
+  bill: cli.File,                  // the bill as introduced
+  requests: List<cli.FileOrDash>,  // a file, a named pipe or - for each committee or reader
+  out: cli.File?,                  // save the final bill here, and don't print it
+} where requests.count(stream => stream.file() is none) <= 1, "- can only be given once"
 
-Options is cli.Cli { bill as "BILL" }
+Options is cli.Cli {
+  bill as "BILL", requests as "REQUESTS", out as "-o --out FILE"
+}
 
+type Failure = bad_input(Text) | output_lost(Text)
+
+const exit_refused: u8 = 1
 const exit_bad_input: u8 = 2
 const exit_output_lost: u8 = 3
+
+// Catches a mistyped name before the session starts.
+fn check_files(options: Options) {
+  for input in options.requests.filter_map(stream => stream.file()) + [options.bill] {
+    if not io.exists(input.path()) { fail io.error(input.path(), :missing) }
+    if options.out is some(out) and io.is_same_file(out.path(), input.path()) {
+      fail Failure.bad_input("--out would overwrite {input.text()}")
+    }
+  }
+}
+
+fn read_bill(file: cli.File) -> Bill {
+  bill.parse(io.read_text(file.path())) catch bill.BadBill(e) {
+    line = if e.line_number is some(number) { ":{number}" } else { "" }
+    fail Failure.bad_input("{file.text()}{line}: {e.message}")
+  }
+}
+
+fn publish(text: Str, out: cli.File?) {
+  file = out else return io.write_stdout(text)
+  io.save_or_print(file.path(), add => add(text)) catch e {
+    // The session can't be run again if its requests came through pipes.
+    io.write_stdout(text)
+    fail Failure.output_lost("the bill was printed, since it couldn't be saved: {e}")
+  }
+}
+
+fn run(options: Options) -> worker.Outcome {
+  introduced = {
+    check_files(options)
+    read_bill(options.bill)
+  } catch io.Error(e) {
+    fail Failure.bad_input("{e}")
+  }
+
+  (shared_bill, sections) = session.open(introduced)
+  with Sections = take sections {
+    outcome = worker.serve(shared_bill, options.requests) catch e {
+      fail Failure.output_lost("the session was abandoned: {e.cause}")
+    }
+
+    // A bill that may lack a committee's amendments mustn't replace a saved one.
+    out = if outcome is :unreadable_stream { none } else { options.out }
+    publish(shared_bill.fetch_bill(), out) catch io.Error(e) {
+      fail Failure.output_lost("the final bill was lost: {e}")
+    }
+
+    outcome
+  }
+}
 
 // Prints the message on standard error, with any control characters escaped, and returns the code.
 fn report_error(exit_code: u8, message: Str) -> u8 {
@@ -19,13 +80,19 @@ fn report_error(exit_code: u8, message: Str) -> u8 {
 
 fn main() -> u8 {
   options = cli.read<Options>("markup") catch e { return cli.report(e) }
-  text = io.read_text(options.bill.path()) catch e { return report_error(exit_bad_input, "{e}") }
-  introduced = bill.parse(text) catch e {
-    line = if e.line_number is some(number) { ":{number}" } else { "" }
-    return report_error(exit_bad_input, "{options.bill.text()}{line}: {e.message}")
+  outcome = run(options) catch failure {
+    return match failure {
+      :bad_input(message) => report_error(exit_bad_input, message)
+      :output_lost(message) => report_error(exit_output_lost, message)
+    }
   }
 
-  printed = bill.assemble(introduced.title, introduced.sections.map(each => each.printed()))
-  io.write_stdout(printed) catch e { return report_error(exit_output_lost, "{e}") }
-  0
+  match outcome {
+    :all_done => 0
+    :some_refused => exit_refused
+    :unreadable_stream => report_error(
+      exit_bad_input,
+      "the bill was printed and not saved, since some requests are missing",
+    )
+  }
 }

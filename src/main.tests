@@ -1,5 +1,7 @@
 // These tests run the real main on a simulated machine.
-import server/scenarios { CommandResult, run_command }
+import server/scenarios {
+  CommandResult, becomes_true, check_all_or_nothing, read_file, run_command, start_command,
+}
 
 const introduced = """
   Section 1 (revision 0). Duties
@@ -35,5 +37,119 @@ test "a bill that can't be read is reported" with scenarios {
       == CommandResult { exit_code: 2, stderr: "markup: empty: the bill has no sections\n" }
     expect run_command("x")
       == CommandResult { exit_code: 2, stderr: "markup: \"x\": no such file or folder\n" }
+  })
+}
+
+const strike_c = "in section 2, strike (c) and redesignate (d) through (f) as (c) through (e)\n"
+
+const without_c = """
+  Section 1 (revision 0). Duties
+  (a) See [section 2(c), struck] and [section 2(d)].
+
+  Section 2 (revision 1). Terms
+  (a) A
+  (b) B
+  (c) D
+  (d) E
+  (e) F
+
+  """
+
+test "an amendment is answered, and the final bill is printed" with scenarios {
+  with_tool([("finance", "# A comment\n\n{strike_c}")], () => {
+    expect run_command("bill finance")
+      == CommandResult { stdout: "finance:3: applied: section 2 revision 1\n{without_c}" }
+  })
+}
+
+test "of two committees that strike (c), just one succeeds" with scenarios {
+  with_tool([("one", strike_c), ("two", strike_c)], () => {
+    ran = simulate(only: [], () => run_command("bill one two --out final"))
+    expect ran.exit_code == 1
+    expect ran.stdout.lines().map(line => copy line[4..]).sorted()
+      == ["1: applied: section 2 revision 1", "1: refused: can't find section 2(c) of revision 0"]
+    expect read_file("final") == without_c
+  })
+}
+
+test "a bad line is answered, and the stream goes on" with scenarios {
+  lines = concat(["strike it\n", [u8(0xff)], "\nfetch section 9\nfetch section 1"])
+  expected = """
+    rules:1: not understood: expected "in" or "fetch"
+    rules:2: not understood: the line isn't UTF-8
+    rules:3: refused: can't find section 9
+    rules:4: fetched
+      Section 1 (revision 0). Duties
+      (a) See [section 2(c)] and [section 2(e)].
+
+    """
+
+  with_tool([("rules", lines)], () => {
+    expect run_command("bill rules -o final") == CommandResult { exit_code: 1, stdout: expected }
+  })
+}
+
+test "a reader is answered mid-session, and holds up no committee" with scenarios {
+  with_tool([("finance", strike_c)], () => {
+    worker = start_command("bill - finance -o final")
+    expect becomes_true(1s, () => worker.stdout().contains("finance:1: applied"))
+    worker.type_text("fetch section 1\n")
+    expect becomes_true(1s, () => worker.stdout().contains("and [section 2(d)]"))
+    worker.close_input()
+    expect worker.wait_for_exit(1s) == 0
+  })
+}
+
+test "a saved bill still refuses the drafts of an earlier session" with scenarios {
+  with_tool([("finance", strike_c)], () => {
+    expect run_command("bill finance -o second").exit_code == 0
+    expect run_command("second finance -o third") == CommandResult {
+      exit_code: 1,
+      stdout: "finance:1: refused: can't find section 2(c) of revision 0\n",
+    }
+  })
+}
+
+test "a mistake on the command line stops the session from starting" with scenarios {
+  with_tool([("finance", strike_c)], () => {
+    expect run_command("bill finance typo")
+      == CommandResult { exit_code: 2, stderr: "markup: \"typo\": no such file or folder\n" }
+    expect run_command("bill finance -o finance")
+      == CommandResult { exit_code: 2, stderr: "markup: --out would overwrite finance\n" }
+    expect run_command("bill -o bill").exit_code == 2
+    expect run_command("bill - -").stderr.contains("- can only be given once")
+  })
+}
+
+test "a stream that can't be read doesn't stop the others, but the bill isn't saved"
+    with scenarios {
+  with_tool([("finance", strike_c), ("folder/file", "")], () => {
+    ran = run_command("bill folder finance -o final")
+    expect ran.exit_code == 2 and ran.stderr.contains("folder")
+    expect ran.stdout.ends_with(without_c) and read_file("final") is none
+  })
+}
+
+test "a final bill that can't be saved is printed" with scenarios {
+  with_tool([], () => {
+    ran = run_command("bill -o nowhere/final")
+    expect ran.exit_code == 3 and ran.stdout == introduced
+  })
+}
+
+test "whatever fails, the saved bill is the old one or the new one" with scenarios {
+  with_tool(
+    [("finance", strike_c), ("final", "old")],
+    () => check_all_or_nothing("bill finance -o final"),
+  )
+}
+
+test "the session ends if nobody can read its answers" with scenarios {
+  with_tool([], () => {
+    worker = start_command("bill - -o final")
+    worker.close_output()
+    worker.type_text(strike_c)
+    expect worker.wait_for_exit(1m) == 3
+    expect read_file("final") is none
   })
 }

@@ -1,0 +1,92 @@
+// Serves each stream of requests in a task of its own, on as many cores as there are.
+import cli
+import cores
+import io
+import tasks
+import ./prose { Malformed }
+import ./request
+import ./section { Refusal }
+import ./session { Session }
+
+// How a session went. Later cases are worse.
+pub type Outcome = all_done | some_refused | unreadable_stream
+
+locked port Report = WorstOutcome { note, worst }
+
+type WorstOutcome { outcome: Outcome = :all_done }
+
+fn WorstOutcome.note(edit self, outcome: Outcome) {
+  if Int(outcome) > Int(@outcome) { @outcome = outcome }
+}
+
+fn WorstOutcome.worst(self) -> Outcome { @outcome }
+
+pub data OutputLost { cause: io.Error }
+
+// What's fetched is indented, so that none of its lines can pass for the start of another answer.
+fn fetched(text: Str) -> Text {
+  var answer = "fetched"
+  for line in text.lines() {
+    answer.add(if line.is_empty() { "\n" } else { "\n  " })
+    answer.add(line)
+  }
+
+  answer
+}
+
+fn carry_out(bill: Session, line: [u8]) -> Text {
+  text = line.utf8() else fail Malformed { message: "the line isn't UTF-8" }
+  match request.parse(text) {
+    :fetch_bill => fetched(bill.fetch_bill())
+    :fetch_section(number) => fetched(bill.fetch_section(number))
+    :amend(amendment) => {
+      revisions = bill.amend(amendment)
+      "applied: " + revisions.map(new => "section {new.section} revision {new.revision}").join(", ")
+    }
+  }
+}
+
+fn answer(bill: Session, line: [u8]) -> Text {
+  carry_out(bill, line) catch failure {
+    Report.note(:some_refused)
+    match failure {
+      Malformed(malformed) => "not understood: {malformed.message}"
+      Refusal(refusal) => "refused: {refusal}"
+    }
+  }
+}
+
+// Answers a stream's lines in order, each as soon as it arrives.
+fn serve_stream(bill: Session, stream: cli.FileOrDash) {
+  var reader = io.reader_or_stdin(stream.path()), line_number = 0
+
+  // Yielding stops a long file from holding up the other streams on this core.
+  while tasks.yield_now() and reader.read_line() is some(line) {
+    line_number += 1
+    if line.trim().is_empty() or line.trim().starts_with("#") { continue }
+
+    // An answer is one write, so that those of different streams never mix.
+    io.write_stdout("{stream.text()}:{line_number}: {answer(bill, line)}\n") catch cause {
+      fail OutputLost { cause }
+    }
+  }
+}
+
+// Returns once every stream has ended. One that can't be read doesn't stop the others.
+pub fn serve(bill: Session, streams: [cli.FileOrDash]) -> Outcome {
+  if streams.is_empty() { return :all_done }
+  core_count = min(cores.count(), streams.size)
+  with Report = WorstOutcome {} {
+    cores.each(core_count, core => {
+      tasks.each_index((streams.size - core).ceil_div(core_count), turn => {
+        serve_stream(bill, streams[core + turn * core_count]) catch io.Error(e) {
+          // A cancel comes from another stream's lost output, which is reported instead.
+          if not tasks.is_canceled() { io.print_error("markup: {e}") }
+          Report.note(:unreadable_stream)
+        }
+      })
+    })
+
+    Report.worst()
+  }
+}
