@@ -1,0 +1,108 @@
+#!/usr/bin/env python3
+"""Runs many committees and readers on real threads, and checks every bill that a reader gets.
+
+Each paragraph's text is its own name, a cross-reference, and the name of the paragraph that the
+reference was written about. So a fetched bill shows by itself whether its references are right.
+"""
+import os
+import random
+import re
+import subprocess
+
+SECTIONS, PARAGRAPHS, COMMITTEES, AMENDMENTS, READERS, FETCHES = 200, 60, 12, 1000, 3, 25
+rng = random.Random(1)
+
+
+def label(position):
+    return "(" + chr(ord("a") + position % 26) * (position // 26 + 1) + ")"
+
+
+def paragraph(name):
+    section, position = rng.randrange(SECTIONS), rng.randrange(PARAGRAPHS // 2)
+    return f"{name} [section {section}{label(position)}] P{section}.{position}"
+
+
+def write(name, lines):
+    with open(name, "w") as file:
+        file.write("".join(line + "\n" for line in lines))
+
+
+def check(lines):
+    """Checks a bill's designations and references, and returns its paragraphs' names."""
+    names, references = {}, []
+    for line in filter(None, lines):
+        if heading := re.fullmatch(r"Section (\d+) \(revision \d+\)\. Heading", line):
+            section, position = heading[1], 0
+            continue
+        found = re.fullmatch(r"(\S+) (\S+) \[section (\d+\(\w+\))(, struck)?\] (\S+)", line)
+        assert found and found[1] == label(position), line
+        names[section + found[1]] = found[2]
+        references.append(found.group(3, 4, 5))
+        position += 1
+
+    present = set(names.values())
+    assert len(present) == len(names)
+    for citation, is_struck, meant in references:
+        assert meant not in present if is_struck else names[citation] == meant, (citation, meant)
+    return present
+
+
+bill, expected = [], set()
+for section in range(SECTIONS):
+    bill.append(f"Section {section}. Heading")
+    for position in range(PARAGRAPHS):
+        expected.add(f"P{section}.{position}")
+        bill.append(f"{label(position)} {paragraph(f'P{section}.{position}')}")
+write("bill", bill)
+
+# Committees work from the end of each section toward its start, so that many drafts stay good.
+streams, effects = [], {}
+for committee in range(COMMITTEES):
+    stream, lines = f"committee{committee}", []
+    for index in range(AMENDMENTS):
+        section = rng.randrange(SECTIONS)
+        position = (AMENDMENTS - 1 - index) * PARAGRAPHS // AMENDMENTS
+        if rng.random() < 0.5:
+            name, instruction = f"P{section}.{position}", f"strike {label(position)}"
+        else:
+            name = f"N{committee}.{index}"
+            instruction = f'insert after {label(position)} "{paragraph(name)}"'
+        lines.append(f"in section {section}, {instruction}")
+        effects[f"{stream}:{index + 1}"] = name
+    write(stream, lines)
+    streams.append(stream)
+
+for reader in range(READERS):
+    write(f"reader{reader}", ["fetch bill"] * FETCHES)
+    streams.append(f"reader{reader}")
+
+run = subprocess.run(
+    [os.environ["PROGRAM"], "bill", *streams, "--out", "final"],
+    env={**os.environ, "STET_CORES": "8"}, capture_output=True, text=True, timeout=300,
+)
+assert (run.returncode, run.stderr) == (1, ""), run.stderr
+
+applied = fetched = 0
+for answer in re.split(r"\n(?=\S)", run.stdout):
+    first, *rest = answer.split("\n")
+    source, verdict = first.split(": ", 1)
+    if verdict == "fetched":
+        check(line[2:] for line in rest)
+        fetched += 1
+        continue
+
+    name = effects.pop(source)
+    if verdict.startswith("applied"):
+        applied += 1
+        if name.startswith("P"):
+            expected.remove(name)  # This fails if a paragraph is struck twice.
+        else:
+            expected.add(name)
+    else:
+        assert verdict.startswith("refused: can't find section"), first
+
+assert not effects and fetched == READERS * FETCHES
+assert applied >= SECTIONS, applied
+with open("final") as final:
+    assert check(final.read().split("\n")) == expected
+print(f"{applied} amendments were applied, and {fetched} fetched bills were checked")
