@@ -103,26 +103,37 @@ fn apply(slots: [Slot], changes: [Change], references: [NewReference]) -> List<N
   for each in references { Sections.add_citer(each.cited, each.citer) }
   for index, amended in results { Sections.replace(slots[index], amended.section) }
   for index, amended in results {
+    // allow(slow-guard): the keys that are searched are limited by max_held_by_key.
     for citer in Sections.citers(slots[index]) { Sections.follow(citer, amended.moves) }
   }
 
   results.map(each => NewRevision { section: each.section.number, revision: each.section.revision })
 }
 
+// Each call in an atomic block searches the block's keys. So an amendment that needs more sections
+// than this holds the whole bill instead, which takes no search.
+const max_held_by_key = 128
+
 // Applies the whole amendment, and updates each cross-reference that it affects, in one step. If it
 // fails with a Refusal, it has changed nothing.
-pub fn Session.amend(self, amendment: Amendment) -> List<NewRevision> {
+pub fn Session.amend(
+  self,
+  amendment: Amendment,
+  max_held: Size = max_held_by_key,
+) -> List<NewRevision> {
   slots = amendment.changes.map(change => @slot_of(change.section))
   references = @new_references(amendment)
   var held = Set.of(slots + references.map(each => each.cited))
 
   // Another committee may add a citer at any time until we hold the section, so the citers are
   // read inside the block. Each retry holds more sections, so there can't be many.
-  loop {
+  while held.size <= max_held {
     keys = held.keys()
     atomic Sections[..keys] {
       for slot in slots { held.extend(Sections.citers(slot)) }
       if held.size == keys.size { return apply(slots, amendment.changes, references) }
     }
   }
+
+  atomic Sections { apply(slots, amendment.changes, references) }
 }

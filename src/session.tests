@@ -144,7 +144,10 @@ fn Session.perform(self, step: Step) -> Text {
     :fetch_section(number) => @fetch_section(Size(number))
     :amend(clauses) => {
       :amend(amendment) = request.parse(model.line_of(clauses)) else panic("not an amendment")
-      "applied {@amend(amendment).map(each => (each.section, each.revision))}"
+
+      // With three sections, this limit has some amendments hold the whole bill and others not.
+      revisions = @amend(amendment, max_held: 2)
+      "applied {revisions.map(each => (each.section, each.revision))}"
     }
   } catch Refusal(refusal) {
     "{refusal}"
