@@ -19,3 +19,26 @@
 5. An amendment is applied whole or not at all, and no paragraph that it didn't strike is lost.
 6. However many committees and readers work at once, each gets an answer that they could have got
    by taking turns.
+
+## Other rules
+- Every designation in an amendment, including those in the text that it inserts, means the
+  paragraph that had it before the amendment. So new text can't cite a paragraph that the same
+  amendment inserts. Only what follows `as` is a new designation.
+- A stated redesignation moves just the paragraphs that it names. The others go where closing up
+  puts them, and if that makes a gap or a repeat, the amendment is refused. To swap two paragraphs,
+  redesignate both.
+- Striking (b) and inserting after (b) in one amendment replaces it. The new (b) is a different
+  paragraph, so references to the old one are marked as struck.
+- An amendment has at most one clause for each section, and strikes or redesignates a paragraph at
+  most once.
+- A section's revision doesn't change when only its cross-references are updated.
+- A saved bill keeps its revision numbers. A session that starts from it refuses designations from
+  any earlier revision.
+- Sections are never added, removed or renumbered, and one may be left with no paragraphs. Their
+  numbers needn't be consecutive.
+- A bill that starts with a gap, a repeat or a broken cross-reference is rejected. So is a
+  cross-reference in a title or a heading, and any control character but a tab.
+- The bill is held in memory until the session ends, so a session that's killed, or whose answers
+  can't be written, saves nothing. A named pipe's stream ends when its writers close it.
+- If a stream can't be read, the others carry on, and the final bill is printed and not saved. It's
+  also printed if saving it fails. `--out` can't be one of the inputs.

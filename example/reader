@@ -1,0 +1,1 @@
+fetch section 1
