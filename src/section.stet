@@ -149,16 +149,11 @@ fn Draft.keep(edit self, paragraphs: [Paragraph], destinations: [Position?]) {
   proved require every filled in @places { filled is none }
 
   claim @revision == old @revision
-  claim if succeeds { @has_each_kept(paragraphs, destinations, paragraphs.size) }
+  claim if succeeds { @has_each_kept(paragraphs, destinations) }
   claim if succeeds { @has_nothing_stale(paragraphs, destinations) }
-  claim if succeeds { are_distinct(destinations, paragraphs.size) }
+  claim if succeeds { are_distinct(destinations) }
 
   for from, paragraph in paragraphs {
-    invariant @revision == old @revision
-    invariant @has_each_kept(paragraphs, destinations, from)
-    invariant @has_nothing_stale(paragraphs, destinations)
-    invariant are_distinct(destinations, from)
-
     to = destinations[from] else continue
     designated_in = if to == from { paragraph.designated_in } else { @revision }
     @place(to, Paragraph { prose: paragraph.prose, designated_in })
@@ -169,8 +164,6 @@ fn Draft.insert(edit self, arrivals: [(Position, Prose)]) {
   claim @has_only_added_to(old self)
 
   for (position, prose) in arrivals {
-    invariant @has_only_added_to(old self)
-
     @place(position, Paragraph { prose, designated_in: @revision })
   }
 }
@@ -187,14 +180,9 @@ fn Draft.finish(take self) -> List<Paragraph> {
   paragraphs
 }
 
-// Says that each of the first `count` paragraphs that wasn't struck is at its destination.
-spec fn Draft.has_each_kept(
-  self,
-  paragraphs: [Paragraph],
-  destinations: [Position?],
-  count: Int,
-) -> Bool {
-  every from in 0..count {
+// Says that each paragraph that wasn't struck is at its destination.
+spec fn Draft.has_each_kept(self, paragraphs: [Paragraph], destinations: [Position?]) -> Bool {
+  every from in 0..paragraphs.size {
     if destinations[from] is some(to) {
       to < @places.size and @places[to] is some(placed) and placed.prose == paragraphs[from].prose
     }
@@ -221,8 +209,8 @@ spec fn Draft.has_only_added_to(self, before: Draft) -> Bool {
     }
 }
 
-spec fn are_distinct(destinations: [Position?], count: Int) -> Bool {
-  every from in 0..count {
+spec fn are_distinct(destinations: [Position?]) -> Bool {
+  every from in 0..destinations.size {
     every earlier in 0..from {
       destinations[from] is none or destinations[from] != destinations[earlier]
     }
@@ -268,7 +256,7 @@ pub fn Section.amended(self, change: Change) -> Amended {
     }
   }
 
-  claim if succeeds { are_distinct(result.moves.destinations, @paragraphs.size) }
+  claim if succeeds { are_distinct(result.moves.destinations) }
 
   // The harm: an earlier draft's designation never comes to mean a different paragraph.
   claim if succeeds { result.section.revision == @revision + 1 }
