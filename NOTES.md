@@ -36,6 +36,9 @@
   any earlier revision.
 - Sections are never added, removed or renumbered, and one may be left with no paragraphs. Their
   numbers needn't be consecutive.
+- Brackets that open with "section", "sections", "sec.", "secs." or "§" and then a number or a
+  designation, in any case or spacing, have to be a cross-reference in its one form. So a bill or an
+  amendment with `[Section 2(d)]` or `[ section 2(d)]` is rejected.
 - A bill that starts with a gap, a repeat or a broken cross-reference is rejected. So is a
   cross-reference in a title or a heading, and any control character but a tab.
 - The bill is held in memory until the session ends, so a session that's killed, or whose answers

@@ -22,8 +22,8 @@ A bill has an optional title, and then sections with one paragraph on each line,
 [example/bill](example/bill). After (z) come (aa), (bb) and so on.
 
 Write a cross-reference in brackets: `[section 2(d)]`. It follows its paragraph, and becomes
-`[section 2(d), struck]` if that's struck. Other text, such as "section 501(c) of the Code", is left
-alone.
+`[section 2(d), struck]` if that's struck. Another spelling, such as `[Section 2(d)]`, is rejected,
+since it would go out of date. Other text, such as "section 501(c) of the Code", is left alone.
 
 ## Requests
     fetch bill

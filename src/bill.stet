@@ -29,7 +29,7 @@ type Reading {
 // Titles and headings are never rewritten, so a cross-reference there would go stale.
 fn fixed_text(text: Str) -> Text {
   prose.check_printable(text)
-  if prose.has_reference(text) {
+  if prose.seems_to_refer(text) {
     fail Malformed { message: "only a paragraph can have a cross-reference" }
   }
 

@@ -48,6 +48,18 @@ test "a bill can't start with a cross-reference that's broken, or couldn't be ke
   expect_refused("[section 1(a)]\nSection 1. T", 1, "only a paragraph can have a cross-reference")
 }
 
+test "a bill can't start with a cross-reference that's spelled another way" {
+  near_miss = each("[Section 1(a)]", "[ section 1(a)]")
+  misplaced = "only a paragraph can have a cross-reference"
+  expect_refused("Section 1. {near_miss}", 1, misplaced)
+  expect_refused("{near_miss}\nSection 1. T", 1, misplaced)
+  expect_refused(
+    "Section 1. T\n(a) {near_miss} applies.",
+    2,
+    "a cross-reference has to be written like [section 2(d)]",
+  )
+}
+
 test "no line is dropped for being out of place" {
   expect_refused("", none, "the bill has no sections")
   expect_refused("(a) A\nSection 1. T", 1, "a paragraph has to be in a section")

@@ -1,5 +1,6 @@
 // A paragraph's text, and the cross-references in it.
 import scan { Scanner }
+import unicode
 import ./designation { Position }
 
 pub type SectionNumber = Int where it >= 0
@@ -53,7 +54,39 @@ pub fn check_printable(text: Str) {
   }
 }
 
-pub fn has_reference(text: Str) -> Bool { text.contains(reference_start) }
+const section_words: List<Text> = ["section", "sections", "sec", "secs"]
+
+// Says whether a reader would take what follows a "[" for a citation, however it's capitalized,
+// spaced or abbreviated.
+fn reads_as_citation(bracketed: Str) -> Bool {
+  var scanner = scan.new(bracketed)
+  lead = scanner.eat_chars_while(is_filler)
+  word = scanner.eat_chars_while(unicode.is_letter)
+  _ = scanner.eat_chars_while(is_filler)
+  names_section = lead.contains("§") or section_words.any(known => word.equals_no_case_ascii(known))
+  names_section and scanner.peek() is some('0'..='9' | '(')
+}
+
+// Spaces, punctuation and invisible characters don't change how a citation reads.
+fn is_filler(char: Char) -> Bool {
+  not (unicode.is_letter(char) or char is '0'..='9' | '(' | ']')
+}
+
+// Says whether the text has a cross-reference, or anything that could be taken for one.
+pub fn seems_to_refer(text: Str) -> Bool {
+  (_, some(rest)) = text.cut('[') else return false
+  text.contains(reference_start) or rest.split('[').any(part => reads_as_citation(part))
+}
+
+// Reads up to the next cross-reference.
+fn read_words(edit scanner: Scanner) -> Piece {
+  words = scanner.eat_until_text(reference_start)
+  if seems_to_refer(words) {
+    fail Malformed { message: "a cross-reference has to be written like [section 2(d)]" }
+  }
+
+  :words(words)
+}
 
 // Reads what follows "[section ".
 fn read_reference(edit scanner: Scanner) -> Piece {
@@ -76,7 +109,7 @@ pub fn parse(text: Str) -> Prose {
       if scanner.eat(reference_start) {
         read_reference(edit scanner)
       } else {
-        :words(scanner.eat_until_text(reference_start))
+        read_words(edit scanner)
       }
     )
   }

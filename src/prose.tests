@@ -16,6 +16,32 @@ test "text that begins like a cross-reference has to be one" {
   expect parse("See {text}.") fails Malformed { .. }
 }
 
+test "a cross-reference that's spelled another way is refused, and not left to go stale" {
+  lead = each("", " ", "\t", "\u{a0}", "\u{200b}", "*")
+  word = each("section", "Section", "SECTION", "sections", "Sec.", "§", "§§")
+  gap = each(" ", "", "\t", "\u{a0}")
+  text = "[{lead}{word}{gap}2(d)]"
+  if text == "[section 2(d)]" { return }
+
+  context = each("", "See [section 1(a)] and ", "[sic] [")
+  expect parse("{context}{text} applies.") fails Malformed {
+    message: "a cross-reference has to be written like [section 2(d)]",
+  }
+}
+
+test "other text in brackets is left alone" {
+  text = each(
+    "[Section repealed]",
+    "[Section] 2(d)",
+    "[sectional 2(d)]",
+    "[second 2(d)]",
+    "[26 U.S.C. 501(c)]",
+    "Section 2(d) [",
+  )
+
+  expect parse(text).pieces == [:words(text)]
+}
+
 test "a section number that's too large is refused" {
   expect parse("[section 99999999999999999999(a)]") fails Malformed { .. }
 }

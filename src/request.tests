@@ -55,6 +55,10 @@ test "a line that's malformed or contradicts itself is explained" {
     ("in section 1, redesignate (b) through (c) as (a)", "can't redesignate 2 paragraphs as 1"),
     (`in section 1, insert after (a) "A`, "the text has no closing quote"),
     (`in section 1, insert after (a) ""`, "the paragraph has no text"),
+    (
+      `in section 1, insert first "[Section 2(d)] applies."`,
+      "a cross-reference has to be written like [section 2(d)]",
+    ),
     ("in section 1, strike (a); in section 1, strike (b)", "section 1 has two clauses"),
     ("in section 1, strike (a);", `expected "in" or "citing"`),
   )
