@@ -5,9 +5,10 @@
 //     in section 2, strike (c) and redesignate (d) through (f) as (c) through (e)
 //     in section 2 revision 1, insert after (b) "See [section 4(a)]."; citing section 4 revision 3
 import scan { Scanner }
-import ./designation { Position }
+import ./designation
+import ./fates { Fates, Run }
 import ./prose { Malformed, Prose, SectionNumber }
-import ./section { Change, Fate, Insertion, Revision }
+import ./section { Change, Insertion, Revision }
 
 // `read_amendment` gives at least one change, and no two to the same section.
 pub type Amendment { pub readonly changes: List<Change>, revisions: Map<SectionNumber, Revision> }
@@ -32,15 +33,15 @@ fn read_section_number(edit scanner: Scanner) -> SectionNumber {
   prose.read_number(edit scanner, "a section number")
 }
 
-// Reads "(d)" or "(d) through (f)", and returns each position in that run.
-fn read_run(edit scanner: Scanner) -> List<Position> {
+// Reads "(d)" or "(d) through (f)".
+fn read_run(edit scanner: Scanner) -> Run {
   first = prose.read_designation(edit scanner)
   last = if eat(edit scanner, "through") { prose.read_designation(edit scanner) } else { first }
   if last < first {
     fail Malformed { message: "{designation.label(last)} is before {designation.label(first)}" }
   }
 
-  List<Position>.filled_by(last - first + 1, offset => first + offset)
+  Run { first, last }
 }
 
 // Reads text in quotes, where "" stands for one quote.
@@ -58,25 +59,16 @@ fn read_quoted(edit scanner: Scanner) -> Prose {
   }
 }
 
-fn set_fate(edit change: Change, position: Position, fate: Fate) {
-  if change.fates.has(position) {
-    fail Malformed { message: "{designation.label(position)} is struck or redesignated twice" }
-  }
-
-  change.fates[position] = fate
-}
-
 fn read_redesignation(edit scanner: Scanner, edit change: Change) {
   from = read_run(edit scanner)
   expect_word(edit scanner, "as")
   to = read_run(edit scanner)
-  if from.size != to.size {
-    fail Malformed {
-      message: "can't redesignate {from.size.with_noun("paragraph", "paragraphs")} as {to.size}",
-    }
+  if from.size() != to.size() {
+    paragraphs = from.size().with_noun("paragraph", "paragraphs")
+    fail Malformed { message: "can't redesignate {paragraphs} as {to.size()}" }
   }
 
-  for index, position in from { set_fate(edit change, position, :redesignated(to[index])) }
+  change.fates.add(from, to)
 }
 
 fn read_insertion(edit scanner: Scanner) -> Insertion {
@@ -91,7 +83,7 @@ fn read_insertion(edit scanner: Scanner) -> Insertion {
 
 fn read_instruction(edit scanner: Scanner, edit change: Change) {
   if eat(edit scanner, "strike") {
-    for position in read_run(edit scanner) { set_fate(edit change, position, :struck) }
+    change.fates.add(read_run(edit scanner), none)
   } else if eat(edit scanner, "redesignate") {
     read_redesignation(edit scanner, edit change)
   } else if eat(edit scanner, "insert") {
@@ -124,7 +116,7 @@ fn Amendment.read_change(edit self, edit scanner: Scanner) {
   var change = Change {
     section: number,
     drafted_against: @drafted_against(number),
-    fates: Map(),
+    fates: Fates(),
     insertions: [],
   }
 

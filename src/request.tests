@@ -8,16 +8,15 @@ expect parse("  fetch section 12 ") == :fetch_section(12)
 
 test "a strike with its redesignations" {
   line = "in section 2, strike (c) and redesignate (d) through (f) as (c) through (e)"
-  var fates = Map<Position, Fate>()
-  fates[2] = :struck
-  for from in 3..=5 { fates[from] = :redesignated(from - 1) }
-  expect amendment_of(line).changes
-    == [Change { section: 2, drafted_against: 0, fates, insertions: [] }]
+  [change] = amendment_of(line).changes else panic("not one change")
+  expect change.section == 2 and change.drafted_against == 0 and change.insertions.is_empty()
+  expect List.filled_by(7, position => change.fates.get(position))
+    == [none, none, :struck, :redesignated(2), :redesignated(3), :redesignated(4), none]
 }
 
 test "a run can go past (z)" {
-  expect amendment_of("in section 1, strike (y) through (bb)").changes[0].fates.keys()
-    == [24, 25, 26, 27]
+  expect amendment_of("in section 1, strike (y) through (bb)").changes[0].fates.orders
+    == [fates.Order { run: Run { first: 24, last: 27 }, to: none }]
 }
 
 test "inserted text can have quotes, semicolons and keywords" {
@@ -52,6 +51,14 @@ test "a line that's malformed or contradicts itself is explained" {
     ("in section 1, strike (a) (b)", "unexpected text at column 26"),
     ("in section 1, strike (c) through (a)", "(a) is before (c)"),
     ("in section 1, strike (a) and redesignate (a) as (b)", "(a) is struck or redesignated twice"),
+    (
+      "in section 1, strike (e) and strike (c) and strike (a) through (f)",
+      "(c) is struck or redesignated twice",
+    ),
+    (
+      "in section 1, strike (a) through (c) and strike (c) through (d)",
+      "(c) is struck or redesignated twice",
+    ),
     ("in section 1, redesignate (b) through (c) as (a)", "can't redesignate 2 paragraphs as 1"),
     (`in section 1, insert after (a) "A`, "the text has no closing quote"),
     (`in section 1, insert after (a) ""`, "the paragraph has no text"),

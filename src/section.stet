@@ -3,6 +3,7 @@
 // A paragraph doesn't store its designation. That's worked out from its position, so a section has
 // no way to hold a gap or a repeat.
 import ./designation { Position }
+import ./fates { Fate, Fates, Run }
 import ./prose { Citation, Moves, Prose, SectionNumber }
 
 // Goes up by one with each amendment to a section.
@@ -20,8 +21,6 @@ pub type Section {
   pub readonly paragraphs: List<Paragraph>,
 }
 
-pub type Fate = struck | redesignated(Position)
-
 // If `after` is none, the new paragraph goes first.
 pub data Insertion { after: Position?, prose: Prose }
 
@@ -29,7 +28,7 @@ pub data Insertion { after: Position?, prose: Prose }
 pub data Change {
   section: SectionNumber,
   drafted_against: Revision,
-  fates: Map<Position, Fate>,
+  fates: Fates,
   insertions: List<Insertion>,
 }
 
@@ -85,6 +84,20 @@ pub fn Section.find(self, position: Position, revision: Revision) {
   if position >= @paragraphs.size or @paragraphs[position].designated_in > revision {
     fail Refusal.not_found(Citation { section: @number, position }, revision)
   }
+}
+
+// However long the run is, this stops at the first designation past the section's end.
+fn Section.find_run(self, run: Run, revision: Revision) {
+  require revision <= @revision
+  claim succeeds == every position in run.first..=run.last { @has_held(position, revision) }
+  claim if fails {
+    fails Refusal.not_found(cited, _)
+      and cited.section == @number
+      and run.has(cited.position)
+      and not @has_held(cited.position, revision)
+  }
+
+  for position in run.first..=run.last { @find(position, revision) }
 }
 
 // Where each old and each new paragraph is to go. Stated redesignations may make these collide.
@@ -274,7 +287,7 @@ pub fn Section.amended(self, change: Change) -> Amended {
     fail Refusal.no_such_revision(@number, change.drafted_against)
   }
 
-  for position, _ in change.fates { @find(position, change.drafted_against) }
+  for order in change.fates.orders { @find_run(order.run, change.drafted_against) }
   for insertion in change.insertions {
     if insertion.after is some(position) { @find(position, change.drafted_against) }
   }

@@ -13,15 +13,17 @@ fn at(letters: Str) -> Position {
 
 fn cite(letters: Str) -> Citation { Citation { section: 2, position: at(letters) } }
 
+fn only(letters: Str) -> Run { Run { first: at(letters), last: at(letters) } }
+
 fn change(
   strike: Str = "",
   redesignate: [(Str, Str)] = [],
   insert: [(Position?, Str)] = [],
   revision: Revision = 0,
 ) -> Change {
-  var fates = Map<Position, Fate>()
-  for letters in strike.words() { fates[at(letters)] = :struck }
-  for (from, to) in redesignate { fates[at(from)] = :redesignated(at(to)) }
+  var fates = Fates()
+  for letters in strike.words() { fates.add(only(letters), none) }
+  for (from, to) in redesignate { fates.add(only(from), only(to)) }
   insertions = insert.map(((after, text)) => Insertion { after, prose: prose.parse(text) })
   Change { section: 2, drafted_against: revision, fates, insertions }
 }

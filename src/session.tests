@@ -1,5 +1,6 @@
 import concurrency_check { Call, Timing }
 import cores
+import sim
 import ./model { Cite, Clause, Insert, Model, Step }
 
 const introduced = """
@@ -71,6 +72,19 @@ test "an amendment that's refused in its last part changes nothing" {
   with Sections = take sections {
     expect session.submit("in section 20, strike (a); {last_part}") fails Refusal(_)
     expect session.fetch_bill() == introduced
+  }
+}
+
+test "a run of millions of designations is refused without being listed" {
+  run = "(a) through ({"z".repeat(100_000)})"
+  line = "in section 30, " + each("strike {run}", "redesignate {run} as {run}")
+  (session, sections) = open(bill.parse(introduced))
+  with Sections = take sections {
+    allocated = sim.bytes_allocated(() => {
+      expect session.submit(line) fails Refusal.not_found(Citation { section: 30, position: 1 }, 0)
+    })
+
+    expect allocated < line.size
   }
 }
 

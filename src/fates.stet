@@ -1,0 +1,65 @@
+// Which of a section's paragraphs an amendment strikes or redesignates.
+//
+// A run such as "(d) through (f)" is kept as its two ends, since a short line can name millions of
+// designations that the section doesn't have.
+import ./designation { Position }
+import ./prose { Malformed }
+
+pub type Fate = struck | redesignated(Position)
+
+pub data Run { first: Position, last: Position } where first <= last
+
+pub fn Run.size(self) -> Int { @last - @first + 1 }
+pub fn Run.has(self, position: Int) -> Bool { @first <= position <= @last }
+
+// Redesignates one run as another. If `to` is none, the run is struck.
+pub data Order { run: Run, to: Run? } where to is not some(new) or new.size() == run.size()
+
+pub type Fates { pub readonly orders: List<Order> = [] }
+  // No paragraph has two fates.
+  claim every index, one in @orders {
+    every other in @orders[..index] {
+      one.run.last < other.run.first or other.run.last < one.run.first
+    }
+  }
+
+pub fn Fates.new() -> Fates { Fates {} }
+
+// Searching the list is cheap beside reading it, since n different designations take about n² / 52
+// letters to write.
+pub fn Fates.add(edit self, run: Run, to: Run?) {
+  require to is not some(new) or new.size() == run.size()
+  claim fails
+    == any order in old @orders { order.run.first <= run.last and run.first <= order.run.last }
+  claim if succeeds { @orders == old @orders + [Order { run, to }] }
+
+  overlaps = @orders.filter(order => order.run.first <= run.last and run.first <= order.run.last)
+  if overlaps.min_by(order => order.run.first) is some(earliest) {
+    twice = max(earliest.run.first, run.first)
+    fail Malformed { message: "{designation.label(twice)} is struck or redesignated twice" }
+  }
+
+  @orders.push(Order { run, to })
+}
+
+pub spec fn Fates.has(self, position: Int) -> Bool {
+  any order in @orders { order.run.has(position) }
+}
+
+pub fn Fates.get(self, position: Position) -> Fate? {
+  claim never panics
+  claim (result is not none) == @has(position)
+  claim every order in @orders {
+    if order.run.first <= position <= order.run.last {
+      match order.to {
+        none => result is some(:struck)
+        some(to) =>
+          result is some(:redesignated(new)) and new - to.first == position - order.run.first
+      }
+    }
+  }
+
+  order = try @orders.first_where(order => order.run.has(position))
+  to = order.to else return Fate.struck
+  Fate.redesignated(to.first + (position - order.run.first))
+}
