@@ -89,6 +89,14 @@ test "a bad line is answered, and the stream goes on" with scenarios {
   })
 }
 
+test "a fetched bill is indented, apart from its blank lines" with scenarios {
+  indented = introduced.lines().map(line => if line.is_empty() { "\n" } else { "  {line}\n" })
+  with_tool([("reader", "fetch bill")], () => {
+    expect run_command("bill reader -o final")
+      == CommandResult { stdout: "reader:1: fetched\n{indented.join("")}" }
+  })
+}
+
 test "a reader is answered mid-session, and holds up no committee" with scenarios {
   with_tool([("finance", strike_c)], () => {
     worker = start_command("bill - finance -o final")

@@ -2,21 +2,55 @@
 // its name, a cross-reference holds that name, and every revision of every section is kept.
 
 pub data Cite { section: Int, revision: Int, position: Int }
-pub data Insert { after: Int?, name: Text, cite: Cite? }
+pub data Insert { after: Int?, name: Text, cites: List<Cite> }
+
+pub data Span { first: Int, count: Int }
+pub data Shift { from: Span, to: Int }
+
+fn Span.positions(self) -> List<Int> { List.filled_by(@count, offset => @first + offset) }
 
 pub data Clause {
   section: Int,
   revision: Int,
-  strikes: List<Int>,
-  redesignations: List<(Int, Int)>,
+  strikes: List<Span>,
+  shifts: List<Shift>,
   inserts: List<Insert>,
+}
+
+fn Clause.struck(self) -> List<Int> { @strikes.flat_map(span => span.positions()) }
+
+// Returns each redesignated paragraph's old position and its new one.
+fn Clause.redesignations(self) -> List<(Int, Int)> {
+  @shifts.flat_map(
+    shift => shift.from.positions().map(from => (from, from - shift.from.first + shift.to))
+  )
+}
+
+pub fn Clause.has_fate_in(self, span: Span) -> Bool {
+  named = @struck() + @redesignations().map(pair => pair.0)
+  span.positions().any(position => named.has(position))
 }
 
 pub type Step = fetch_bill | fetch_section(Int) | amend(List<Clause>)
 
 pub type Model {
-  history: Map<Int, List<List<Text>>>,  // For each section, its paragraphs in each revision.
-  targets: Map<Text, (Int, Text)>,      // For a paragraph that cites one, its section and name.
+  // For each section, its paragraphs in each revision. Those from before the session have none.
+  history: Map<Int, List<List<Text>>>,
+
+  // For a paragraph that cites others, the section and name of each.
+  targets: Map<Text, List<(Int, Text)>>,
+}
+
+// How the bill begins: the revisions of sections 1 to 3, and how many paragraphs come before each
+// one's three named paragraphs.
+pub data Start { revisions: [StartRevision; 3] = [0, 0, 0], padding: Padding = :no_padding }
+
+pub type StartRevision = Int where 0 <= it <= 2
+
+pub table Padding | size: Int {
+  no_padding      | 0
+  from_d          | 3
+  from_y          | 24
 }
 
 pub fn label(position: Int) -> Text {
@@ -24,15 +58,21 @@ pub fn label(position: Int) -> Text {
   "({letter.repeat(position / 26 + 1)})"
 }
 
-// Section 1 cites itself and section 2, and section 3 starts out with no ties to the others.
-pub fn Model.new() -> Model {
+// Sections 1 and 2 cite themselves and each other, and section 3 starts out with no ties to them.
+// Section 2's only reference to section 1 is neither the first nor the last in its paragraph.
+pub fn Model.new(start: Start) -> Model {
   var model = Model { history: Map(), targets: Map() }
-  model.history[1] = [["A", "B", "C"]]
-  model.history[2] = [["D", "E", "F"]]
-  model.history[3] = [["G", "H", "I"]]
-  model.targets["A"] = (2, "E")
-  model.targets["B"] = (1, "C")
-  model.targets["C"] = (2, "F")
+  for index, named in ["A B C", "D E F", "G H I"] {
+    padding = List.filled_by(start.padding.size, position => "P{index}.{position}")
+    var revisions = List.filled(start.revisions[index], List<Text>())
+    revisions.push(padding + named.words().map(name => copy name))
+    model.history[index + 1] = revisions
+  }
+
+  model.targets["A"] = [(2, "E")]
+  model.targets["B"] = [(1, "C")]
+  model.targets["C"] = [(2, "F")]
+  model.targets["F"] = [(2, "D"), (1, "A"), (2, "E")]
   model
 }
 
@@ -53,8 +93,8 @@ fn Model.reference(self, section: Int, name: Text) -> Text {
 fn Model.section_text(self, section: Int) -> Text {
   var text = "Section {section} (revision {@revision(section)}). Heading\n"
   for position, name in @names(section) {
-    reference = if @targets.get(name) is some((at, cited)) { @reference(at, cited) } else { "" }
-    text.add("{label(position)} {name}{reference}\n")
+    references = (@targets.get(name) else []).map(((at, cited)) => @reference(at, cited))
+    text.add("{label(position)} {name}{references.join("")}\n")
   }
 
   text
@@ -83,9 +123,11 @@ fn Model.objections_to(self, cite: Cite) -> List<Text> {
 // Returns each paragraph that the clause leaves, with its new position.
 fn Model.outcome(self, clause: Clause) -> List<(Int, Text)> {
   before = @names(clause.section)
+  struck = clause.struck()
+  redesignations = clause.redesignations()
   var names = clause.inserts.filter(new => new.after is none).map(new => copy new.name)
   for position, name in before {
-    if not clause.strikes.has(position) { names.push(name) }
+    if not struck.has(position) { names.push(name) }
     for new in clause.inserts {
       if new.after == position { names.push(new.name) }
     }
@@ -93,7 +135,7 @@ fn Model.outcome(self, clause: Clause) -> List<(Int, Text)> {
 
   var placed = List<(Int, Text)>()
   for position, name in names {
-    stated = clause.redesignations.first_where(((from, _)) => before[from] == name)
+    stated = redesignations.first_where(((from, _)) => before[from] == name)
     placed.push((if stated is some((_, to)) { to } else { position }, name))
   }
 
@@ -106,8 +148,8 @@ fn Model.objections(self, clause: Clause) -> List<Text> {
     return ["section {section} has no revision {clause.revision} yet"]
   }
 
-  named = clause.strikes
-    + clause.redesignations.map(pair => pair.0)
+  named = clause.struck()
+    + clause.redesignations().map(pair => pair.0)
     + clause.inserts.filter_map(new => new.after)
   cites = named.map(position => Cite { section, revision: clause.revision, position })
   var objections = cites.flat_map(cite => @objections_to(cite))
@@ -122,7 +164,7 @@ fn Model.objections(self, clause: Clause) -> List<Text> {
     }
   }
 
-  objections + clause.inserts.filter_map(new => new.cite).flat_map(cite => @objections_to(cite))
+  objections + clause.inserts.flat_map(new => new.cites).flat_map(cite => @objections_to(cite))
 }
 
 fn Model.amend(edit self, clauses: [Clause]) -> List<Text> {
@@ -131,8 +173,8 @@ fn Model.amend(edit self, clauses: [Clause]) -> List<Text> {
 
   for clause in clauses {
     for new in clause.inserts {
-      cite = new.cite else continue
-      @targets[new.name] = (cite.section, @history[cite.section][cite.revision][cite.position])
+      @targets[new.name] =
+        new.cites.map(cite => (cite.section, @history[cite.section][cite.revision][cite.position]))
     }
 
     names = @outcome(clause).sorted().map(pair => copy pair.1)
@@ -154,26 +196,29 @@ pub fn Model.step(edit self, step: Step) -> List<Text> {
 
 fn Insert.instruction(self) -> Text {
   place = if @after is some(position) { "after {label(position)}" } else { "first" }
-  reference = if @cite is some(cite) {
-    " [section {cite.section}{label(cite.position)}]"
-  } else {
-    ""
-  }
+  references = @cites.map(cite => " [section {cite.section}{label(cite.position)}]")
+  "insert {place} \"{@name}{references.join("")}\""
+}
 
-  "insert {place} \"{@name}{reference}\""
+fn Span.words(self) -> Text {
+  if @count == 1 { label(@first) } else { "{label(@first)} through {label(@first + @count - 1)}" }
+}
+
+fn Shift.instruction(self) -> Text {
+  "redesignate {@from.words()} as {Span { ..@from, first: @to }.words()}"
 }
 
 // Writes an amendment as a committee would. It has to have one revision for each section.
 pub fn line_of(clauses: [Clause]) -> Text {
   var parts = List<Text>(), sections = clauses.map(clause => clause.section)
   for clause in clauses {
-    instructions = clause.strikes.map(position => "strike {label(position)}")
-      + clause.redesignations.map(((from, to)) => "redesignate {label(from)} as {label(to)}")
+    instructions = clause.strikes.map(span => "strike {span.words()}")
+      + clause.shifts.map(shift => shift.instruction())
       + clause.inserts.map(new => new.instruction())
     parts.push(
       "in section {clause.section} revision {clause.revision}, {instructions.join(" and ")}"
     )
-    for cite in clause.inserts.filter_map(new => new.cite) {
+    for cite in clause.inserts.flat_map(new => new.cites) {
       if sections.has(cite.section) { continue }
       sections.push(cite.section)
       parts.push("citing section {cite.section} revision {cite.revision}")

@@ -1,7 +1,7 @@
 import concurrency_check { Call, Timing }
 import cores
 import sim
-import ./model { Cite, Clause, Insert, Model, Step }
+import ./model { Cite, Clause, Insert, Model, Shift, Span, Start, Step }
 
 const introduced = """
   Section 10 (revision 0). Duties
@@ -88,15 +88,21 @@ test "a run of millions of designations is refused without being listed" {
   }
 }
 
-// Generated requests, over few enough sections and designations that they often meet.
+// Generated requests, over few enough sections and designations that they often meet. A Letter
+// counts from the end of the bill's padding, so 2 may stand for (c), (f) or (aa).
 type Number = Int where 1 <= it <= 3
 type Letter = Int where 0 <= it <= 3
+type Length = Int where 2 <= it <= 3
+type Citations = List<(Number, Letter)> where it.size <= 3
 
 type Instruction =
   | strike(Letter)
+  | strike_run(Letter, Length)
   | redesignate(Letter, Letter)
+  | redesignate_run(Letter, Length, Letter)
   | trade(Letter, Letter)
-  | insert(Letter?, cited: (Number, Letter)?)
+  | rotate(Letter, Length)  // Moves a paragraph to the end of the run that follows it.
+  | insert(Letter?, Citations)
 
 type Intent =
   | fetch_bill
@@ -106,7 +112,7 @@ type Intent =
 
 // Returns the step for an intent, drafted against these revisions of sections 1 to 3. `tag` makes
 // the names of its new paragraphs unique.
-fn draft(intent: Intent, revisions: [Int], tag: Str) -> Step {
+fn draft(intent: Intent, start: Start, revisions: [Int], tag: Str) -> Step {
   instructions: List<(Number, Instruction)> = match intent {
     :fetch_bill => return :fetch_bill
     :fetch_section(number) => return :fetch_section(number)
@@ -115,28 +121,39 @@ fn draft(intent: Intent, revisions: [Int], tag: Str) -> Step {
   }
 
   var clauses = Map<Int, Clause>()
+  base = start.padding.size
   for index, (number, instruction) in instructions {
     revision = revisions[number - 1]
     edit clause = clauses.get_or_insert(number, Clause {
       section: number,
       revision,
       strikes: [],
-      redesignations: [],
+      shifts: [],
       inserts: [],
     })
 
     match instruction {
-      :strike(position) => if not has_fate(clause, position) { clause.strikes.push(position) }
-      :redesignate(from, to) => redesignate(edit clause, from, to)
+      :strike(letter) => strike(edit clause, base + letter, 1)
+      :strike_run(letter, count) => strike(edit clause, base + letter, count)
+      :redesignate(from, to) => redesignate(edit clause, base + from, 1, base + to)
+      :redesignate_run(from, count, to) => redesignate(edit clause, base + from, count, base + to)
       :trade(one, other) => {
-        redesignate(edit clause, one, other)
-        redesignate(edit clause, other, one)
+        redesignate(edit clause, base + one, 1, base + other)
+        redesignate(edit clause, base + other, 1, base + one)
       }
-      :insert(after, cited) => {
-        cite =
-          cited.map(((at, position)) => Cite { section: at, revision: revisions[at - 1], position })
-        clause.inserts.push(Insert { after, name: "{tag}.{index}", cite })
+      :rotate(letter, count) => {
+        redesignate(edit clause, base + letter, 1, base + letter + count)
+        redesignate(edit clause, base + letter + 1, count, base + letter)
       }
+      :insert(after, cited) => clause.inserts.push(Insert {
+        after: after.map(letter => base + letter),
+        name: "{tag}.{index}",
+        cites: cited.map(((at, letter)) => Cite {
+          section: at,
+          revision: revisions[at - 1],
+          position: base + letter,
+        }),
+      })
     }
   }
 
@@ -144,12 +161,14 @@ fn draft(intent: Intent, revisions: [Int], tag: Str) -> Step {
 }
 
 // The parser refuses a line that gives one paragraph two fates, so none reaches a session.
-fn has_fate(clause: Clause, position: Int) -> Bool {
-  clause.strikes.has(position) or clause.redesignations.any(pair => pair.0 == position)
+fn strike(edit clause: Clause, first: Int, count: Int) {
+  span = Span { first, count }
+  if not clause.has_fate_in(span) { clause.strikes.push(span) }
 }
 
-fn redesignate(edit clause: Clause, from: Int, to: Int) {
-  if not has_fate(clause, from) { clause.redesignations.push((from, to)) }
+fn redesignate(edit clause: Clause, first: Int, count: Int, to: Int) {
+  from = Span { first, count }
+  if not clause.has_fate_in(from) { clause.shifts.push(Shift { from, to }) }
 }
 
 fn Session.perform(self, step: Step) -> Text {
@@ -171,17 +190,44 @@ fn Session.perform(self, step: Step) -> Text {
 // How many revisions old a draft is. At -1, it's against one that's still to come.
 type Age = Int where -1 <= it <= 3
 
-test "one caller gets the answers that the model gives" (intents: List<(Intent, Age)>) {
-  var expected = Model.new()
+// Expects each answer, and the whole bill after it, to be the model's. Returns the answers.
+fn expect_like_model(start: Start, intents: [(Intent, Age)]) -> List<Text> {
+  var expected = Model.new(start), answers = List<Text>()
   (session, sections) = open(bill.parse(expected.bill_text()))
   with Sections = take sections {
     for index, (intent, age) in intents {
       revisions = List.filled_by(3, at => max(expected.revision(at + 1) - age, 0))
-      step = draft(intent, revisions, "N{index}")
-      expect expected.step(step).has(session.perform(step))
+      step = draft(intent, start, revisions, "N{index}")
+      answer = session.perform(step)
+      expect expected.step(step).has(answer)
       expect session.fetch_bill() == expected.bill_text()
+      answers.push(answer)
     }
   }
+
+  answers
+}
+
+test "one caller gets the answers that the model gives" (
+  start: Start,
+  intents: List<(Intent, Age)>,
+) {
+  _ = expect_like_model(start, intents)
+}
+
+// Generated drafts are often refused, so this makes sure that each kind is applied too.
+test "runs and paragraphs with several references are applied as in the model" {
+  start = Start { revisions: [each(0, 2), 1, 0], padding: each(model.Padding.all) }
+  intents: List<Intent> = [
+    :amend(3, :insert(1, [(2, 2), (3, 0), (2, 0)])),
+    :amend(2, :rotate(0, 2)),
+    :amend_twice(3, :strike(0), 3, :redesignate_run(1, 3, 0)),
+    :amend(2, :strike_run(1, 2)),
+    :amend(1, :strike_run(0, 2)),
+  ]
+
+  answers = expect_like_model(start, intents.map(intent => (intent, Age(0))))
+  expect answers.all(answer => answer.starts_with("applied"))
 }
 
 type Record = Call<Step, Text>
@@ -191,10 +237,10 @@ fn Session.record(self, step: Step) -> Record {
 }
 
 // Drafts each intent against the last copy of the whole bill that this caller fetched.
-fn Session.act_as(self, caller: Int, intents: [Intent]) -> List<Record> {
-  var records = List<Record>(), revisions: List<Int> = [0, 0, 0]
+fn Session.act_as(self, start: Start, caller: Int, intents: [Intent]) -> List<Record> {
+  var records = List<Record>(), revisions = start.revisions.map(each => Int(each))
   for index, intent in intents {
-    record = @record(draft(intent, revisions, "N{caller}.{index}"))
+    record = @record(draft(intent, start, revisions, "N{caller}.{index}"))
     if intent is :fetch_bill and record.result is some(text) {
       fetched = bill.parse(text) catch e { panic("a reader got a broken bill: {e.message}") }
       revisions = fetched.sections.map(each => Int(each.revision))
@@ -208,18 +254,18 @@ fn Session.act_as(self, caller: Int, intents: [Intent]) -> List<Record> {
 
 // Runs each caller on a core of its own, and expects their answers, and the bill that they leave,
 // to be those of some order of their calls.
-fn expect_as_if_in_turn(callers: [List<Intent>]) {
-  (session, sections) = open(bill.parse(Model.new().bill_text()))
+fn expect_as_if_in_turn(callers: [List<Intent>], start: Start = Start {}) {
+  (session, sections) = open(bill.parse(Model.new(start).bill_text()))
   with Sections = take sections {
     indexes = List.filled_by(callers.size, index => index)
     var records =
-      simulate(only: [], () => cores.map(indexes, at => session.act_as(at, callers[at])))
+      simulate(only: [], () => cores.map(indexes, at => session.act_as(start, at, callers[at])))
     records.push([session.record(:fetch_bill)])
 
     calls = concurrency_check.merge(records)
     expect calls.all(call => call.result is not none)
     expect concurrency_check.find_violation(
-      Model.new(),
+      Model.new(start),
       calls,
       (edit expected, call) => expected.step(call.request).has(call.result else panic("no answer")),
     ) is none
@@ -229,11 +275,12 @@ fn expect_as_if_in_turn(callers: [List<Intent>]) {
 type Intents = List<Intent> where it.size <= 5
 
 test "concurrent committees and readers match some order of their calls" (
+  start: Start,
   first: Intents,
   second: Intents,
   third: Intents,
 ) {
-  expect_as_if_in_turn([first, second, third])
+  expect_as_if_in_turn([first, second, third], start)
 }
 
 test "two committees strike the same paragraph, while a reader watches" {
@@ -243,7 +290,7 @@ test "two committees strike the same paragraph, while a reader watches" {
 
 test "a section gains its first citer while it's being renumbered" {
   expect_as_if_in_turn([
-    [:amend(1, :insert(none, (3, 2))), :fetch_section(1)],
+    [:amend(1, :insert(none, [(3, 2)])), :fetch_section(1)],
     [:amend(3, :strike(0)), :fetch_section(1)],
     [:fetch_section(3), :fetch_section(1), :fetch_bill],
   ])
@@ -251,7 +298,7 @@ test "a section gains its first citer while it's being renumbered" {
 
 test "two amendments take the same sections in opposite orders" {
   expect_as_if_in_turn([
-    [:amend_twice(1, :strike(2), 3, :insert(2, (2, 1)))],
+    [:amend_twice(1, :strike(2), 3, :insert(2, [(2, 1)]))],
     [:amend_twice(3, :trade(0, 1), 1, :strike(1))],
     [:amend(2, :strike(0)), :fetch_bill],
   ])
