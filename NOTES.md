@@ -27,6 +27,8 @@
 - A stated redesignation moves just the paragraphs that it names. The others go where closing up
   puts them, and if that makes a gap or a repeat, the amendment is refused. To swap two paragraphs,
   redesignate both.
+- New paragraphs after the same one go in the order given. If the amendment also redesignates that
+  one, they go after the place that closing up would have given it, and don't travel with it.
 - Striking (b) and inserting after (b) in one amendment replaces it. The new (b) is a different
   paragraph, so references to the old one are marked as struck.
 - An amendment has at most one clause for each section, and strikes or redesignates a paragraph at

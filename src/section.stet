@@ -2,6 +2,8 @@
 //
 // A paragraph doesn't store its designation. That's worked out from its position, so a section has
 // no way to hold a gap or a repeat.
+part layout
+
 import ./designation { Position }
 import ./fates { Fate, Fates, Run }
 import ./prose { Citation, Moves, Prose, SectionNumber }
@@ -100,53 +102,6 @@ fn Section.find_run(self, run: Run, revision: Revision) {
   for position in run.first..=run.last { @find(position, revision) }
 }
 
-// Where each old and each new paragraph is to go. Stated redesignations may make these collide.
-type Layout {
-  destinations: List<Position?> = [],
-  arrivals: List<(Position, Prose)> = [],
-  size: Size = 0,
-}
-
-fn Layout.add_arrivals(edit self, insertions: List<Insertion>?) {
-  for insertion in insertions else return {
-    @arrivals.push((@size, insertion.prose))
-    @size += 1
-  }
-}
-
-spec fn obeys(destination: Position?, fate: Fate?) -> Bool {
-  match fate {
-    some(:struck) => destination is none
-    some(:redesignated(stated)) => destination == stated
-    none => destination is not none
-  }
-}
-
-// Paragraphs close up, or make room, unless the change gives them a designation itself.
-fn lay_out(old_size: Size, change: Change) -> Layout {
-  claim result.destinations.size == old_size
-  claim every from, destination in result.destinations {
-    obeys(destination, change.fates.get(from))
-  }
-
-  insertions = change.insertions.group_by(insertion => insertion.after)
-  var layout = Layout {}
-  layout.add_arrivals(insertions.get(none))
-  for position in 0..old_size {
-    destination: Position? = match change.fates.get(position) {
-      some(:struck) => none
-      some(:redesignated(stated)) => stated
-      none => layout.size
-    }
-
-    layout.destinations.push(destination)
-    if destination is not none { layout.size += 1 }
-    layout.add_arrivals(insertions.get(position))
-  }
-
-  layout
-}
-
 // The section's next revision, while its paragraphs are being put in their places.
 type Draft { number: SectionNumber, revision: Revision, places: List<Paragraph?> }
 
@@ -161,7 +116,8 @@ fn Draft.keep(edit self, paragraphs: [Paragraph], destinations: [Position?]) {
   require destinations.size == paragraphs.size
   proved require every filled in @places { filled is none }
 
-  claim @revision == old @revision
+  claim @revision == old @revision and @places.size == (old @places).size
+  claim never fails Refusal.not_found(_, _)
   claim if succeeds { @has_each_kept(paragraphs, destinations) }
   claim if succeeds { @has_nothing_stale(paragraphs, destinations) }
   claim if succeeds { are_distinct(destinations) }
@@ -173,11 +129,20 @@ fn Draft.keep(edit self, paragraphs: [Paragraph], destinations: [Position?]) {
   }
 }
 
-fn Draft.insert(edit self, arrivals: [(Position, Prose)]) {
+fn Draft.insert(edit self, insertions: [Insertion], arrivals: [Position]) {
+  require arrivals.size == insertions.size
   claim @has_only_added_to(old self)
+  claim never fails Refusal.not_found(_, _)
+  claim if succeeds {
+    every index, to in arrivals {
+      to < @places.size
+        and (old @places)[to] is none
+        and @places[to] == Paragraph { prose: insertions[index].prose, designated_in: @revision }
+    }
+  }
 
-  for (position, prose) in arrivals {
-    @place(position, Paragraph { prose, designated_in: @revision })
+  for index, insertion in insertions {
+    @place(arrivals[index], Paragraph { prose: insertion.prose, designated_in: @revision })
   }
 }
 
@@ -271,6 +236,33 @@ pub fn Section.amended(self, change: Change) -> Amended {
 
   claim if succeeds { are_distinct(result.moves.destinations) }
 
+  // Each new paragraph arrives at its place, the others close up around it, and there are no more.
+  claim if succeeds {
+    result.section.paragraphs.size == change.size_after(@paragraphs.size)
+  }
+
+  claim if succeeds {
+    every index, insertion in change.insertions {
+      to = change.place_of_new(index)
+      0 <= to < result.section.paragraphs.size
+        and result.section.paragraphs[to].prose == insertion.prose
+        and result.section.paragraphs[to].designated_in > @revision
+        and every destination in result.moves.destinations {
+          destination is not some(taken) or taken != to
+        }
+    }
+  }
+
+  claim if succeeds {
+    every from, destination in result.moves.destinations {
+      change.fates.has(from) or (destination is some(to) and to == change.place_of_old(from))
+    }
+  }
+
+  claim if succeeds {
+    result.section.number == @number and result.section.heading == @heading
+  }
+
   // The harm: an earlier draft's designation never comes to mean a different paragraph.
   claim if succeeds { result.section.revision == @revision + 1 }
   claim if succeeds {
@@ -296,7 +288,7 @@ pub fn Section.amended(self, change: Change) -> Amended {
   layout = lay_out(@paragraphs.size, change)
   var draft = Draft { number: @number, revision, places: List.filled(layout.size, none) }
   draft.keep(@paragraphs, layout.destinations)
-  draft.insert(layout.arrivals)
+  draft.insert(change.insertions, layout.arrivals)
 
   Amended {
     section: Section { number: @number, heading: @heading, revision, paragraphs: draft.finish() },

@@ -44,6 +44,11 @@ test "new paragraphs go where they're told, in the order given" {
   expect section_of("A B C D").amended(inserts).section.words() == "W A B X Y Z D"
 }
 
+test "a new paragraph doesn't travel with a redesignated one" {
+  traded = change(redesignate: [("a", "d"), ("c", "a")], insert: [(at("a"), "X")])
+  expect section_of("A B C").amended(traded).section.words() == "C X B A"
+}
+
 test "a section can be emptied and filled again" {
   empty = section_of("A B").amended(change(strike: "a b")).section
   expect empty.amended(change(insert: [(none, "X")])).section.words() == "X"

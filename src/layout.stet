@@ -1,0 +1,226 @@
+// Where a change puts a section's old paragraphs and its new ones.
+part of section
+
+// New paragraphs go in the spaces between old ones. Space n is just before the paragraph at n.
+fn Insertion.space(self) -> Int {
+  if @after is some(position) { position + 1 } else { 0 }
+}
+
+// The rule, for claims: a paragraph's place is the number of paragraphs that come before it.
+
+spec fn Change.strikes(self, position: Int) -> Bool {
+  any order in @fates.orders {
+    order.to is none and order.run.first <= position <= order.run.last
+  }
+}
+
+spec fn Change.kept_before(self, position: Int) -> Int {
+  range_list(0, position).count(from => not @strikes(from))
+}
+
+spec fn new_before(insertions: [Insertion], position: Int) -> Int {
+  insertions.count(insertion => insertion.after is not some(after) or after < position)
+}
+
+spec fn new_in(insertions: [Insertion], space: Int) -> Int {
+  insertions.count(insertion => insertion.space() == space)
+}
+
+spec fn Change.start_of(self, space: Int) -> Int {
+  if space == 0 { 0 } else { @kept_before(space) + new_before(@insertions, space - 1) }
+}
+
+// Where an old paragraph goes if it's neither struck nor redesignated.
+pub spec fn Change.place_of_old(self, position: Int) -> Int {
+  @kept_before(position) + new_before(@insertions, position)
+}
+
+// Where an insertion goes: just after the paragraph that it names, and any earlier ones there.
+pub spec fn Change.place_of_new(self, index: Int) -> Int {
+  require 0 <= index < @insertions.size
+
+  space = @insertions[index].space()
+  @start_of(space) + new_in(@insertions[..index], space)
+}
+
+pub spec fn Change.size_after(self, old_size: Int) -> Int {
+  @kept_before(old_size) + @insertions.size
+}
+
+spec fn obeys(destination: Position?, fate: Fate?) -> Bool {
+  match fate {
+    some(:struck) => destination is none
+    some(:redesignated(stated)) => destination == stated
+    none => destination is not none
+  }
+}
+
+// `destinations` has a place for each old paragraph, and `arrivals` one for each insertion. Stated
+// redesignations may make these collide.
+type Layout { destinations: List<Position?>, arrivals: List<Position>, size: Size }
+
+// Paragraphs close up, or make room, unless the change gives them a designation itself.
+fn lay_out(old_size: Size, change: Change) -> Layout {
+  proved require every insertion in change.insertions { insertion.space() <= old_size }
+
+  claim result.destinations.size == old_size and result.size == change.size_after(old_size)
+  claim every from, destination in result.destinations {
+    obeys(destination, change.fates.get(from))
+  }
+
+  claim every from, destination in result.destinations {
+    change.fates.has(from) or (destination is some(to) and to == change.place_of_old(from))
+  }
+
+  claim result.arrivals.size == change.insertions.size
+  claim every index, to in result.arrivals { to == change.place_of_new(index) }
+
+  counts = count_by_space(old_size, change.insertions)
+  var destinations = List<Position?>(), starts: List<Position> = [0], size = counts[0]
+  proof none_before_first(change.insertions)
+  for position in 0..old_size {
+    invariant size == change.place_of_old(position)
+    invariant destinations.size == position and starts.size == position + 1
+    invariant every space, start in starts { start == change.start_of(space) }
+    invariant every from, destination in destinations {
+      change.fates.has(from) or (destination is some(to) and to == change.place_of_old(from))
+    }
+
+    destination: Position? = match change.fates.get(position) {
+      some(:struck) => none
+      some(:redesignated(stated)) => stated
+      none => size
+    }
+
+    prove (destination is none) == change.strikes(position)
+    proof one_more_space(change, position)
+    destinations.push(destination)
+    if destination is not none { size += 1 }
+    starts.push(size)
+    size += counts[position + 1]
+  }
+
+  proof all_before_end(change.insertions, old_size)
+  Layout { destinations, arrivals: fill_spaces(starts, change.insertions), size }
+}
+
+fn count_by_space(old_size: Size, insertions: [Insertion]) -> List<Size> {
+  claim result.size == old_size + 1
+  claim every space, count in result { count == new_in(insertions, space) }
+
+  var counts = List<Size>.filled(old_size + 1, 0)
+  for index, insertion in insertions {
+    invariant every space, count in counts { count == new_in(insertions[..index], space) }
+
+    counts[insertion.space()] += 1
+  }
+
+  counts
+}
+
+// Gives each insertion the next free place in its space.
+fn fill_spaces(starts: [Position], insertions: [Insertion]) -> List<Position> {
+  claim result.size == insertions.size
+  claim every index, to in result {
+    space = insertions[index].space()
+    space < starts.size and to == starts[space] + new_in(insertions[..index], space)
+  }
+
+  var next = copy starts, arrivals = List<Position>()
+  for index, insertion in insertions {
+    invariant next.size == starts.size
+    invariant every space, free in next {
+      free == starts[space] + new_in(insertions[..index], space)
+    }
+
+    arrivals.push(next[insertion.space()])
+    next[insertion.space()] += 1
+  }
+
+  arrivals
+}
+
+proof fn none_before_first(insertions: [Insertion]) {
+  claim new_before(insertions, 0) == new_in(insertions, 0)
+}
+
+proof fn all_before_end(insertions: [Insertion], old_size: Int) {
+  require every insertion in insertions { insertion.space() <= old_size }
+  claim new_before(insertions, old_size) == insertions.size
+}
+
+proof fn one_more_space(change: Change, position: Int) {
+  require position >= 0
+  claim change.kept_before(position + 1)
+    == change.kept_before(position) + Int(not change.strikes(position))
+  claim new_before(change.insertions, position + 1)
+    == new_before(change.insertions, position) + new_in(change.insertions, position + 1)
+}
+
+proof fn counts_only_grow(change: Change, low: Int, high: Int) {
+  require 0 <= low <= high
+  claim change.kept_before(low) <= change.kept_before(high)
+  claim new_before(change.insertions, low) <= new_before(change.insertions, high)
+}
+
+proof fn new_stays_in_its_space(change: Change, index: Int) {
+  require 0 <= index < change.insertions.size
+
+  spec space = change.insertions[index].space()
+  claim change.start_of(space) <= change.place_of_new(index) < change.place_of_old(space)
+
+  prove new_in(change.insertions[..index], space) < new_in(change.insertions, space)
+  if space == 0 { none_before_first(change.insertions) } else { one_more_space(change, space - 1) }
+}
+
+// The harms, which say what those places mean without counting.
+
+// Paragraphs that close up or make room never change their order.
+pub proof fn old_keep_their_order(change: Change, earlier: Position, later: Position) {
+  require earlier < later, not change.strikes(earlier)
+  claim change.place_of_old(earlier) < change.place_of_old(later)
+
+  one_more_space(change, earlier)
+  counts_only_grow(change, earlier + 1, later)
+}
+
+// A new paragraph is after the one that it names and all before that, and before all the others.
+pub proof fn new_falls_between(change: Change, index: Size, position: Position) {
+  require index < change.insertions.size
+  claim if change.insertions[index].after is some(named) and position <= named {
+    change.strikes(position) or change.place_of_old(position) < change.place_of_new(index)
+  } else {
+    change.place_of_new(index) < change.place_of_old(position)
+  }
+
+  new_stays_in_its_space(change, index)
+  space = change.insertions[index].space()
+  if space <= position {
+    counts_only_grow(change, space, position)
+  } else {
+    one_more_space(change, position)
+    counts_only_grow(change, position + 1, space)
+    counts_only_grow(change, position, space - 1)
+  }
+}
+
+// New paragraphs never share a place, and those after the same one stay in the order given.
+pub proof fn new_keep_their_order(change: Change, earlier: Size, later: Size) {
+  require earlier < later < change.insertions.size
+  claim if change.insertions[earlier].space() <= change.insertions[later].space() {
+    change.place_of_new(earlier) < change.place_of_new(later)
+  } else {
+    change.place_of_new(earlier) > change.place_of_new(later)
+  }
+
+  new_stays_in_its_space(change, earlier)
+  new_stays_in_its_space(change, later)
+  one = change.insertions[earlier].space()
+  other = change.insertions[later].space()
+  if one == other {
+    prove new_in(change.insertions[..earlier], one) < new_in(change.insertions[..later], one)
+  } else {
+    counts_only_grow(change, min(one, other), max(one, other))
+    counts_only_grow(change, min(one, other), max(one, other) - 1)
+  }
+}
