@@ -47,6 +47,26 @@ pub spec fn Change.size_after(self, old_size: Int) -> Int {
   @kept_before(old_size) + @insertions.size
 }
 
+spec fn Change.sends(self, from: Position, to: Int) -> Bool {
+  match @fates.get(from) {
+    some(:struck) => false
+    some(:redesignated(stated)) => stated == to
+    none => @place_of_old(from) == to
+  }
+}
+
+// Says that each stated designation is inside the amended section, and nothing else goes there.
+// So it's true of any change that only strikes and inserts.
+pub spec fn Change.redesignations_fit(self, old_size: Size) -> Bool {
+  every from in 0..old_size {
+    if @fates.get(from) is some(:redesignated(to)) {
+      to < @size_after(old_size)
+        and (every other in 0..old_size { other == from or not @sends(other, to) })
+        and every index in 0..@insertions.size { @place_of_new(index) != to }
+    }
+  }
+}
+
 spec fn obeys(destination: Position?, fate: Fate?) -> Bool {
   match fate {
     some(:struck) => destination is none
@@ -59,26 +79,38 @@ spec fn obeys(destination: Position?, fate: Fate?) -> Bool {
 // redesignations may make these collide.
 type Layout { destinations: List<Position?>, arrivals: List<Position>, size: Size }
 
+spec fn Layout.is_for(self, change: Change) -> Bool {
+  @size == change.size_after(@destinations.size)
+    and (every from, destination in @destinations {
+      obeys(destination, change.fates.get(from))
+        and (change.fates.has(from)
+          or (destination is some(to) and to == change.place_of_old(from)))
+    })
+    and @arrivals.size == change.insertions.size
+    and every index, to in @arrivals { to == change.place_of_new(index) }
+}
+
+// Says that every paragraph has a place of its own, inside the section.
+spec fn Layout.is_sound(self) -> Bool {
+  are_distinct(@destinations) and are_below(@destinations, @size) and every index, to in @arrivals {
+    to < @size
+      and (every earlier in 0..index { @arrivals[earlier] != to })
+      and every destination in @destinations { destination != to }
+  }
+}
+
 // Paragraphs close up, or make room, unless the change gives them a designation itself.
 fn lay_out(old_size: Size, change: Change) -> Layout {
   proved require every insertion in change.insertions { insertion.space() <= old_size }
 
-  claim result.destinations.size == old_size and result.size == change.size_after(old_size)
-  claim every from, destination in result.destinations {
-    obeys(destination, change.fates.get(from))
-  }
-
-  claim every from, destination in result.destinations {
-    change.fates.has(from) or (destination is some(to) and to == change.place_of_old(from))
-  }
-
-  claim result.arrivals.size == change.insertions.size
-  claim every index, to in result.arrivals { to == change.place_of_new(index) }
+  claim result.destinations.size == old_size and result.is_for(change)
+  claim result.size == result.destinations.count(to => to is not none) + result.arrivals.size
 
   counts = count_by_space(old_size, change.insertions)
   var destinations = List<Position?>(), starts: List<Position> = [0], size = counts[0]
   proof none_before_first(change.insertions)
   for position in 0..old_size {
+    invariant destinations.count(to => to is not none) == change.kept_before(position)
     invariant size == change.place_of_old(position)
     invariant destinations.size == position and starts.size == position + 1
     invariant every space, start in starts { start == change.start_of(space) }
@@ -222,5 +254,47 @@ pub proof fn new_keep_their_order(change: Change, earlier: Size, later: Size) {
   } else {
     counts_only_grow(change, min(one, other), max(one, other))
     counts_only_grow(change, min(one, other), max(one, other) - 1)
+  }
+}
+
+// Only a stated redesignation can make a gap or a repeat.
+proof fn sound_if_it_fits(change: Change, layout: Layout) {
+  require layout.is_for(change)
+  require every insertion in change.insertions { insertion.space() <= layout.destinations.size }
+  claim layout.is_sound() == change.redesignations_fit(layout.destinations.size)
+
+  old_size = layout.destinations.size
+  all_before_end(change.insertions, old_size)
+  prove every from in 0..old_size { change.fates.has(from) or not change.strikes(from) }
+  prove every from in 0..old_size {
+    if not change.strikes(from) { change.place_of_old(from) < layout.size }
+  } by {
+    old_keep_their_order(change, from, old_size)
+  }
+
+  prove every later in 0..old_size {
+    every earlier in 0..later {
+      if not change.strikes(earlier) { change.place_of_old(earlier) < change.place_of_old(later) }
+    }
+  } by {
+    old_keep_their_order(change, earlier, later)
+  }
+
+  prove every index in 0..change.insertions.size { change.place_of_new(index) < layout.size } by {
+    new_falls_between(change, index, old_size)
+  }
+
+  prove every index in 0..change.insertions.size {
+    every from in 0..old_size {
+      change.strikes(from) or change.place_of_old(from) != change.place_of_new(index)
+    }
+  } by {
+    new_falls_between(change, index, from)
+  }
+
+  prove every later in 0..change.insertions.size {
+    every earlier in 0..later { change.place_of_new(earlier) != change.place_of_new(later) }
+  } by {
+    new_keep_their_order(change, earlier, later)
   }
 }

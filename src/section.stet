@@ -118,11 +118,23 @@ fn Draft.keep(edit self, paragraphs: [Paragraph], destinations: [Position?]) {
 
   claim @revision == old @revision and @places.size == (old @places).size
   claim never fails Refusal.not_found(_, _)
+  claim succeeds == (are_distinct(destinations) and are_below(destinations, @places.size))
+  claim if succeeds {
+    every at, filled in @places {
+      filled is none or any destination in destinations { destination == at }
+    }
+  }
+
+  claim if succeeds { @filled_count() == destinations.count(to => to is not none) }
   claim if succeeds { @has_each_kept(paragraphs, destinations) }
   claim if succeeds { @has_nothing_stale(paragraphs, destinations) }
-  claim if succeeds { are_distinct(destinations) }
 
   for from, paragraph in paragraphs {
+    invariant @filled_count() == destinations[..from].count(to => to is not none)
+    invariant every at, filled in @places {
+      filled is none or any earlier in 0..from { destinations[earlier] == at }
+    }
+
     to = destinations[from] else continue
     designated_in = if to == from { paragraph.designated_in } else { @revision }
     @place(to, Paragraph { prose: paragraph.prose, designated_in })
@@ -133,6 +145,13 @@ fn Draft.insert(edit self, insertions: [Insertion], arrivals: [Position]) {
   require arrivals.size == insertions.size
   claim @has_only_added_to(old self)
   claim never fails Refusal.not_found(_, _)
+  claim succeeds == every index, to in arrivals {
+    to < @places.size
+      and (old @places)[to] is none
+      and every earlier in 0..index { arrivals[earlier] != to }
+  }
+
+  claim if succeeds { @filled_count() == (old self).filled_count() + arrivals.size }
   claim if succeeds {
     every index, to in arrivals {
       to < @places.size
@@ -142,11 +161,18 @@ fn Draft.insert(edit self, insertions: [Insertion], arrivals: [Position]) {
   }
 
   for index, insertion in insertions {
+    invariant @filled_count() == (old self).filled_count() + index
+    invariant every at, filled in @places {
+      filled == (old @places)[at] or any earlier in 0..index { arrivals[earlier] == at }
+    }
+
     @place(arrivals[index], Paragraph { prose: insertion.prose, designated_in: @revision })
   }
 }
 
 fn Draft.finish(take self) -> List<Paragraph> {
+  proved require every filled in @places { filled is not none }
+
   claim result.size == (old @places).size
   claim every at, paragraph in result { (old @places)[at] == paragraph }
 
@@ -158,11 +184,17 @@ fn Draft.finish(take self) -> List<Paragraph> {
   paragraphs
 }
 
-// Says that each paragraph that wasn't struck is at its destination.
+spec fn Draft.filled_count(self) -> Int { @places.count(filled => filled is not none) }
+
+// Says that each paragraph that wasn't struck is at its destination, and as it was if it hasn't
+// moved.
 spec fn Draft.has_each_kept(self, paragraphs: [Paragraph], destinations: [Position?]) -> Bool {
   every from in 0..paragraphs.size {
     if destinations[from] is some(to) {
-      to < @places.size and @places[to] is some(placed) and placed.prose == paragraphs[from].prose
+      to < @places.size
+        and @places[to] is some(placed)
+        and placed.prose == paragraphs[from].prose
+        and (to != from or placed == paragraphs[from])
     }
   }
 }
@@ -195,11 +227,26 @@ spec fn are_distinct(destinations: [Position?]) -> Bool {
   }
 }
 
+spec fn are_below(destinations: [Position?], size: Int) -> Bool {
+  every destination in destinations { destination is not some(to) or to < size }
+}
+
+// Says that the change names only designations that it can still use, and makes no gap or repeat.
+pub spec fn Section.can_take(self, change: Change) -> Bool {
+  change.drafted_against <= @revision < Int.max_value()
+    and (every position: Position {
+      if change.names(position) { @has_held(position, change.drafted_against) }
+    })
+    and change.redesignations_fit(@paragraphs.size)
+}
+
 pub data Amended { section: Section, moves: Moves }
 
 // Returns the section's next revision. Its cross-references, like any others into this section,
 // have still to follow the moves.
 pub fn Section.amended(self, change: Change) -> Amended {
+  claim succeeds == @can_take(change)
+
   // It's refused if it names a designation that's gone, and the refusal gives such a designation.
   claim every position: Position {
     if change.names(position) and not @has_held(position, change.drafted_against) {
@@ -275,6 +322,13 @@ pub fn Section.amended(self, change: Change) -> Amended {
     }
   }
 
+  // Nor is an earlier draft shut out from a paragraph that hasn't moved.
+  claim if succeeds {
+    every from, destination in result.moves.destinations {
+      if destination == from { result.section.paragraphs[from] == @paragraphs[from] }
+    }
+  }
+
   if change.drafted_against > @revision {
     fail Refusal.no_such_revision(@number, change.drafted_against)
   }
@@ -286,6 +340,7 @@ pub fn Section.amended(self, change: Change) -> Amended {
 
   revision = @revision.checked_add(1) else fail Refusal.out_of_revisions(@number)
   layout = lay_out(@paragraphs.size, change)
+  proof sound_if_it_fits(change, layout)
   var draft = Draft { number: @number, revision, places: List.filled(layout.size, none) }
   draft.keep(@paragraphs, layout.destinations)
   draft.insert(change.insertions, layout.arrivals)
