@@ -25,7 +25,18 @@ pub fn position_of(letters: Str) -> Position? {
 }
 
 // Returns a position's designation as it's printed, such as "(c)".
-pub fn label(position: Position) -> Text { "({letters_of(position)})" }
+pub fn label(position: Position) -> Text {
+  claim result.bytes == spelled(position)
+
+  "({letters_of(position)})"
+}
+
+// The designation that a reader expects at a position.
+pub spec fn spelled(position: Int) -> [u8] {
+  claim not result.has('\n')
+
+  "(".bytes + repeated_byte('a' + u8(position.floor_mod(26)), position / 26 + 1) + ")".bytes
+}
 
 pub proof fn position_converts_back(position: Position) {
   claim position_of(letters_of(position)) == position

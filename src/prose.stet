@@ -12,8 +12,11 @@ pub Citation is Shown {
   fn text(self) -> Text { "section {@section}{designation.label(@position)}" }
 }
 
+// Text that can't start a line of its own, which could pass for another paragraph.
+pub type OneLine = Text where not it.has('\n')
+
 pub type Piece =
-  | words(Text)
+  | words(OneLine)
   | reference(Citation)  // [section 2(c)]
   | struck(Citation)     // [section 2(c), struck], with the last designation that it had
 
@@ -117,7 +120,30 @@ pub fn parse(text: Str) -> Prose {
   Prose { pieces }
 }
 
+spec fn Citation.spelled(self) -> [u8] {
+  "section ".bytes + signed_decimal(@section) + designation.spelled(@position)
+}
+
+spec fn Piece.spelled(self) -> [u8] {
+  claim not result.has('\n')
+
+  match self {
+    :words(words) => words.bytes
+    :reference(cited) => "[".bytes + cited.spelled() + "]".bytes
+    :struck(cited) => "[".bytes + cited.spelled() + ", struck]".bytes
+  }
+}
+
+// The text that a reader expects.
+pub spec fn Prose.spelled(self) -> [u8] {
+  claim not result.has('\n')
+
+  @pieces.flat_map(piece => piece.spelled())
+}
+
 pub fn Prose.print_to(self, edit output: Text) {
+  claim output.bytes == (old output).bytes + @spelled()
+
   for piece in @pieces {
     match piece {
       :words(words) => output.add(words)

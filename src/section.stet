@@ -2,11 +2,11 @@
 //
 // A paragraph doesn't store its designation. That's worked out from its position, so a section has
 // no way to hold a gap or a repeat.
-part layout
+part layout, printing
 
 import ./designation { Position }
 import ./fates { Fate, Fates, Run }
-import ./prose { Citation, Moves, Prose, SectionNumber }
+import ./prose { Citation, Moves, OneLine, Prose, SectionNumber }
 
 // Goes up by one with each amendment to a section.
 pub type Revision = Int where it >= 0
@@ -18,7 +18,7 @@ pub data Paragraph {
 
 pub type Section {
   pub readonly number: SectionNumber,
-  pub readonly heading: Text,
+  pub readonly heading: OneLine,
   pub readonly revision: Revision,
   pub readonly paragraphs: List<Paragraph>,
 }
@@ -360,15 +360,4 @@ pub fn Section.follow(edit self, moves: Moves) {
   }
 
   for edit paragraph in @paragraphs { paragraph.prose.follow(moves) }
-}
-
-pub fn Section.printed(self) -> Text {
-  var output = "Section {@number} (revision {@revision}). {@heading}\n"
-  for position, paragraph in @paragraphs {
-    output.add("{designation.label(position)} ")
-    paragraph.prose.print_to(edit output)
-    output.add("\n")
-  }
-
-  output
 }
