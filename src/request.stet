@@ -10,8 +10,15 @@ import ./fates { Fates, Run }
 import ./prose { Malformed, Prose, SectionNumber }
 import ./section { Change, Insertion, Revision }
 
-// `read_amendment` gives at least one change, and no two to the same section.
+// `read_amendment` gives at least one change.
 pub type Amendment { pub readonly changes: List<Change>, revisions: Map<SectionNumber, Revision> }
+  // No two changes are to the same section.
+  claim every index, change in @changes {
+    every earlier in @changes[..index] { earlier.section != change.section }
+  }
+
+  // A section's designations are read in one revision, whether they're amended or cited.
+  claim every change in @changes { @revisions.get(change.section) == change.drafted_against }
 
 // Returns the revision in which this amendment's designations for a section are to be read.
 pub fn Amendment.drafted_against(self, number: SectionNumber) -> Revision {

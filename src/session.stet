@@ -10,10 +10,10 @@ import ./section { Amended, Change, Refusal, Revision, Section }
 type Slot = Int
 
 pub port Sections {
-  printed(slot: Slot) -> Text
-  citers(slot: Slot) -> List<Slot>
-  find(slot: Slot, position: Position, revision: Revision) fails Refusal
-  amended(slot: Slot, change: Change) -> Amended fails Refusal
+  printed(slot: Slot) readonly -> Text
+  citers(slot: Slot) readonly -> List<Slot>
+  find(slot: Slot, position: Position, revision: Revision) readonly fails Refusal
+  amended(slot: Slot, change: Change) readonly -> Amended fails Refusal
   replace(slot: Slot, take section: Section)
   add_citer(slot: Slot, citer: Slot)
   follow(slot: Slot, moves: Moves)
@@ -39,11 +39,20 @@ pub LockedSection is Sections {
 
 // The parts of the bill that no amendment changes, and so need no lock.
 pub type Session { title: List<Text>, slots: Map<SectionNumber, Slot> }
+  claim every number, slot in @slots {
+    every other, its_slot in @slots { other == number or its_slot != slot }
+  }
 
 // Returns a session, and the provider of `Sections` that its methods have to run under.
 pub fn open(introduced: Bill) -> (Session, List<LockedSection>) {
   var slots = Map<SectionNumber, Slot>()
-  for slot, each in introduced.sections { slots[each.number] = slot }
+  for slot, each in introduced.sections {
+    invariant every number, at in slots {
+      0 <= at < slot and introduced.sections[at].number == number
+    }
+
+    slots[each.number] = slot
+  }
 
   var sections = introduced.sections.map(each => LockedSection { section: each })
   for citer, each in introduced.sections {
@@ -91,23 +100,99 @@ fn Session.new_references(self, amendment: Amendment) -> List<NewReference> {
 
 pub data NewRevision { section: SectionNumber, revision: Revision }
 
+spec fn has_written() -> Bool {
+  Sections.replace called or Sections.add_citer called or Sections.follow called
+}
+
+// Says that the call for the change at `index` has given this result.
+spec fn was_tried(index: Int, amended: Amended) -> Bool {
+  0 <= index < Sections.amended.calls.size and Sections.amended.calls[index].result == amended
+}
+
 // The caller has to hold the amended sections, their citers and the newly cited sections.
 fn apply(slots: [Slot], changes: [Change], references: [NewReference]) -> List<NewRevision> {
+  require slots.size == changes.size
+
+  claim if fails { not has_written() }
+
+  // A refusal comes only from a section, and none is passed over.
+  claim fails == (Sections.amended failed _ or Sections.find failed _)
+
+  // Each change is tried on its own section, which is then replaced by the result.
+  claim before Sections.amended(slot, change) {
+    index = Sections.amended.calls.size
+    index < changes.size and slot == slots[index] and change == changes[index] and not has_written()
+  }
+
+  claim before Sections.replace(slot, section) {
+    index = Sections.replace.calls.size
+    index < changes.size
+      and slot == slots[index]
+      and index < Sections.amended.calls.size
+      and Sections.amended.calls[index].result is some(amended)
+      and section == amended.section
+  }
+
+  // Each new reference is checked against the bill as it was, and its section is noted as a citer.
+  claim before Sections.find(_, _, _) { not has_written() }
+  claim if succeeds {
+    every each in references {
+      Sections.find(each.cited, each.position, each.revision) returned _
+        and Sections.add_citer(each.cited, each.citer) called
+    }
+  }
+
+  // Once all of that is done, each amended section's citers are told of its moves, just once.
+  claim before tell_citers(slot, moves) {
+    index = tell_citers.calls.size
+    index < changes.size
+      and slot == slots[index]
+      and index < Sections.amended.calls.size
+      and Sections.amended.calls[index].result is some(amended)
+      and moves == amended.moves
+  }
+
+  claim before Sections.replace(_, _) { tell_citers never called }
+  claim before Sections.add_citer(_, _) { tell_citers never called }
+  claim if succeeds {
+    Sections.replace.calls.size == changes.size and tell_citers.calls.size == changes.size
+  }
+
+  claim never uses Sections.follow except [tell_citers]
+
   // An atomic block undoes nothing, so all that can refuse the amendment comes before any write.
   var results = List<Amended>()
-  for index, change in changes { results.push(Sections.amended(slots[index], change)) }
+  for index, change in changes {
+    invariant results.size == index and Sections.amended.calls.size == index
+    invariant every at, amended in results { was_tried(at, amended) }
+
+    results.push(Sections.amended(slots[index], change))
+  }
+
   for each in references { Sections.find(each.cited, each.position, each.revision) }
 
   // New text cites the designations from before this amendment, so it goes in first, and then
   // follows the moves like any other text.
   for each in references { Sections.add_citer(each.cited, each.citer) }
   for index, amended in results { Sections.replace(slots[index], amended.section) }
-  for index, amended in results {
-    // allow(slow-guard): the keys that are searched are limited by max_held_by_key.
-    for citer in Sections.citers(slots[index]) { Sections.follow(citer, amended.moves) }
-  }
+  for index, amended in results { tell_citers(slots[index], amended.moves) }
 
   results.map(each => NewRevision { section: each.section.number, revision: each.section.revision })
+}
+
+fn tell_citers(slot: Slot, moves: Moves) {
+  claim last Sections.citers(asked) returned listed
+    and asked == slot
+    and Sections.follow.calls.map(call => call.args.slot) == listed
+  claim before Sections.follow(_, told) { told == moves }
+
+  citers = Sections.citers(slot)
+  for index, citer in citers {
+    invariant Sections.follow.calls.map(call => call.args.slot) == citers[..index]
+
+    // allow(slow-guard): the keys that are searched are limited by max_held_by_key.
+    Sections.follow(citer, moves)
+  }
 }
 
 // Each call in an atomic block searches the block's keys. So an amendment that needs more sections
@@ -121,6 +206,25 @@ pub fn Session.amend(
   amendment: Amendment,
   max_held: Size = max_held_by_key,
 ) -> List<NewRevision> {
+  claim if fails { not has_written() }
+
+  // It writes only by one call of `apply`, which is given all of its changes.
+  claim never uses Sections except [Sections.citers, apply]
+  claim apply.calls.size <= 1
+  claim if succeeds { apply returned _ }
+  claim before apply(slots, changes, _) {
+    changes == amendment.changes
+      and slots.size == changes.size
+      and every index, change in changes { @slots.get(change.section) == slots[index] }
+  }
+
+  // No section is replaced twice, which would lose the first change to it.
+  claim before apply(slots, _, _) {
+    every later in 0..slots.size {
+      every earlier in 0..later { slots[earlier] != slots[later] }
+    }
+  }
+
   slots = amendment.changes.map(change => @slot_of(change.section))
   references = @new_references(amendment)
   var held = Set.of(slots + references.map(each => each.cited))
