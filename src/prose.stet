@@ -155,7 +155,14 @@ pub fn Prose.print_to(self, edit output: Text) {
 
 // Returns the paragraphs that this text refers to, apart from struck ones.
 pub fn Prose.citations(self) -> List<Citation> {
+  claim every piece in @pieces { piece is not :reference(cited) or result.has(cited) }
+  claim every cited in result { @pieces.has(:reference(cited)) }
+
   @pieces.filter_map(piece => if piece is :reference(citation) { citation } else { none })
+}
+
+pub spec fn Prose.refers_to(self, number: Int) -> Bool {
+  any piece in @pieces { piece is :reference(cited) and cited.section == number }
 }
 
 // Where an amendment put each of a section's paragraphs. `destinations` is indexed by a paragraph's

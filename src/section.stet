@@ -38,6 +38,15 @@ pub spec fn Change.names(self, position: Position) -> Bool {
   @fates.has(position) or any insertion in @insertions { insertion.after == position }
 }
 
+// Returns the paragraphs that the new text refers to.
+pub fn Change.citations(self) -> List<Citation> {
+  claim every insertion in @insertions {
+    every piece in insertion.prose.pieces { piece is not :reference(cited) or result.has(cited) }
+  }
+
+  @insertions.flat_map(insertion => insertion.prose.citations())
+}
+
 pub type Refusal =
   | no_such_section(SectionNumber)
   | no_such_revision(SectionNumber, Revision)
@@ -73,6 +82,20 @@ pub fn Section.new(
 // Says that the paragraph at `position` has been there, without a break, since `revision`.
 pub spec fn Section.has_held(self, position: Int, revision: Int) -> Bool {
   0 <= position < @paragraphs.size and @paragraphs[position].designated_in <= revision <= @revision
+}
+
+pub spec fn Section.refers_to(self, number: Int) -> Bool {
+  any paragraph in @paragraphs { paragraph.prose.refers_to(number) }
+}
+
+pub fn Section.citations(self) -> List<Citation> {
+  claim every number: SectionNumber {
+    if @refers_to(number) {
+      any cited in result { cited.section == number }
+    }
+  }
+
+  @paragraphs.flat_map(paragraph => paragraph.prose.citations())
 }
 
 // Fails unless the designation still names the paragraph that it named in `revision`.
@@ -310,6 +333,16 @@ pub fn Section.amended(self, change: Change) -> Amended {
     result.section.number == @number and result.section.heading == @heading
   }
 
+  // It refers to no further section, except in the text that's inserted.
+  claim if succeeds {
+    every number: SectionNumber {
+      if result.section.refers_to(number) {
+        @refers_to(number)
+          or any insertion in change.insertions { insertion.prose.refers_to(number) }
+      }
+    }
+  }
+
   // The harm: an earlier draft's designation never comes to mean a different paragraph.
   claim if succeeds { result.section.revision == @revision + 1 }
   claim if succeeds {
@@ -351,12 +384,28 @@ pub fn Section.amended(self, change: Change) -> Amended {
   }
 }
 
+pub spec fn Section.has_followed(self, before: Section, moves: Moves) -> Bool {
+  @number == before.number
+    and @heading == before.heading
+    and @revision == before.revision
+    and @paragraphs.size == before.paragraphs.size
+    and every at, paragraph in @paragraphs {
+      paragraph.designated_in == before.paragraphs[at].designated_in
+        and paragraph.prose.has_followed(before.paragraphs[at].prose, moves)
+    }
+}
+
+// A section that doesn't refer to the amended one is up to date without being told.
+pub proof fn others_need_no_telling(section: Section, moves: Moves) {
+  require not section.refers_to(moves.section)
+  claim section.has_followed(section, moves)
+}
+
 // Updates this section's cross-references into the section that was amended.
 pub fn Section.follow(edit self, moves: Moves) {
-  claim @revision == old @revision and @paragraphs.size == (old @paragraphs).size
-  claim every at, paragraph in @paragraphs {
-    paragraph.designated_in == (old @paragraphs)[at].designated_in
-      and paragraph.prose.has_followed((old @paragraphs)[at].prose, moves)
+  claim @has_followed(old self, moves)
+  claim every number: SectionNumber {
+    if @refers_to(number) { (old self).refers_to(number) }
   }
 
   for edit paragraph in @paragraphs { paragraph.prose.follow(moves) }

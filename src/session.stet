@@ -22,19 +22,54 @@ pub port Sections {
 // `citers` has every section that refers to this one. It never shrinks, so it may also have some
 // that no longer do, which only costs an amendment their locks.
 pub locked type LockedSection { section: Section, citers: Set<Slot> = Set() }
+  claim every method {
+    every citer in old @citers { @citers.has(citer) }
+  }
 
 pub LockedSection is Sections {
-  fn printed(self, _slot: Slot) -> Text { @section.printed() }
-  fn citers(self, _slot: Slot) -> List<Slot> { @citers.keys() }
+  fn printed(self, _slot: Slot) -> Text {
+    claim @section.is_shown_by(result.bytes)
+
+    @section.printed()
+  }
+
+  fn citers(self, _slot: Slot) -> List<Slot> {
+    claim every citer in @citers { result.count_of(citer) == 1 }
+    claim every citer in result { @citers.has(citer) }
+
+    @citers.keys()
+  }
 
   fn find(self, _slot: Slot, position: Position, revision: Revision) {
+    claim succeeds == @section.has_held(position, revision)
+
     @section.find(position, revision)
   }
 
-  fn amended(self, _slot: Slot, change: Change) -> Amended { @section.amended(change) }
-  fn replace(edit self, _slot: Slot, take section: Section) { @section = section }
-  fn add_citer(edit self, _slot: Slot, citer: Slot) { @citers.add(citer) }
-  fn follow(edit self, _slot: Slot, moves: Moves) { @section.follow(moves) }
+  fn amended(self, _slot: Slot, change: Change) -> Amended {
+    claim succeeds == @section.can_take(change)
+    claim if succeeds { result == @section.amended(change) }
+
+    @section.amended(change)
+  }
+
+  fn replace(edit self, _slot: Slot, take section: Section) {
+    claim @section == old section
+
+    @section = section
+  }
+
+  fn add_citer(edit self, _slot: Slot, citer: Slot) {
+    claim @citers.has(citer) and @section == old @section
+
+    @citers.add(citer)
+  }
+
+  fn follow(edit self, _slot: Slot, moves: Moves) {
+    claim @section.has_followed(old @section, moves)
+
+    @section.follow(moves)
+  }
 }
 
 // The parts of the bill that no amendment changes, and so need no lock.
@@ -45,6 +80,18 @@ pub type Session { title: List<Text>, slots: Map<SectionNumber, Slot> }
 
 // Returns a session, and the provider of `Sections` that its methods have to run under.
 pub fn open(introduced: Bill) -> (Session, List<LockedSection>) {
+  claim result.1.map(each => each.section) == introduced.sections
+  claim every number, slot in result.0.slots {
+    0 <= slot < introduced.sections.size and introduced.sections[slot].number == number
+  }
+
+  // Each section starts out knowing every section that refers to it.
+  claim every citer, each in introduced.sections {
+    every number, slot in result.0.slots {
+      if each.refers_to(number) { result.1[slot].citers.has(citer) }
+    }
+  }
+
   var slots = Map<SectionNumber, Slot>()
   for slot, each in introduced.sections {
     invariant every number, at in slots {
@@ -56,14 +103,39 @@ pub fn open(introduced: Bill) -> (Session, List<LockedSection>) {
 
   var sections = introduced.sections.map(each => LockedSection { section: each })
   for citer, each in introduced.sections {
-    for paragraph in each.paragraphs {
-      for citation in paragraph.prose.citations() {
-        sections[slots[citation.section]].citers.add(citer)
+    invariant sections.size == introduced.sections.size
+    invariant every at, locked in sections { locked.section == introduced.sections[at] }
+    invariant every earlier in 0..citer {
+      every number, slot in slots {
+        if introduced.sections[earlier].refers_to(number) { sections[slot].citers.has(earlier) }
       }
     }
+
+    note_citer(edit sections, slots, citer, each.citations())
   }
 
   (Session { title: introduced.title, slots }, sections)
+}
+
+fn note_citer(
+  edit sections: List<LockedSection>,
+  slots: Map<SectionNumber, Slot>,
+  citer: Slot,
+  citations: [Citation],
+) {
+  claim sections.size == (old sections).size
+  claim every at, locked in sections {
+    locked.section == (old sections)[at].section
+      and every known in (old sections)[at].citers { locked.citers.has(known) }
+  }
+
+  claim every cited in citations {
+    slots.get(cited.section) is some(slot)
+      and 0 <= slot < sections.size
+      and sections[slot].citers.has(citer)
+  }
+
+  for cited in citations { sections[slots[cited.section]].citers.add(citer) }
 }
 
 fn Session.slot_of(self, number: SectionNumber) -> Slot {
@@ -82,10 +154,52 @@ pub fn Session.fetch_bill(self) -> Text {
 // A cross-reference in the text that an amendment inserts.
 type NewReference { citer: Slot, cited: Slot, position: Position, revision: Revision }
 
+// Says that each of the change's new cross-references is in the list.
+spec fn Session.lists(
+  self,
+  references: [NewReference],
+  amendment: Amendment,
+  change: Change,
+) -> Bool {
+  every insertion in change.insertions {
+    every piece in insertion.prose.pieces {
+      piece is not :reference(cited) or @lists_one(references, amendment, change, cited)
+    }
+  }
+}
+
+spec fn Session.lists_one(
+  self,
+  references: [NewReference],
+  amendment: Amendment,
+  change: Change,
+  cited: Citation,
+) -> Bool {
+  any each in references {
+    @slots.get(change.section) == each.citer
+      and @slots.get(cited.section) == each.cited
+      and each.position == cited.position
+      and each.revision == amendment.drafted_against(cited.section)
+  }
+}
+
 fn Session.new_references(self, amendment: Amendment) -> List<NewReference> {
+  claim if succeeds {
+    every change in amendment.changes { @lists(result, amendment, change) }
+  }
+
   var references = List<NewReference>()
-  for change in amendment.changes {
-    for citation in change.insertions.flat_map(insertion => insertion.prose.citations()) {
+  for index, change in amendment.changes {
+    invariant every earlier in amendment.changes[..index] { @lists(references, amendment, earlier) }
+
+    citations = change.citations()
+    for at, citation in citations {
+      invariant every earlier in amendment.changes[..index] {
+        @lists(references, amendment, earlier)
+      }
+
+      invariant every cited in citations[..at] { @lists_one(references, amendment, change, cited) }
+
       references.push(NewReference {
         citer: @slot_of(change.section),
         cited: @slot_of(citation.section),
@@ -216,6 +330,10 @@ pub fn Session.amend(
     changes == amendment.changes
       and slots.size == changes.size
       and every index, change in changes { @slots.get(change.section) == slots[index] }
+  }
+
+  claim before apply(_, _, references) {
+    every change in amendment.changes { @lists(references, amendment, change) }
   }
 
   // No section is replaced twice, which would lose the first change to it.
