@@ -10,7 +10,7 @@ pub type Fate = struck | redesignated(Position)
 pub data Run { first: Position, last: Position } where first <= last
 
 pub fn Run.size(self) -> Int { @last - @first + 1 }
-pub fn Run.has(self, position: Int) -> Bool { @first <= position <= @last }
+fn Run.has(self, position: Int) -> Bool { @first <= position <= @last }
 
 // Redesignates one run as another. If `to` is none, the run is struck.
 pub data Order { run: Run, to: Run? } where to is not some(new) or new.size() == run.size()
@@ -43,7 +43,7 @@ pub fn Fates.add(edit self, run: Run, to: Run?) {
 }
 
 pub spec fn Fates.has(self, position: Int) -> Bool {
-  any order in @orders { order.run.has(position) }
+  any order in @orders { order.run.first <= position <= order.run.last }
 }
 
 pub fn Fates.get(self, position: Position) -> Fate? {

@@ -6,6 +6,9 @@ import ./bill { Bill }
 import ./session { Sections }
 import ./worker
 
+// There's no way to change a section but by an amendment, so the claims about those cover them all.
+claim never uses Sections except [Sections.printed, session.Session.amend]
+
 // Applies many committees' amendments to a bill at once, while readers fetch it.
 data Options {
   bill: cli.File,                  // the bill as introduced

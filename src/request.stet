@@ -22,6 +22,8 @@ pub type Amendment { pub readonly changes: List<Change>, revisions: Map<SectionN
 
 // Returns the revision in which this amendment's designations for a section are to be read.
 pub fn Amendment.drafted_against(self, number: SectionNumber) -> Revision {
+  claim every change in @changes { change.section != number or result == change.drafted_against }
+
   @revisions.get(number) else 0
 }
 

@@ -75,6 +75,10 @@ pub fn Section.new(
   revision: Revision,
   texts: [Prose],
 ) -> Section {
+  claim result.number == number and result.revision == revision
+  claim result.paragraphs.map(paragraph => paragraph.prose) == texts
+  claim every paragraph in result.paragraphs { paragraph.designated_in == revision }
+
   paragraphs = texts.map(prose => Paragraph { prose, designated_in: revision })
   Section { number, heading, revision, paragraphs }
 }
@@ -118,7 +122,7 @@ fn Section.find_run(self, run: Run, revision: Revision) {
   claim if fails {
     fails Refusal.not_found(cited, _)
       and cited.section == @number
-      and run.has(cited.position)
+      and run.first <= cited.position <= run.last
       and not @has_held(cited.position, revision)
   }
 

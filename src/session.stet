@@ -139,10 +139,17 @@ fn note_citer(
 }
 
 fn Session.slot_of(self, number: SectionNumber) -> Slot {
+  claim if succeeds { @slots.get(number) == result } else { not @slots.has(number) }
+
   @slots.get(number) else fail Refusal.no_such_section(number)
 }
 
 pub fn Session.fetch_section(self, number: SectionNumber) -> Text {
+  claim fails == not @slots.has(number)
+  claim if succeeds {
+    any Sections.printed(slot) returned text { @slots.get(number) == slot and text == result }
+  }
+
   Sections.printed(@slot_of(number))
 }
 
