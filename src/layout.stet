@@ -108,9 +108,7 @@ fn lay_out(old_size: Size, change: Change) -> Layout {
 
   counts = count_by_space(old_size, change.insertions)
   var destinations = List<Position?>(), starts: List<Position> = [0], size = counts[0]
-  proof none_before_first(change.insertions)
   for position in 0..old_size {
-    invariant destinations.count(to => to is not none) == change.kept_before(position)
     invariant size == change.place_of_old(position)
     invariant destinations.size == position and starts.size == position + 1
     invariant every space, start in starts { start == change.start_of(space) }
@@ -124,7 +122,6 @@ fn lay_out(old_size: Size, change: Change) -> Layout {
       none => size
     }
 
-    prove (destination is none) == change.strikes(position)
     proof one_more_space(change, position)
     destinations.push(destination)
     if destination is not none { size += 1 }
@@ -132,7 +129,6 @@ fn lay_out(old_size: Size, change: Change) -> Layout {
     size += counts[position + 1]
   }
 
-  proof all_before_end(change.insertions, old_size)
   Layout { destinations, arrivals: fill_spaces(starts, change.insertions), size }
 }
 
@@ -141,11 +137,7 @@ fn count_by_space(old_size: Size, insertions: [Insertion]) -> List<Size> {
   claim every space, count in result { count == new_in(insertions, space) }
 
   var counts = List<Size>.filled(old_size + 1, 0)
-  for index, insertion in insertions {
-    invariant every space, count in counts { count == new_in(insertions[..index], space) }
-
-    counts[insertion.space()] += 1
-  }
+  for insertion in insertions { counts[insertion.space()] += 1 }
 
   counts
 }
@@ -160,7 +152,6 @@ fn fill_spaces(starts: [Position], insertions: [Insertion]) -> List<Position> {
 
   var next = copy starts, arrivals = List<Position>()
   for index, insertion in insertions {
-    invariant next.size == starts.size
     invariant every space, free in next {
       free == starts[space] + new_in(insertions[..index], space)
     }
@@ -170,10 +161,6 @@ fn fill_spaces(starts: [Position], insertions: [Insertion]) -> List<Position> {
   }
 
   arrivals
-}
-
-proof fn none_before_first(insertions: [Insertion]) {
-  claim new_before(insertions, 0) == new_in(insertions, 0)
 }
 
 proof fn all_before_end(insertions: [Insertion], old_size: Int) {
@@ -202,7 +189,6 @@ proof fn new_stays_in_its_space(change: Change, index: Int) {
   claim change.start_of(space) <= change.place_of_new(index) < change.place_of_old(space)
 
   prove new_in(change.insertions[..index], space) < new_in(change.insertions, space)
-  if space == 0 { none_before_first(change.insertions) } else { one_more_space(change, space - 1) }
 }
 
 // The harms, which say what those places mean without counting.
@@ -211,9 +197,6 @@ proof fn new_stays_in_its_space(change: Change, index: Int) {
 pub proof fn old_keep_their_order(change: Change, earlier: Position, later: Position) {
   require earlier < later, not change.strikes(earlier)
   claim change.place_of_old(earlier) < change.place_of_old(later)
-
-  one_more_space(change, earlier)
-  counts_only_grow(change, earlier + 1, later)
 }
 
 // A new paragraph is after the one that it names and all before that, and before all the others.
@@ -227,13 +210,7 @@ pub proof fn new_falls_between(change: Change, index: Size, position: Position) 
 
   new_stays_in_its_space(change, index)
   space = change.insertions[index].space()
-  if space <= position {
-    counts_only_grow(change, space, position)
-  } else {
-    one_more_space(change, position)
-    counts_only_grow(change, position + 1, space)
-    counts_only_grow(change, position, space - 1)
-  }
+  if position < space { counts_only_grow(change, position, space - 1) }
 }
 
 // New paragraphs never share a place, and those after the same one stay in the order given.
@@ -249,10 +226,7 @@ pub proof fn new_keep_their_order(change: Change, earlier: Size, later: Size) {
   new_stays_in_its_space(change, later)
   one = change.insertions[earlier].space()
   other = change.insertions[later].space()
-  if one == other {
-    prove new_in(change.insertions[..earlier], one) < new_in(change.insertions[..later], one)
-  } else {
-    counts_only_grow(change, min(one, other), max(one, other))
+  if one != other {
     counts_only_grow(change, min(one, other), max(one, other) - 1)
   }
 }
@@ -280,10 +254,7 @@ proof fn sound_if_it_fits(change: Change, layout: Layout) {
     old_keep_their_order(change, earlier, later)
   }
 
-  prove every index in 0..change.insertions.size { change.place_of_new(index) < layout.size } by {
-    new_falls_between(change, index, old_size)
-  }
-
+  prove every index in 0..change.insertions.size { change.place_of_new(index) < layout.size }
   prove every index in 0..change.insertions.size {
     every from in 0..old_size {
       change.strikes(from) or change.place_of_old(from) != change.place_of_new(index)

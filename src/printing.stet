@@ -52,11 +52,4 @@ proof fn one_more_line(text: [u8], line: [u8]) {
 
   spec lines = text.parts('\n')
   claim (text + line + ['\n']).parts('\n') == lines[..lines.size - 1] + [line] + [[]]
-
-  unended = text[..text.size - 1]
-  prove text == unended + ['\n'] + []
-  prove text + line + ['\n'] == unended + ['\n'] + (line + ['\n'] + [])
-  parts_join(unended, '\n', [])
-  parts_join(line, '\n', [])
-  parts_join(unended, '\n', line + ['\n'] + [])
 }

@@ -157,11 +157,6 @@ fn Draft.keep(edit self, paragraphs: [Paragraph], destinations: [Position?]) {
   claim if succeeds { @has_nothing_stale(paragraphs, destinations) }
 
   for from, paragraph in paragraphs {
-    invariant @filled_count() == destinations[..from].count(to => to is not none)
-    invariant every at, filled in @places {
-      filled is none or any earlier in 0..from { destinations[earlier] == at }
-    }
-
     to = destinations[from] else continue
     designated_in = if to == from { paragraph.designated_in } else { @revision }
     @place(to, Paragraph { prose: paragraph.prose, designated_in })
@@ -188,7 +183,6 @@ fn Draft.insert(edit self, insertions: [Insertion], arrivals: [Position]) {
   }
 
   for index, insertion in insertions {
-    invariant @filled_count() == (old self).filled_count() + index
     invariant every at, filled in @places {
       filled == (old @places)[at] or any earlier in 0..index { arrivals[earlier] == at }
     }

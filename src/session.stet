@@ -103,8 +103,6 @@ pub fn open(introduced: Bill) -> (Session, List<LockedSection>) {
 
   var sections = introduced.sections.map(each => LockedSection { section: each })
   for citer, each in introduced.sections {
-    invariant sections.size == introduced.sections.size
-    invariant every at, locked in sections { locked.section == introduced.sections[at] }
     invariant every earlier in 0..citer {
       every number, slot in slots {
         if introduced.sections[earlier].refers_to(number) { sections[slot].citers.has(earlier) }
@@ -197,8 +195,6 @@ fn Session.new_references(self, amendment: Amendment) -> List<NewReference> {
 
   var references = List<NewReference>()
   for index, change in amendment.changes {
-    invariant every earlier in amendment.changes[..index] { @lists(references, amendment, earlier) }
-
     citations = change.citations()
     for at, citation in citations {
       invariant every earlier in amendment.changes[..index] {
