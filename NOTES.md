@@ -8,6 +8,10 @@
   reference is marked as struck in the same step. The other choice was to refuse the strike.
 - **What comes after (aa)?** We use (bb), (cc) … (zz), (aaa), as United States bills do, and not
   (ab) as a spreadsheet does.
+- **Should a line or a section have a greatest size?** The spec gives none, so we set none. But a
+  designation gains a letter every 26 paragraphs, so a section of n paragraphs takes about n² / 52
+  bytes to print. A 1 MB line can insert 50,000 paragraphs, which print as 48 MB, and a 20 MB line
+  would need 19 GB. If committees aren't trusted, there should be a limit.
 
 ## Rules that must always hold
 1. In every section that I read, designations run from (a) with no gap and no repeat.

@@ -43,23 +43,49 @@ the bill as introduced. If a paragraph that you name has been struck or redesign
 the amendment is refused with that designation. Fetch the section, and draft it again.
 
 ## What's proved, and what's tested
-Proved, for every call that returns:
+The proofs are about calls that return. They start from a bill or an amendment that has been read,
+and end with a section's printed text.
+
+Proved of designations:
 - A position's letters convert back to that position, and no position has a second spelling.
-- A change to a section is refused if it strikes, redesignates or inserts after a designation that's
-  gone, and a "can't find" refusal gives one such designation.
-- A change never lets an earlier revision's designation pass to a different paragraph.
-- A change keeps the text of each paragraph that it doesn't strike, in a place of its own, and obeys
-  each redesignation that it states.
+- A printed section is its heading and then one line for each paragraph, designated in order from
+  (a) with no gap and no repeat. Each cross-reference is printed with the designation that it holds.
+
+Proved of a change to one section:
+- It's refused if it strikes, redesignates or inserts after a designation that's gone, and a "can't
+  find" refusal gives one such designation.
+- Otherwise it's accepted, unless it's against a revision that's still to come, its redesignations
+  would make a gap or a repeat, or the revision number can't go any higher.
+- It never lets an earlier revision's designation pass to a different paragraph, and a paragraph
+  that it doesn't move stays open to earlier drafts.
+- It keeps the text of each paragraph that it doesn't strike, in a place of its own, and obeys each
+  redesignation that it states. The paragraphs that it doesn't redesignate keep their order.
+- Each new paragraph arrives once, at the place named and in the order given, and nothing else is
+  added.
+
+Proved of an amendment across sections:
+- A refused amendment writes to no section. An accepted one replaces each section that it amends,
+  once, and has first checked each cross-reference in its new text.
+- Each section has a list of those that refer to it. The list starts complete, never shrinks, and
+  gains each section that inserts a reference to it. No section comes to refer to it another way.
+- Once the new text is in, each section on an amended section's list is told of its moves, once.
 - When a section is told how another's paragraphs moved, each of its references to them follows its
   paragraph or is marked as struck, and its other text stays as it was.
 
-A section can't hold a gap or a repeat, since its designations are worked out from its paragraphs'
-order when it's printed.
+Those four are proved one by one, of the calls that an amendment makes and of what a section does
+with each call. That they add up to right references in the whole bill, after any series of
+amendments, is only tested.
+
+Checked at run time, where only a bug could fail the check, and would end the session:
+- An amendment touches only the sections whose locks it holds.
+- A cross-reference that follows its paragraph names one that the section had.
+- A heading or a paragraph has no line break, which the proof about printing relies on.
 
 Only tested:
-- Reading and printing bills and requests, and the command itself.
-- That a sound amendment is accepted, where new paragraphs go, and that the rest keep their order.
-- That every section which refers to an amended one is updated in the same step, and that a refused
-  amendment changes nothing.
-- That concurrent answers match some order of the calls. That's checked against a plain model in
-  simulation, and test/stress.py checks what readers get on real threads.
+- Reading bills and requests. That includes telling a cross-reference from other text, rejecting its
+  other spellings, and refusing a very long run without using up memory.
+- Joining sections into a whole bill, the wording and indenting of answers, and the command itself.
+- That a whole amendment is accepted if each of its changes and new cross-references is sound.
+- That an amendment and its cross-references change in one step, and that concurrent answers match
+  some order of the calls. That's checked against a plain model in simulation, and test/stress.py
+  checks what readers get on real threads.
