@@ -44,9 +44,19 @@ test "new paragraphs go where they're told, in the order given" {
   expect section_of("A B C D").amended(inserts).section.words() == "W A B X Y Z D"
 }
 
-test "a new paragraph doesn't travel with a redesignated one" {
+test "a new paragraph isn't put after one that takes the named paragraph's place" {
+  start = section_of("A B C D")
   traded = change(redesignate: [("a", "d"), ("c", "a")], insert: [(at("a"), "X")])
-  expect section_of("A B C").amended(traded).section.words() == "C X B A"
+  expect start.amended(traded) fails Refusal(_)
+
+  // "B D X C" would have X after neither the old (c) nor the new one.
+  shuffled = change(strike: "a", redesignate: [("c", "d"), ("d", "b")], insert: [(at("c"), "X")])
+  expect start.amended(shuffled) fails Refusal(_)
+}
+
+test "a new paragraph can follow one whose redesignation only closes up" {
+  closed = change(strike: "a", redesignate: [("b", "a"), ("c", "c")], insert: [(at("b"), "X")])
+  expect section_of("A B C").amended(closed).section.words() == "B X C"
 }
 
 test "a section can be emptied and filled again" {
