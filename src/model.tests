@@ -164,6 +164,18 @@ fn Model.objections(self, clause: Clause) -> List<Text> {
     }
   }
 
+  // Reading back from a new paragraph, the first old one has to be the one that it names.
+  before = @names(section)
+  names = placed.sorted().map(pair => copy pair.1)
+  for new in clause.inserts {
+    after = new.after else continue
+    at = names.find(new.name) else panic("every new paragraph is placed")
+    previous = names[..at].last_where(name => before.has(name))
+    if names.has(before[after]) and previous != before[after] {
+      objections.push("can't insert after section {section}{label(after)} while reordering it")
+    }
+  }
+
   objections + clause.inserts.flat_map(new => new.cites).flat_map(cite => @objections_to(cite))
 }
 

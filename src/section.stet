@@ -321,6 +321,17 @@ pub fn Section.amended(self, change: Change) -> Amended {
     }
   }
 
+  // The harm: wherever the named paragraph ends up, only earlier insertions after it come between
+  // it and the new one.
+  claim if succeeds {
+    every index, insertion in change.insertions {
+      if insertion.after is some(named) and result.moves.destinations[named] is some(to) {
+        between = change.insertions[..index].count(earlier => earlier.after == named)
+        change.place_of_new(index) == to + between + 1
+      }
+    }
+  }
+
   claim if succeeds {
     every from, destination in result.moves.destinations {
       change.fates.has(from) or (destination is some(to) and to == change.place_of_old(from))
