@@ -6,6 +6,9 @@
   paragraph to (c). It's refused even if the paragraph has since gone back to (d).
 - **What becomes of a cross-reference to a struck paragraph?** The strike is applied, and the
   reference is marked as struck in the same step. The other choice was to refuse the strike.
+- **May one amendment reorder a paragraph and insert after it?** We refuse it, so that takes two
+  amendments. A redesignation that only closes up or makes room is fine. The other choice was to have
+  the new paragraph travel with it, which would move paragraphs that the amendment doesn't name.
 - **What comes after (aa)?** We use (bb), (cc) … (zz), (aaa), as United States bills do, and not
   (ab) as a spreadsheet does.
 - **Should a line or a section have a greatest size?** The spec gives none, so we set none. But a
@@ -31,8 +34,7 @@
 - A stated redesignation moves just the paragraphs that it names. The others go where closing up
   puts them, and if that makes a gap or a repeat, the amendment is refused. To swap two paragraphs,
   redesignate both.
-- New paragraphs after the same one go in the order given. If the amendment also redesignates that
-  one, they go after the place that closing up would have given it, and don't travel with it.
+- New paragraphs after the same one go in the order given.
 - Striking (b) and inserting after (b) in one amendment replaces it. The new (b) is a different
   paragraph, so references to the old one are marked as struck.
 - An amendment has at most one clause for each section, and strikes or redesignates a paragraph at

@@ -34,8 +34,8 @@ since it would go out of date. Other text, such as "section 501(c) of the Code",
     in section 1, insert first "See [section 2(c)]."; citing section 2 revision 3
 
 An amendment is one line, and is applied whole or not at all. Paragraphs close up or make room by
-themselves, so `redesignate` is optional, unless it's to reorder them. Blank lines, and lines that
-begin with `#`, are skipped.
+themselves, so `redesignate` is optional, unless it's to reorder them. An amendment can't insert
+after a paragraph that it reorders. Blank lines, and lines that begin with `#`, are skipped.
 
 Each amendment to a section gives it a new *revision*, which is printed in its heading. Give the
 revision that you drafted against, for each section that you amend or cite. If you don't, it's 0,
@@ -55,13 +55,14 @@ Proved of a change to one section:
 - It's refused if it strikes, redesignates or inserts after a designation that's gone, and a "can't
   find" refusal gives one such designation.
 - Otherwise it's accepted, unless it's against a revision that's still to come, its redesignations
-  would make a gap or a repeat, or the revision number can't go any higher.
+  would make a gap or a repeat, it inserts after a paragraph that it reorders, or the revision number
+  can't go any higher.
 - It never lets an earlier revision's designation pass to a different paragraph, and a paragraph
   that it doesn't move stays open to earlier drafts.
 - It keeps the text of each paragraph that it doesn't strike, in a place of its own, and obeys each
   redesignation that it states. The paragraphs that it doesn't redesignate keep their order.
-- Each new paragraph arrives once, at the place named and in the order given, and nothing else is
-  added.
+- Each new paragraph arrives once, in the order given, and nothing else is added. It comes just after
+  the paragraph that it names, or in that one's place if that's struck.
 
 Proved of an amendment across sections:
 - A refused amendment writes to no section. An accepted one replaces each section that it amends,

@@ -67,6 +67,16 @@ pub spec fn Change.redesignations_fit(self, old_size: Size) -> Bool {
   }
 }
 
+// An anchor is a paragraph that an insertion is to follow. Says that any designation that's stated
+// for one is the one that closing up would give it.
+pub spec fn Change.leaves_anchors_in_order(self) -> Bool {
+  every insertion in @insertions {
+    if insertion.after is some(anchor) and @fates.get(anchor) is some(:redesignated(to)) {
+      to == @place_of_old(anchor)
+    }
+  }
+}
+
 spec fn obeys(destination: Position?, fate: Fate?) -> Bool {
   match fate {
     some(:struck) => destination is none
@@ -76,8 +86,13 @@ spec fn obeys(destination: Position?, fate: Fate?) -> Bool {
 }
 
 // `destinations` has a place for each old paragraph, and `arrivals` one for each insertion. Stated
-// redesignations may make these collide.
-type Layout { destinations: List<Position?>, arrivals: List<Position>, size: Size }
+// redesignations may make these collide. `starts` has the place where each space begins.
+type Layout {
+  destinations: List<Position?>,
+  arrivals: List<Position>,
+  starts: List<Position>,
+  size: Size,
+}
 
 spec fn Layout.is_for(self, change: Change) -> Bool {
   @size == change.size_after(@destinations.size)
@@ -86,6 +101,8 @@ spec fn Layout.is_for(self, change: Change) -> Bool {
         and (change.fates.has(from)
           or (destination is some(to) and to == change.place_of_old(from)))
     })
+    and @starts.size == @destinations.size + 1
+    and (every space, start in @starts { start == change.start_of(space) })
     and @arrivals.size == change.insertions.size
     and every index, to in @arrivals { to == change.place_of_new(index) }
 }
@@ -129,7 +146,32 @@ fn lay_out(old_size: Size, change: Change) -> Layout {
     size += counts[position + 1]
   }
 
-  Layout { destinations, arrivals: fill_spaces(starts, change.insertions), size }
+  Layout { destinations, arrivals: fill_spaces(starts, change.insertions), starts, size }
+}
+
+// A space stays behind when the paragraph before it is reordered, so whatever was inserted there
+// would follow a different paragraph.
+fn Layout.check_anchors(self, number: SectionNumber, change: Change) {
+  proved require @is_for(change)
+  proved require every insertion in change.insertions { insertion.space() <= @destinations.size }
+
+  claim never fails Refusal.not_found(_, _)
+  claim succeeds == change.leaves_anchors_in_order()
+  claim if succeeds {
+    every insertion in change.insertions {
+      if insertion.after is some(anchor) and @destinations[anchor] is some(to) {
+        change.start_of(anchor + 1) == to + 1
+      }
+    }
+  }
+
+  for insertion in change.insertions {
+    anchor = insertion.after else continue
+    proof one_more_space(change, anchor)
+    if @destinations[anchor] is some(to) and to + 1 != @starts[insertion.space()] {
+      fail Refusal.would_misplace(Citation { section: number, position: anchor })
+    }
+  }
 }
 
 fn count_by_space(old_size: Size, insertions: [Insertion]) -> List<Size> {

@@ -53,6 +53,7 @@ pub type Refusal =
   | not_found(Citation, Revision)
   | would_repeat(Citation)
   | would_leave_gap(before: Citation)
+  | would_misplace(after: Citation)
   | out_of_revisions(SectionNumber)
 
 pub Refusal is Shown {
@@ -63,6 +64,7 @@ pub Refusal is Shown {
       :not_found(citation, revision) => "can't find {citation} of revision {revision}"
       :would_repeat(citation) => "two paragraphs would be {citation}"
       :would_leave_gap(citation) => "there would be a gap before {citation}"
+      :would_misplace(citation) => "can't insert after {citation} while reordering it"
       :out_of_revisions(number) => "section {number}'s revision number can't go any higher"
     }
   }
@@ -252,13 +254,15 @@ spec fn are_below(destinations: [Position?], size: Int) -> Bool {
   every destination in destinations { destination is not some(to) or to < size }
 }
 
-// Says that the change names only designations that it can still use, and makes no gap or repeat.
+// Says that the change names only designations that it can still use, makes no gap or repeat, and
+// doesn't part a new paragraph from the one that it's to follow.
 pub spec fn Section.can_take(self, change: Change) -> Bool {
   change.drafted_against <= @revision < Int.max_value()
     and (every position: Position {
       if change.names(position) { @has_held(position, change.drafted_against) }
     })
     and change.redesignations_fit(@paragraphs.size)
+    and change.leaves_anchors_in_order()
 }
 
 pub data Amended { section: Section, moves: Moves }
@@ -386,6 +390,7 @@ pub fn Section.amended(self, change: Change) -> Amended {
   var draft = Draft { number: @number, revision, places: List.filled(layout.size, none) }
   draft.keep(@paragraphs, layout.destinations)
   draft.insert(change.insertions, layout.arrivals)
+  layout.check_anchors(@number, change)
 
   Amended {
     section: Section { number: @number, heading: @heading, revision, paragraphs: draft.finish() },

@@ -47,11 +47,11 @@ test "new paragraphs go where they're told, in the order given" {
 test "a new paragraph isn't put after one that takes the named paragraph's place" {
   start = section_of("A B C D")
   traded = change(redesignate: [("a", "d"), ("c", "a")], insert: [(at("a"), "X")])
-  expect start.amended(traded) fails Refusal(_)
+  expect start.amended(traded) fails Refusal.would_misplace(cite("a"))
 
   // "B D X C" would have X after neither the old (c) nor the new one.
   shuffled = change(strike: "a", redesignate: [("c", "d"), ("d", "b")], insert: [(at("c"), "X")])
-  expect start.amended(shuffled) fails Refusal(_)
+  expect start.amended(shuffled) fails Refusal.would_misplace(cite("c"))
 }
 
 test "a new paragraph can follow one whose redesignation only closes up" {
