@@ -89,6 +89,15 @@ test "a bad line is answered, and the stream goes on" with scenarios {
   })
 }
 
+test "an amendment isn't applied in part when its pipe's writer dies" with scenarios {
+  with_tool([], () => {
+    // The committee was writing "in section 2, strike (c) through (f)".
+    ran = run_command("bill - -o final", input: "in section 2, strike (c)")
+    expect read_file("final") == introduced
+    expect ran.exit_code == 1
+  })
+}
+
 test "a fetched bill is indented, apart from its blank lines" with scenarios {
   indented = introduced.lines().map(line => if line.is_empty() { "\n" } else { "  {line}\n" })
   with_tool([("reader", "fetch bill")], () => {
