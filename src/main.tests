@@ -98,6 +98,22 @@ test "an amendment isn't applied in part when its pipe's writer dies" with scena
   })
 }
 
+test "wherever a pipe is cut, just the lines that arrived whole take effect" with scenarios {
+  sent = "\u{feff}in section 2, strike (e) through (f) and insert first \"N\"\r\n"
+    + "in section 2 revision 1, strike (a); in section 1, strike (a)\n"
+  arrived = sent.bytes[..each(0..=sent.size)]
+  whole_lines = if arrived.find_last('\n') is some(at) { arrived[..at + 1] } else { arrived[..0] }
+  with_tool([("whole", whole_lines)], () => {
+    expect run_command("bill whole -o expected").exit_code == 0
+    ran = run_command("bill - -o final", input: arrived)
+    expect read_file("final") == read_file("expected")
+
+    // A byte-order mark alone isn't a request.
+    is_cut = arrived.size > whole_lines.size and arrived != "\u{feff}".bytes
+    expect ran.exit_code == if is_cut { 1 } else { 0 }
+  })
+}
+
 test "a fetched bill is indented, apart from its blank lines" with scenarios {
   indented = introduced.lines().map(line => if line.is_empty() { "\n" } else { "  {line}\n" })
   with_tool([("reader", "fetch bill")], () => {
