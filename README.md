@@ -37,6 +37,8 @@ An amendment is one line, and is applied whole or not at all. Paragraphs close u
 themselves, so `redesignate` is optional, unless it's to reorder them. An amendment can't insert
 after a paragraph that it reorders. Blank lines, and lines that begin with `#`, are skipped.
 
+In a pipe, a request has to end with a newline, since otherwise its writer may have died partway.
+
 Each amendment to a section gives it a new *revision*, which is printed in its heading. Give the
 revision that you drafted against, for each section that you amend or cite. If you don't, it's 0,
 the bill as introduced. If a paragraph that you name has been struck or redesignated since then,

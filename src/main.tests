@@ -92,9 +92,12 @@ test "a bad line is answered, and the stream goes on" with scenarios {
 test "an amendment isn't applied in part when its pipe's writer dies" with scenarios {
   with_tool([], () => {
     // The committee was writing "in section 2, strike (c) through (f)".
-    ran = run_command("bill - -o final", input: "in section 2, strike (c)")
+    expect run_command("bill - -o final", input: "in section 2, strike (c)") == CommandResult {
+      exit_code: 1,
+      stdout: "-:1: not understood: the stream ended in the middle of this line\n",
+    }
+
     expect read_file("final") == introduced
-    expect ran.exit_code == 1
   })
 }
 

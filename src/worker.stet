@@ -8,6 +8,8 @@ import ./request
 import ./section { Refusal }
 import ./session { Session }
 
+const byte_order_mark = "\u{feff}"
+
 // How a session went. Later cases are worse.
 pub type Outcome = all_done | some_refused | unreadable_stream
 
@@ -34,8 +36,26 @@ fn fetched(text: Str) -> Text {
   answer
 }
 
-fn carry_out(bill: Session, line: [u8]) -> Text {
-  text = line.utf8() else fail Malformed { message: "the line isn't UTF-8" }
+type Line { bytes: List<u8>, may_be_cut: Bool }
+
+// A pipe ends the same way whether its writer finished or died, so only a line ending shows that
+// all of a request has arrived. A file's last line needs none.
+fn read_line(edit reader: io.Reader) -> Line? {
+  start = reader.position()
+  bytes = try reader.read_until('\n')
+  has_ending = reader.position() - start > bytes.size
+  Line {
+    bytes: bytes.strip_prefix(byte_order_mark) else bytes,
+    may_be_cut: not has_ending and reader.size() is none,
+  }
+}
+
+fn carry_out(bill: Session, line: Line) -> Text {
+  if line.may_be_cut {
+    fail Malformed { message: "the stream ended in the middle of this line" }
+  }
+
+  text = line.bytes.utf8() else fail Malformed { message: "the line isn't UTF-8" }
   match request.parse(text) {
     :fetch_bill => fetched(bill.fetch_bill())
     :fetch_section(number) => fetched(bill.fetch_section(number))
@@ -46,7 +66,7 @@ fn carry_out(bill: Session, line: [u8]) -> Text {
   }
 }
 
-fn answer(bill: Session, line: [u8]) -> Text {
+fn answer(bill: Session, line: Line) -> Text {
   carry_out(bill, line) catch failure {
     Report.note(:some_refused)
     match failure {
@@ -61,9 +81,9 @@ fn serve_stream(bill: Session, stream: cli.FileOrDash) {
   var reader = io.reader_or_stdin(stream.path()), line_number = 0
 
   // Yielding stops a long file from holding up the other streams on this core.
-  while tasks.yield_now() and reader.read_line() is some(line) {
+  while tasks.yield_now() and read_line(edit reader) is some(line) {
     line_number += 1
-    if line.trim().is_empty() or line.trim().starts_with("#") { continue }
+    if line.bytes.trim().is_empty() or line.bytes.trim().starts_with("#") { continue }
 
     // An answer is one write, so that those of different streams never mix.
     io.write_stdout("{stream.text()}:{line_number}: {answer(bill, line)}\n") catch cause {
