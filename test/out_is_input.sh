@@ -13,4 +13,15 @@ expect_refused() {
   [ "$code" = 2 ] && grep -q 'would overwrite' errors || { echo "not refused: $1"; exit 1; }
 }
 
-expect_refused 'bill - --out requests < requests'
+ln -s requests soft
+ln requests hard
+for out in requests ./requests soft hard; do
+  for input in requests soft hard '- < requests' '- <> requests' '/dev/stdin < requests'; do
+    expect_refused "bill $input --out $out"
+  done
+done
+
+expect_refused '/dev/stdin --out bill < bill'
+
+# Writing to a device, such as a terminal, overwrites nothing that was read from it.
+"$PROGRAM" bill - --out /dev/null < /dev/null
