@@ -22,6 +22,8 @@ Options is cli.Cli {
 
 type Failure = bad_input(Text) | output_lost(Text)
 
+const standard_input: Path = "/dev/stdin"
+
 const exit_refused: u8 = 1
 const exit_bad_input: u8 = 2
 const exit_output_lost: u8 = 3
@@ -33,6 +35,13 @@ fn check_files(options: Options) {
     if options.out is some(out) and io.is_same_file(out.path(), input.path()) {
       fail Failure.bad_input("--out would overwrite {input.text()}")
     }
+  }
+
+  if options.out is some(out)
+      and options.requests.any(stream => stream.file() is none)
+      and io.stat(standard_input)?.kind is some(:file)
+      and io.is_same_file(out.path(), standard_input) {
+    fail Failure.bad_input("--out would overwrite the file on standard input")
   }
 }
 
