@@ -12,4 +12,14 @@ expect_refused() {
   [ "$code" = 2 ] && grep -q 'are the same pipe' errors || { echo "not refused: $1"; exit 1; }
 }
 
-expect_refused 'pipe pipe'
+ln -s pipe link
+for first in - pipe link /dev/stdin; do
+  for second in pipe ./pipe link /dev/stdin /dev/fd/3; do
+    expect_refused "$first /dev/null $second < pipe"
+  done
+done
+
+# Each reader of a file gets all of it.
+echo 'fetch bill' > reader
+"$PROGRAM" bill reader reader > answers
+[ "$(grep -c fetched answers)" = 2 ]
