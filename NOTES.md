@@ -53,3 +53,4 @@
   can't be written, saves nothing. A named pipe's stream ends when its writers close it.
 - If a stream can't be read, the others carry on, and the final bill is printed and not saved. It's
   also printed if saving it fails. `--out` can't be one of the inputs.
+- A pipe can only be given once, by whatever name. A file that's given twice is served twice.

@@ -45,6 +45,21 @@ fn check_files(options: Options) {
   }
 }
 
+// Two readers of one pipe would each get pieces of its lines.
+fn check_pipes(streams: [cli.FileOrDash]) {
+  var names = Map<(Int, Int), Text>()
+  for stream in streams {
+    stat = io.stat(stream.path() else standard_input) else continue
+    if stat.kind is not :pipe | :socket { continue }
+    identity = (stat.device, stat.inode)
+    if names.get(identity) is some(earlier) {
+      fail Failure.bad_input("{earlier} and {stream.text()} are the same pipe")
+    }
+
+    names[identity] = stream.text()
+  }
+}
+
 fn read_bill(file: cli.File) -> Bill {
   bill.parse(io.read_text(file.path())) catch bill.BadBill(e) {
     line = if e.line_number is some(number) { ":{number}" } else { "" }
@@ -64,6 +79,7 @@ fn publish(text: Str, out: cli.File?) {
 fn run(options: Options) -> worker.Outcome {
   introduced = {
     check_files(options)
+    check_pipes(options.requests)
     read_bill(options.bill)
   } catch io.Error(e) {
     fail Failure.bad_input("{e}")
