@@ -67,6 +67,10 @@ test "no line is dropped for being out of place" {
   expect_refused("Section 1.", 1, "expected a heading, such as: Section 2. Definitions")
 }
 
+test "a gap or a repeat can't pass for the title" {
+  expect_refused("Sec. 1. T\n(b) B\n(b) B\nSection 2. U", 2, "a paragraph has to be in a section")
+}
+
 test "a damaged bill is refused, or else reads back as it's printed" (at: u16, new_byte: u8?) {
   var damaged = copy sample.bytes
   index = Int(at) % damaged.size
