@@ -71,6 +71,18 @@ test "a gap or a repeat can't pass for the title" {
   expect_refused("Sec. 1. T\n(b) B\n(b) B\nSection 2. U", 2, "a paragraph has to be in a section")
 }
 
+type NearPosition = Int where 0 <= it < 100
+
+test "no designation can come before the first heading" (position: NearPosition) {
+  line = each("", "  ") + designation.label(position) + each(" Text", "Text", "")
+  expect_refused("A bill\n{line}\nSection 1. T", 2, "a paragraph has to be in a section")
+}
+
+test "a title can have other text in parentheses" {
+  text = each("(as introduced)", "(H.R. 1)", "(2027)", "(a") + "\n\nSection 1 (revision 0). T\n"
+  expect reprinted(text) == text
+}
+
 test "a damaged bill is refused, or else reads back as it's printed" (at: u16, new_byte: u8?) {
   var damaged = copy sample.bytes
   index = Int(at) % damaged.size
