@@ -48,7 +48,8 @@
   designation, in any case or spacing, have to be a cross-reference in its one form. So a bill or an
   amendment with `[Section 2(d)]` or `[ section 2(d)]` is rejected.
 - A bill that starts with a gap, a repeat or a broken cross-reference is rejected. So is a
-  cross-reference in a title or a heading, and any control character but a tab.
+  cross-reference in a title or a heading, a line of the title that begins with a designation, and
+  any control character but a tab.
 - The bill is held in memory until the session ends, so a session that's killed, or whose answers
   can't be written, saves nothing. A named pipe's stream ends when its writers close it.
 - If a stream can't be read, the others carry on, and the final bill is printed and not saved. It's

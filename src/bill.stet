@@ -73,10 +73,15 @@ fn Reading.add_paragraph(edit self, line: Str, line_number: Int) {
   texts.push(text)
 }
 
+fn is_designated(line: Str) -> Bool {
+  (lead, some(_)) = line.cut(')') else return false
+  lead.strip_prefix("(") is some(letters) and designation.position_of(letters) is not none
+}
+
 fn Reading.add_line(edit self, line: Str, line_number: Int) {
   if line.strip_prefix("Section ") is some(rest) {
     @add_heading(rest)
-  } else if @current is none and not line.starts_with("(a)") {
+  } else if @current is none and not is_designated(line) {
     @title.push(fixed_text(line))
   } else {
     @add_paragraph(line, line_number)
