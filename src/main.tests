@@ -29,6 +29,15 @@ test "a bill that nobody amends is printed as it is" with scenarios {
   })
 }
 
+test "the title, empty sections and the order of sections are kept" with scenarios {
+  text = "A bill\n\nSection 9 (revision 0). Reserved\n\nSection 3 (revision 2). Terms\n(a) A\n"
+  with_tool([("titled", text), ("rules", "in section 9, insert first \"N\"\n")], () => {
+    expect run_command("titled") == CommandResult { stdout: text }
+    expect run_command("titled rules -o final").exit_code == 0
+    expect read_file("final") == text.replace("0). Reserved\n", "1). Reserved\n(a) N\n")
+  })
+}
+
 test "a bill that can't be read is reported" with scenarios {
   with_tool([("gap", "Section 1. T\n(b) B\n"), ("empty", "")], () => {
     expect run_command("gap")

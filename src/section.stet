@@ -70,7 +70,7 @@ pub Refusal is Shown {
   }
 }
 
-// Nothing is known of earlier revisions, so no draft against one of those is accepted.
+// Nothing is known of earlier revisions, so no designation from one of those is accepted.
 pub fn Section.new(
   number: SectionNumber,
   heading: Str,

@@ -80,7 +80,9 @@ pub type Session { title: List<Text>, slots: Map<SectionNumber, Slot> }
 
 // Returns a session, and the provider of `Sections` that its methods have to run under.
 pub fn open(introduced: Bill) -> (Session, List<LockedSection>) {
+  claim result.0.title == introduced.title
   claim result.1.map(each => each.section) == introduced.sections
+  claim every each in introduced.sections { result.0.slots.has(each.number) }
   claim every number, slot in result.0.slots {
     0 <= slot < introduced.sections.size and introduced.sections[slot].number == number
   }
