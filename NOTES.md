@@ -6,15 +6,26 @@
   paragraph to (c). It's refused even if the paragraph has since gone back to (d).
 - **What becomes of a cross-reference to a struck paragraph?** The strike is applied, and the
   reference is marked as struck in the same step. The other choice was to refuse the strike.
+- **Which text is a cross-reference?** Only `[section 2(d)]`. "Section 2(d)" with no brackets,
+  `[subsection 2(d)]` and `[paragraph (d)]` are plain text, and go out of date with no warning. The
+  other choice is to update or reject those too, but they may be about another law.
+- **Must an amendment that's been answered as applied outlive a crash?** It doesn't. The bill is
+  held in memory until the session ends, so a session that's killed or interrupted, or whose answers
+  can't be written, saves nothing. A new session from the same bill then gives out the same revision
+  numbers again, so a draft against a lost revision can land on the wrong paragraph, against rule 3.
+  The other choice is to save each amendment before it's answered.
 - **May one amendment reorder a paragraph and insert after it?** We refuse it, so that takes two
-  amendments. A redesignation that only closes up or makes room is fine. The other choice was to have
-  the new paragraph travel with it, which would move paragraphs that the amendment doesn't name.
+  amendments. A redesignation that only closes up or makes room is fine. The other choice was to
+  have the new paragraph travel with it, which would move paragraphs that the amendment doesn't
+  name.
 - **What comes after (aa)?** We use (bb), (cc) … (zz), (aaa), as United States bills do, and not
   (ab) as a spreadsheet does.
 - **Should a line or a section have a greatest size?** The spec gives none, so we set none. But a
   designation gains a letter every 26 paragraphs, so a section of n paragraphs takes about n² / 52
   bytes to print. A 1 MB line can insert 50,000 paragraphs, which print as 48 MB, and a 20 MB line
-  would need 19 GB. If committees aren't trusted, there should be a limit.
+  would need 19 GB. Time can grow as n² too: an amendment to 40,000 sections, which one other
+  section all cites, holds the bill for 5 seconds. If committees aren't trusted, there should be a
+  limit.
 
 ## Rules that must always hold
 1. In every section that I read, designations run from (a) with no gap and no repeat.
@@ -45,13 +56,15 @@
 - Sections are never added, removed or renumbered, and one may be left with no paragraphs. Their
   numbers needn't be consecutive.
 - Brackets that open with "section", "sections", "sec.", "secs." or "§" and then a number or a
-  designation, in any case or spacing, have to be a cross-reference in its one form. So a bill or an
-  amendment with `[Section 2(d)]` or `[ section 2(d)]` is rejected.
+  designation, in any case or spacing, have to be a cross-reference. So a bill or an amendment with
+  `[Section 2(d)]` or `[ section 2(d)]` is rejected. Extra spaces around the number are dropped.
+- A cross-reference that's written as struck is taken at its word, even if that paragraph is still
+  there or its section never was.
 - A bill that starts with a gap, a repeat or a broken cross-reference is rejected. So is a
   cross-reference in a title or a heading, a line of the title that begins with a designation, and
   any control character but a tab.
-- The bill is held in memory until the session ends, so a session that's killed, or whose answers
-  can't be written, saves nothing. A named pipe's stream ends when its writers close it.
+- A named pipe's stream ends when its writers close it. A file is read only as far as it went when
+  the session opened it, so a committee that's still writing has to use a pipe.
 - If a stream can't be read, the others carry on, and the final bill is printed and not saved. It's
   also printed if saving it fails. `--out` can't be one of the inputs.
 - A pipe can only be given once, by whatever name. A file that's given twice is served twice.

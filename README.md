@@ -22,8 +22,10 @@ A bill has an optional title, and then sections with one paragraph on each line,
 [example/bill](example/bill). After (z) come (aa), (bb) and so on.
 
 Write a cross-reference in brackets: `[section 2(d)]`. It follows its paragraph, and becomes
-`[section 2(d), struck]` if that's struck. Another spelling, such as `[Section 2(d)]`, is rejected,
-since it would go out of date. Other text, such as "section 501(c) of the Code", is left alone.
+`[section 2(d), struck]` if that's struck. A near miss, such as `[Section 2(d)]` or `[§ 2(d)]`, is
+rejected, since it would go out of date. Any other text is left alone and never updated. That goes
+for "section 501(c) of the Code", but also for "section 2(d)" with no brackets, `[subsection 2(d)]`
+and `[see section 2(d)]`.
 
 ## Requests
     fetch bill
@@ -57,18 +59,18 @@ Proved of a change to one section:
 - It's refused if it strikes, redesignates or inserts after a designation that's gone, and a "can't
   find" refusal gives one such designation.
 - Otherwise it's accepted, unless it's against a revision that's still to come, its redesignations
-  would make a gap or a repeat, it inserts after a paragraph that it reorders, or the revision number
-  can't go any higher.
+  would make a gap or a repeat, it inserts after a paragraph that it reorders, or the revision
+  number can't go any higher.
 - It never lets an earlier revision's designation pass to a different paragraph, and a paragraph
   that it doesn't move stays open to earlier drafts.
 - It keeps the text of each paragraph that it doesn't strike, in a place of its own, and obeys each
   redesignation that it states. The paragraphs that it doesn't redesignate keep their order.
-- Each new paragraph arrives once, in the order given, and nothing else is added. It comes just after
-  the paragraph that it names, or in that one's place if that's struck.
+- Each new paragraph arrives once, in the order given, and nothing else is added. It comes just
+  after the paragraph that it names, or in that one's place if that's struck.
 
 Proved of an amendment across sections:
 - A refused amendment writes to no section. An accepted one replaces each section that it amends,
-  once, and has first checked each cross-reference in its new text.
+  once, and has first checked each cross-reference in its new text that isn't marked as struck.
 - Each section has a list of those that refer to it. The list starts complete, never shrinks, and
   gains each section that inserts a reference to it. No section comes to refer to it another way.
 - Once the new text is in, each section on an amended section's list is told of its moves, once.
@@ -86,7 +88,10 @@ Checked at run time, where only a bug could fail the check, and would end the se
 
 Only tested:
 - Reading bills and requests. That includes telling a cross-reference from other text, rejecting its
-  other spellings, and refusing a very long run without using up memory.
+  near misses, refusing a line that was cut short, and refusing a very long run without using up
+  memory.
+- Which revision a new cross-reference is checked against, if it's into a section that the amendment
+  doesn't amend.
 - Joining sections into a whole bill, the wording and indenting of answers, and the command itself.
 - That a whole amendment is accepted if each of its changes and new cross-references is sound.
 - That an amendment and its cross-references change in one step, and that concurrent answers match
