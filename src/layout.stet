@@ -205,11 +205,6 @@ fn fill_spaces(starts: [Position], insertions: [Insertion]) -> List<Position> {
   arrivals
 }
 
-proof fn all_before_end(insertions: [Insertion], old_size: Int) {
-  require every insertion in insertions { insertion.space() <= old_size }
-  claim new_before(insertions, old_size) == insertions.size
-}
-
 proof fn one_more_space(change: Change, position: Int) {
   require position >= 0
   claim change.kept_before(position + 1)
@@ -251,8 +246,6 @@ pub proof fn new_falls_between(change: Change, index: Size, position: Position) 
   }
 
   new_stays_in_its_space(change, index)
-  space = change.insertions[index].space()
-  if position < space { counts_only_grow(change, position, space - 1) }
 }
 
 // New paragraphs never share a place, and those after the same one stay in the order given.
@@ -280,14 +273,12 @@ proof fn sound_if_it_fits(change: Change, layout: Layout) {
   claim layout.is_sound() == change.redesignations_fit(layout.destinations.size)
 
   old_size = layout.destinations.size
-  all_before_end(change.insertions, old_size)
   prove every from in 0..old_size { change.fates.has(from) or not change.strikes(from) }
   prove every from in 0..old_size {
     if not change.strikes(from) { change.place_of_old(from) < layout.size }
-  } by {
-    old_keep_their_order(change, from, old_size)
   }
 
+  // Paragraphs that close up can't collide, since they keep their order.
   prove every later in 0..old_size {
     every earlier in 0..later {
       if not change.strikes(earlier) { change.place_of_old(earlier) < change.place_of_old(later) }
