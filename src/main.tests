@@ -198,3 +198,64 @@ test "the session ends if nobody can read its answers" with scenarios {
     expect read_file("final") is none
   })
 }
+
+// The bill in example/.
+const harbors = """
+  A bill to light the harbors.
+
+  Section 1. Duties
+  (a) The keeper shall tend each lamp, as defined in [section 2(d)].
+  (b) The keeper shall sound the horn, as defined in [section 2(c)].
+
+  Section 2. Definitions
+  (a) A "harbor" is a sheltered anchorage.
+  (b) A "keeper" is an officer of a harbor.
+  (c) A "horn" is a fog signal.
+  (d) A "lamp" is a light that can be seen at sea.
+  (e) "Dusk" is half an hour after sunset.
+  (f) "Dawn" is half an hour before sunrise.
+
+  """
+
+test "a designation in brackets isn't accepted and then left to go stale" with scenarios {
+  lines = """
+    in section 1, insert first "Lamps [see section 2(d)]."
+    in section 1, insert first "Subject to [subsection (b)]."
+    in section 1, insert first "As in [2(aa)]."
+    in section 1, insert after (b) "Lamps [sic] [see [section 2(d)]] under section 501(c) of the Code [Reserved (2027)]."
+    in section 2, strike (a)
+
+    """
+
+  expected = """
+    -:1: not understood: a cross-reference has to be written like [section 2(d)]
+    -:2: not understood: a cross-reference has to be written like [section 2(d)]
+    -:3: not understood: a cross-reference has to be written like [section 2(d)]
+    -:4: applied: section 1 revision 1
+    -:5: applied: section 2 revision 1
+    A bill to light the harbors.
+
+    Section 1 (revision 1). Duties
+    (a) The keeper shall tend each lamp, as defined in [section 2(c)].
+    (b) The keeper shall sound the horn, as defined in [section 2(b)].
+    (c) Lamps [sic] [see [section 2(c)]] under section 501(c) of the Code [Reserved (2027)].
+
+    Section 2 (revision 1). Definitions
+    (a) A "keeper" is an officer of a harbor.
+    (b) A "horn" is a fog signal.
+    (c) A "lamp" is a light that can be seen at sea.
+    (d) "Dusk" is half an hour after sunset.
+    (e) "Dawn" is half an hour before sunrise.
+
+    """
+
+  saved = "Section 1. Duties\n(a) Tend the lamp.\n(b) Except as in [paragraph (a)], rest.\n"
+  with_tool([("harbors", harbors), ("saved", saved)], () => {
+    expect run_command("harbors -", input: lines)
+      == CommandResult { exit_code: 1, stdout: expected }
+    expect run_command("saved") == CommandResult {
+      exit_code: 2,
+      stderr: "markup: saved:3: a cross-reference has to be written like [section 2(d)]\n",
+    }
+  })
+}
