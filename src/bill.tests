@@ -90,3 +90,52 @@ test "a damaged bill is refused, or else reads back as it's printed" (at: u16, n
   printed = reprinted(damaged.utf8_lossy()) catch BadBill(_) { return }
   expect reprinted(printed) == printed
 }
+
+// What drawn text is made of. No line of it begins with a designation.
+table Fragment | written: Str     | holds_designation: Bool {
+  open         | "["              | false
+  close        | "]"              | false
+  reference    | "[section 1(a)]" | true
+  letter       | "(d)"            | true
+  doubled      | "(aa)"           | true
+  enclosed     | "(see (b)(1))"   | true
+  look_alikes  | "(2027)(ab)()"   | false
+  unclosed     | "(c "            | false
+  words        | " see 2"         | false
+  line_break   | "\nand "         | false
+}
+
+// Says whether there's a designation after a "[" and before a "]", with no other bracket between.
+fn has_bracketed_designation(fragments: [Fragment]) -> Bool {
+  for at, fragment in fragments {
+    before = fragments[..at].last_where(other => other is :open | :close | :reference)
+    after = fragments[at..].first_where(other => other is :open | :close | :reference)
+    if fragment.holds_designation and before is some(:open) and after is some(:close) {
+      return true
+    }
+  }
+
+  false
+}
+
+fn is_accepted(text: Str) -> Bool {
+  _ = parse(text) catch BadBill(_) { return false }
+  true
+}
+
+test "text is rejected just when a designation in its brackets could go stale" (
+  before: List<Fragment>,
+  inside: List<Fragment>,
+  after: List<Fragment>,
+) {
+  fragments = before + [:open] + inside + [:close] + after
+  lines = "Text " + fragments.map(fragment => copy fragment.written).join("")
+  line = lines.replace("\n", " ")
+  can_be_paragraph = not has_bracketed_designation(fragments)
+  expect is_accepted("Section 1. T\n(a) {line}") == can_be_paragraph
+
+  // Nothing in a heading or a title is ever updated.
+  can_be_fixed = can_be_paragraph and not fragments.has(:reference)
+  expect is_accepted("Section 1. {line}\n(a) A") == can_be_fixed
+  expect is_accepted("{lines}\nSection 1. T\n(a) A") == can_be_fixed
+}
