@@ -6,9 +6,6 @@
   paragraph to (c). It's refused even if the paragraph has since gone back to (d).
 - **What becomes of a cross-reference to a struck paragraph?** The strike is applied, and the
   reference is marked as struck in the same step. The other choice was to refuse the strike.
-- **Which text is a cross-reference?** Only `[section 2(d)]`. "Section 2(d)" with no brackets,
-  `[subsection 2(d)]` and `[paragraph (d)]` are plain text, and go out of date with no warning. The
-  other choice is to update or reject those too, but they may be about another law.
 - **Must an amendment that's been answered as applied outlive a crash?** It doesn't. The bill is
   held in memory until the session ends, so a session that's killed or interrupted, or whose answers
   can't be written, saves nothing. A new session from the same bill then gives out the same revision
@@ -33,7 +30,7 @@
 3. My amendment never lands on a paragraph that I didn't mean. If a designation that it names is
    gone, it's refused, and I'm told which one.
 4. Every cross-reference that I read names the paragraph that it was written about, or says that
-   the paragraph was struck.
+   the paragraph was struck. So does every designation in bracketed text.
 5. An amendment is applied whole or not at all, and no paragraph that it didn't strike is lost.
 6. However many committees and readers work at once, each gets an answer that they could have got
    by taking turns.
@@ -58,6 +55,9 @@
 - Brackets that open with "section", "sections", "sec.", "secs." or "§" and then a number or a
   designation, in any case or spacing, have to be a cross-reference. So a bill or an amendment with
   `[Section 2(d)]` or `[ section 2(d)]` is rejected. Extra spaces around the number are dropped.
+- Bracketed text ends with its paragraph or heading, but may run over several lines of the title.
+  Whatever is spelled like a designation counts as one there, so `[26 U.S.C. 501(c)]` and
+  `[lamp(s)]` are rejected, even in a bill that was saved earlier.
 - A cross-reference that's written as struck is taken at its word, even if that paragraph is still
   there or its section never was.
 - A bill that starts with a gap, a repeat or a broken cross-reference is rejected. So is a

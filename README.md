@@ -22,10 +22,14 @@ A bill has an optional title, and then sections with one paragraph on each line,
 [example/bill](example/bill). After (z) come (aa), (bb) and so on.
 
 Write a cross-reference in brackets: `[section 2(d)]`. It follows its paragraph, and becomes
-`[section 2(d), struck]` if that's struck. A near miss, such as `[Section 2(d)]` or `[§ 2(d)]`, is
-rejected, since it would go out of date. Any other text is left alone and never updated. That goes
-for "section 501(c) of the Code", but also for "section 2(d)" with no brackets, `[subsection 2(d)]`
-and `[see section 2(d)]`.
+`[section 2(d), struck]` if that's struck. Any other designation in brackets is rejected, since it
+would go out of date, as in `[Section 2(d)]`, `[see section 2(d)]` or `[subsection (d)]`. `[sic]`,
+`[Reserved (2027)]` and `[see [section 2(d)]]` are fine.
+
+Text outside brackets may be about another law, so it's left alone and **never updated**. That goes
+for "section 501(c) of the Code", but also for "section 2(d)" with no brackets. Bracketed text runs
+from a `[` to the next `]`, with no other `[` between, so the (c) in `[see (c) and [section 2(d)]]`
+is outside it too.
 
 ## Requests
     fetch bill
@@ -88,8 +92,8 @@ Checked at run time, where only a bug could fail the check, and would end the se
 
 Only tested:
 - Reading bills and requests. That includes telling a cross-reference from other text, rejecting its
-  near misses, refusing a line that was cut short, and refusing a very long run without using up
-  memory.
+  near misses and other designations in brackets, refusing a line that was cut short, and refusing a
+  very long run without using up memory.
 - Which revision a new cross-reference is checked against, if it's into a section that the amendment
   doesn't amend.
 - Joining sections into a whole bill, the wording and indenting of answers, and the command itself.

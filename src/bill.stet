@@ -21,19 +21,31 @@ type OpenSection { heading: Text, revision: Revision, texts: List<Prose> = [] }
 
 type Reading {
   title: List<Text> = [],
+  title_since_bracket: Text = "",  // The end of the title so far, after its last "]".
   sections: Map<SectionNumber, OpenSection> = Map(),
   current: SectionNumber? = none,
   citations: List<(Int, Citation)> = [],  // Each is with its line number.
 }
 
 // Titles and headings are never rewritten, so a cross-reference there would go stale.
+const misplaced_reference = "only a paragraph can have a cross-reference"
+
 fn fixed_text(text: Str) -> Text {
   prose.check_printable(text)
-  if prose.seems_to_refer(text) {
-    fail Malformed { message: "only a paragraph can have a cross-reference" }
+  if prose.seems_to_refer(text) { fail Malformed { message: misplaced_reference } }
+  text.trim()
+}
+
+// A title's brackets may open on one line and close on a later one.
+fn Reading.add_title_line(edit self, line: Str) {
+  @title.push(fixed_text(line))
+  @title_since_bracket.add("{line}\n")
+  (_, some(rest)) = line.cut_last(']') else return
+  if prose.has_bracketed_designation(@title_since_bracket) {
+    fail Malformed { message: misplaced_reference }
   }
 
-  text.trim()
+  @title_since_bracket = "{rest}\n"
 }
 
 // Reads what follows "Section ".
@@ -82,7 +94,7 @@ fn Reading.add_line(edit self, line: Str, line_number: Int) {
   if line.strip_prefix("Section ") is some(rest) {
     @add_heading(rest)
   } else if @current is none and not is_designated(line) {
-    @title.push(fixed_text(line))
+    @add_title_line(line)
   } else {
     @add_paragraph(line, line_number)
   }

@@ -60,6 +60,11 @@ test "a bill can't start with a cross-reference that's spelled another way" {
   )
 }
 
+test "a title is rejected at the line that closes its brackets around a designation" {
+  text = "A bill [sic] [to amend\nparagraph (b)\nof the Act]\nSection 1. T"
+  expect_refused(text, 3, "only a paragraph can have a cross-reference")
+}
+
 test "no line is dropped for being out of place" {
   expect_refused("", none, "the bill has no sections")
   expect_refused("(a) A\nSection 1. T", 1, "a paragraph has to be in a section")

@@ -24,6 +24,13 @@ pub fn position_of(letters: Str) -> Position? {
   (letters.size - 1) * alphabet_size + Int(first - 'a')
 }
 
+// Says whether the text has a designation, in its parentheses, anywhere in it.
+pub fn appears_in(text: Str) -> Bool {
+  (_, some(rest)) = text.cut('(') else return false
+  rest.split('(')
+    .any(part => part.cut(')') is (letters, some(_)) and position_of(letters) is not none)
+}
+
 // Returns a position's designation as it's printed, such as "(c)".
 pub fn label(position: Position) -> Text {
   claim result.bytes == spelled(position)

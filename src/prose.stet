@@ -75,10 +75,18 @@ fn is_filler(char: Char) -> Bool {
   not (unicode.is_letter(char) or char is '0'..='9' | '(' | ']')
 }
 
+// Bracketed text runs from a "[" to the next "]", with no other "[" between.
+pub fn has_bracketed_designation(text: Str) -> Bool {
+  (_, some(rest)) = text.cut('[') else return false
+  rest.split('[').any(part => part.cut(']') is (inside, some(_)) and designation.appears_in(inside))
+}
+
 // Says whether the text has a cross-reference, or anything that could be taken for one.
 pub fn seems_to_refer(text: Str) -> Bool {
   (_, some(rest)) = text.cut('[') else return false
-  text.contains(reference_start) or rest.split('[').any(part => reads_as_citation(part))
+  text.contains(reference_start)
+    or rest.split('[').any(part => reads_as_citation(part))
+    or has_bracketed_designation(text)
 }
 
 // Reads up to the next cross-reference.
@@ -100,8 +108,8 @@ fn read_reference(edit scanner: Scanner) -> Piece {
   fail Malformed { message: "expected ] after the cross-reference to {citation}" }
 }
 
-// Anything that begins like a cross-reference has to be one, since it would otherwise go stale
-// unnoticed.
+// Anything that begins like a cross-reference, or has a designation in brackets, has to be one,
+// since it would otherwise go stale unnoticed.
 pub fn parse(text: Str) -> Prose {
   if text.is_blank() { fail Malformed { message: "the paragraph has no text" } }
   check_printable(text)

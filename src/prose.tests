@@ -29,13 +29,20 @@ test "a cross-reference that's spelled another way is refused, and not left to g
   }
 }
 
+test "a designation in other brackets is refused, whatever law it's about" {
+  text = each("[sectional 2(d)]", "[second 2(d)]", "[26 U.S.C. 501(c)]", "[(d)]", "[a [b (d)] c]")
+  expect parse(text) fails Malformed {
+    message: "a cross-reference has to be written like [section 2(d)]",
+  }
+}
+
 test "other text in brackets is left alone" {
   text = each(
     "[Section repealed]",
     "[Section] 2(d)",
-    "[sectional 2(d)]",
-    "[second 2(d)]",
-    "[26 U.S.C. 501(c)]",
+    "[sectional 2]",
+    "[second 2]",
+    "[Reserved (2027)]",
     "Section 2(d) [",
   )
 
