@@ -2,6 +2,7 @@
 import server/scenarios {
   CommandResult, becomes_true, check_all_or_nothing, read_file, run_command, start_command,
 }
+import ./model
 
 const introduced = """
   Section 1 (revision 0). Duties
@@ -257,5 +258,35 @@ test "a designation in brackets isn't accepted and then left to go stale" with s
       exit_code: 2,
       stderr: "markup: saved:3: a cross-reference has to be written like [section 2(d)]\n",
     }
+  })
+}
+
+test "an amendment can't take a section past 1,000 paragraphs" with scenarios {
+  projects = List.filled_by(999, position => "{model.label(position)} P\n").join("")
+  long = "Section 1. Duties\n(a) A\n(b) B\n\nSection 2. Projects\n{projects}"
+  lines = """
+    in section 1, strike (a); in section 2, insert first "X" and insert first "Y"
+    in section 2, insert first "X"
+    in section 2 revision 1, insert first "Y"
+    in section 2 revision 1, strike (b) and insert first "Y"
+    fetch section 1
+
+    """
+
+  expected = """
+    -:1: refused: section 2 would have more than 1000 paragraphs
+    -:2: applied: section 2 revision 1
+    -:3: refused: section 2 would have more than 1000 paragraphs
+    -:4: applied: section 2 revision 2
+    -:5: fetched
+      Section 1 (revision 0). Duties
+      (a) A
+      (b) B
+
+    """
+
+  with_tool([("long", long)], () => {
+    expect run_command("long - --out final", input: lines)
+      == CommandResult { exit_code: 1, stdout: expected }
   })
 }
