@@ -356,6 +356,9 @@ pub fn Section.amended(self, change: Change) -> Amended {
     }
   }
 
+  // The harm: no series of amendments makes a section so long that printing it uses up the machine.
+  claim if succeeds { result.section.paragraphs.size <= max(1000, @paragraphs.size) }
+
   // The harm: an earlier draft's designation never comes to mean a different paragraph.
   claim if succeeds { result.section.revision == @revision + 1 }
   claim if succeeds {
