@@ -17,12 +17,6 @@
   name.
 - **What comes after (aa)?** We use (bb), (cc) … (zz), (aaa), as United States bills do, and not
   (ab) as a spreadsheet does.
-- **Should a line or a section have a greatest size?** The spec gives none, so we set none. But a
-  designation gains a letter every 26 paragraphs, so a section of n paragraphs takes about n² / 52
-  bytes to print. A 1 MB line can insert 50,000 paragraphs, which print as 48 MB, and a 20 MB line
-  would need 19 GB. Time can grow as n² too: an amendment to 40,000 sections, which one other
-  section all cites, holds the bill for 5 seconds. If committees aren't trusted, there should be a
-  limit.
 
 ## Rules that must always hold
 1. In every section that I read, designations run from (a) with no gap and no repeat.
@@ -50,6 +44,8 @@
 - A section's revision doesn't change when only its cross-references are updated.
 - A saved bill keeps its revision numbers. A session that starts from it refuses designations from
   any earlier revision.
+- A bill may begin with a section of more than 1,000 paragraphs. It can be amended, but can't grow,
+  even back to the size that it had. Nothing else has a limit.
 - Sections are never added, removed or renumbered, and one may be left with no paragraphs. Their
   numbers needn't be consecutive.
 - Brackets that open with "section", "sections", "sec.", "secs." or "§" and then a number or a

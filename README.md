@@ -41,7 +41,8 @@ is outside it too.
 
 An amendment is one line, and is applied whole or not at all. Paragraphs close up or make room by
 themselves, so `redesignate` is optional, unless it's to reorder them. An amendment can't insert
-after a paragraph that it reorders. Blank lines, and lines that begin with `#`, are skipped.
+after a paragraph that it reorders, or leave a section with more than 1,000 paragraphs and more than
+it had. Blank lines, and lines that begin with `#`, are skipped.
 
 In a pipe, a request has to end with a newline, since otherwise its writer may have died partway.
 
@@ -63,8 +64,9 @@ Proved of a change to one section:
 - It's refused if it strikes, redesignates or inserts after a designation that's gone, and a "can't
   find" refusal gives one such designation.
 - Otherwise it's accepted, unless it's against a revision that's still to come, its redesignations
-  would make a gap or a repeat, it inserts after a paragraph that it reorders, or the revision
-  number can't go any higher.
+  would make a gap or a repeat, it inserts after a paragraph that it reorders, it would grow the
+  section past 1,000 paragraphs, or the revision number can't go any higher.
+- It never leaves the section with more than 1,000 paragraphs and more than it had.
 - It never lets an earlier revision's designation pass to a different paragraph, and a paragraph
   that it doesn't move stays open to earlier drafts.
 - It keeps the text of each paragraph that it doesn't strike, in a place of its own, and obeys each

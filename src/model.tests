@@ -76,6 +76,13 @@ pub fn Model.new(start: Start) -> Model {
   model
 }
 
+// Adds paragraphs to the end of a section, as if the bill had begun with them.
+pub fn Model.lengthen(edit self, section: Int, size: Int) {
+  revision = @revision(section)
+  edit names = @history[section][revision]
+  while names.size < size { names.push("L{names.size}") }
+}
+
 pub fn Model.revision(self, section: Int) -> Int { @history[section].size - 1 }
 
 fn Model.names(self, section: Int) -> List<Text> { @history[section][@revision(section)] }
@@ -164,8 +171,12 @@ fn Model.objections(self, clause: Clause) -> List<Text> {
     }
   }
 
-  // Reading back from a new paragraph, the first old one has to be the one that it names.
   before = @names(section)
+  if placed.size > 1000 and placed.size > before.size {
+    objections.push("section {section} would have more than 1000 paragraphs")
+  }
+
+  // Reading back from a new paragraph, the first old one has to be the one that it names.
   names = placed.sorted().map(pair => copy pair.1)
   for new in clause.inserts {
     after = new.after else continue

@@ -11,6 +11,10 @@ import ./prose { Citation, Moves, OneLine, Prose, SectionNumber }
 // Goes up by one with each amendment to a section.
 pub type Revision = Int where it >= 0
 
+// A designation gains a letter every 26 paragraphs, so n of them take about n² / 52 bytes to print.
+// A bill may start with a longer section, which then can't grow.
+const max_paragraphs = 1000
+
 pub data Paragraph {
   prose: Prose,
   designated_in: Revision,  // It has had its present designation ever since this revision.
@@ -54,6 +58,7 @@ pub type Refusal =
   | would_repeat(Citation)
   | would_leave_gap(before: Citation)
   | would_misplace(after: Citation)
+  | too_long(SectionNumber)
   | out_of_revisions(SectionNumber)
 
 pub Refusal is Shown {
@@ -65,6 +70,7 @@ pub Refusal is Shown {
       :would_repeat(citation) => "two paragraphs would be {citation}"
       :would_leave_gap(citation) => "there would be a gap before {citation}"
       :would_misplace(citation) => "can't insert after {citation} while reordering it"
+      :too_long(number) => "section {number} would have more than {max_paragraphs} paragraphs"
       :out_of_revisions(number) => "section {number}'s revision number can't go any higher"
     }
   }
@@ -254,8 +260,9 @@ spec fn are_below(destinations: [Position?], size: Int) -> Bool {
   every destination in destinations { destination is not some(to) or to < size }
 }
 
-// Says that the change names only designations that it can still use, makes no gap or repeat, and
-// doesn't part a new paragraph from the one that it's to follow.
+// Says that the change names only designations that it can still use, makes no gap or repeat,
+// doesn't part a new paragraph from the one that it's to follow, and doesn't grow the section past
+// its limit.
 pub spec fn Section.can_take(self, change: Change) -> Bool {
   change.drafted_against <= @revision < Int.max_value()
     and (every position: Position {
@@ -263,6 +270,7 @@ pub spec fn Section.can_take(self, change: Change) -> Bool {
     })
     and change.redesignations_fit(@paragraphs.size)
     and change.leaves_anchors_in_order()
+    and change.size_after(@paragraphs.size) <= max(1000, @paragraphs.size)
 }
 
 pub data Amended { section: Section, moves: Moves }
@@ -357,7 +365,9 @@ pub fn Section.amended(self, change: Change) -> Amended {
   }
 
   // The harm: no series of amendments makes a section so long that printing it uses up the machine.
-  claim if succeeds { result.section.paragraphs.size <= max(1000, @paragraphs.size) }
+  claim if succeeds {
+    result.section.paragraphs.size <= max(1000, @paragraphs.size)
+  }
 
   // The harm: an earlier draft's designation never comes to mean a different paragraph.
   claim if succeeds { result.section.revision == @revision + 1 }
@@ -389,6 +399,8 @@ pub fn Section.amended(self, change: Change) -> Amended {
 
   revision = @revision.checked_add(1) else fail Refusal.out_of_revisions(@number)
   layout = lay_out(@paragraphs.size, change)
+  if layout.size > max(max_paragraphs, @paragraphs.size) { fail Refusal.too_long(@number) }
+
   proof sound_if_it_fits(change, layout)
   var draft = Draft { number: @number, revision, places: List.filled(layout.size, none) }
   draft.keep(@paragraphs, layout.destinations)

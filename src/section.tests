@@ -100,6 +100,12 @@ test "a draft can't be against a revision that's still to come" {
   expect section_of("A").amended(early) fails Refusal.no_such_revision(2, 1)
 }
 
+test "a section that began too long can shrink, but can't grow back" {
+  shorter = section_of("P ".repeat(1003)).amended(change(strike: "a b", insert: [(none, "X")]))
+  expect shorter.section.paragraphs.size == 1002
+  expect shorter.section.amended(change(insert: [(none, "Y")])) fails Refusal.too_long(2)
+}
+
 test "the highest revision number isn't passed" {
   last = Section.new(2, "Terms", Int.max_value(), [])
   expect last.amended(change(insert: [(none, "X")])) fails Refusal.out_of_revisions(2)

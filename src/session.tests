@@ -230,6 +230,21 @@ test "runs and paragraphs with several references are applied as in the model" {
   expect answers.all(answer => answer.starts_with("applied"))
 }
 
+// Generated bills are far too short to meet the limit.
+test "a section around 1,000 paragraphs grows and shrinks as in the model" {
+  var expected = Model.new(Start {})
+  expected.lengthen(3, each(998, 999, 1000, 1001, 1003))
+  strikes = List.filled_by(each(0, 1), at => Span { first: at, count: 1 })
+  inserts = List.filled_by(each(1, 2), at => Insert { after: none, name: "N{at}", cites: [] })
+  step = Step.amend([Clause { section: 3, revision: 0, strikes, shifts: [], inserts }])
+
+  (session, sections) = open(bill.parse(expected.bill_text()))
+  with Sections = take sections {
+    expect expected.step(step) == [session.perform(step)]
+    expect session.fetch_bill() == expected.bill_text()
+  }
+}
+
 type Record = Call<Step, Text>
 
 fn Session.record(self, step: Step) -> Record {
