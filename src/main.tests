@@ -290,3 +290,23 @@ test "an amendment can't take a section past 1,000 paragraphs" with scenarios {
       == CommandResult { exit_code: 1, stdout: expected }
   })
 }
+
+test "a draft doesn't land on the wrong paragraph after an interruption" with scenarios {
+  with_tool([("harbors", harbors)], () => {
+    first = start_command("harbors - --out final --journal day1")
+    first.type_text("in section 2, strike (c)\n")
+    expect becomes_true(1s, () => first.stdout() == "-:1: applied: section 2 revision 1\n")
+    first.signal(:kill)
+    _ = first.wait_for_exit(1s)
+
+    // The second line was drafted to strike "lamp".
+    lines = "in section 2, strike (f)\nin section 2 revision 1, strike (c)\n"
+    expect run_command("harbors - --out final --journal day1", input: lines) == CommandResult {
+      exit_code: 1,
+      stdout: "-:1: refused: can't find section 2(f) of revision 0\n"
+        + "-:2: applied: section 2 revision 2\n",
+    }
+
+    expect read_file("final") is some(final) and not final.contains("A \"lamp\"")
+  })
+}
