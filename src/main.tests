@@ -1,6 +1,7 @@
 // These tests run the real main on a simulated machine.
 import server/scenarios {
-  CommandResult, becomes_true, check_all_or_nothing, read_file, run_command, start_command,
+  CommandResult, becomes_true, check_all_or_nothing, current_failure, power_loss, read_file,
+  run_command, start_command,
 }
 import ./model
 
@@ -308,5 +309,80 @@ test "a draft doesn't land on the wrong paragraph after an interruption" with sc
     }
 
     expect read_file("final") is some(final) and not final.contains("A \"lamp\"")
+  })
+}
+
+// Puts a paragraph first in both sections. It's long enough for a power cut to tear its record.
+fn insertion_of(name: Str) -> Text {
+  "in section 1, insert first \"{name}\"; in section 2, insert first \"{name} {"x".repeat(600)}\"\n"
+}
+
+// Returns the introduced bill as it is after the insertions of these names, in this order.
+fn bill_after(names: [Text]) -> Text {
+  count = names.size
+  duties = names.reversed()
+    + ["See [section 2{model.label(count + 2)}] and [section 2{model.label(count + 4)}]."]
+  terms = names.reversed().map(name => "{name} {"x".repeat(600)}") + ["A", "B", "C", "D", "E", "F"]
+  "Section 1 (revision {count}). Duties\n{designated(duties)}\n"
+    + "Section 2 (revision {count}). Terms\n{designated(terms)}"
+}
+
+fn designated(texts: [Text]) -> Text {
+  List.filled_by(texts.size, at => "{model.label(at)} {texts[at]}\n").join("")
+}
+
+// Resumes, expects a bill that whole insertions have made, and returns their names in order.
+fn resume() -> List<Text> {
+  ran = run_command("bill --journal log")
+  lines = ran.stdout.lines().filter(line => line.words().count() == 2)
+  names = lines.filter_map(line => line.words().last()).filter(word => word.has(':'))
+  order = names.reversed().map(name => copy name)
+  expect ran == CommandResult { stdout: bill_after(order) }
+  order
+}
+
+// Expects all that a session printed to be true of this order of insertions. Each insertion is
+// named for the line that sent it.
+fn expect_still_so(output: Str, order: [Text]) {
+  for line in output.lines() {
+    if line.cut_text(": applied: ") is (name, some(revisions)) {
+      at = order.find_where(other => other == name) else panic("{name} was lost")
+      expect revisions == "section 1 revision {at + 1}, section 2 revision {at + 1}"
+    }
+
+    if line.ends_with("can't find section 2(z) of revision 1") { expect order.size >= 1 }
+  }
+
+  for fetched in output.replace("\n  ", "\n").split_text("Section 1 (revision ").list()[1..] {
+    revision = fetched.cut(')').0.to_int() else panic("no revision")
+    expect 0 <= revision <= order.size
+    expect "Section 1 (revision {fetched}".starts_with(bill_after(order[..revision]))
+  }
+}
+
+test "whatever fails, all that committees and readers were told is still so" with scenarios {
+  // This is always refused, but its refusal shows whether there's a revision 1.
+  refused = "in section 1, insert first \"R:1\"; in section 2 revision 1, strike (z)\n"
+  files: List<(Str, [u8])> = [
+    ("one", insertion_of("one:1") + insertion_of("one:2")),
+    ("two", insertion_of("two:1") + refused),
+    ("reader", "{refused}fetch bill\nfetch bill\n"),
+    ("late", "fetch bill\n" + insertion_of("late:2")),
+  ]
+
+  with_tool(files, () => {
+    (first, second) = simulate(
+      () => (
+        run_command("bill one two reader --journal log"),
+        run_command("bill late --journal log"),
+      )
+    )
+
+    power_loss()
+    order = resume()
+    expect not order.has("R:1") and Set.of(order).size == order.size
+    expect_still_so(first.stdout, order)
+    expect_still_so(second.stdout, order)
+    if current_failure() is none { expect order.size == 4 }
   })
 }
