@@ -1,9 +1,10 @@
-// markup BILL [REQUESTS...] [--out FILE]
+// markup BILL [REQUESTS...] [--out FILE] [--journal FILE]
 import cli
 import io
 import system
 import ./bill { Bill }
-import ./session { Sections }
+import ./journal
+import ./session { Sections, Session }
 import ./worker
 
 // There's no way to change a section but by an amendment, so the claims about those cover them all.
@@ -14,10 +15,11 @@ data Options {
   bill: cli.File,                  // the bill as introduced
   requests: List<cli.FileOrDash>,  // a file, a named pipe or - for each committee or reader
   out: cli.File?,                  // save the final bill here, and don't print it
+  journal: cli.File?,              // record each amendment here, and carry on from those it has
 } where requests.count(stream => stream.file() is none) <= 1, "- can only be given once"
 
 Options is cli.Cli {
-  bill as "BILL", requests as "REQUESTS", out as "-o --out FILE"
+  bill as "BILL", requests as "REQUESTS", out as "-o --out FILE", journal as "--journal FILE"
 }
 
 type Failure = bad_input(Text) | output_lost(Text)
@@ -67,6 +69,19 @@ fn read_bill(file: cli.File) -> Bill {
   }
 }
 
+fn journal_lost(failure: journal.Unwritable) -> Failure {
+  :output_lost("the journal can't be written: {failure.cause}")
+}
+
+fn open_journal(file: cli.File, shared_bill: Session) -> journal.Writer {
+  journal.resume(file.path(), shared_bill) catch failure {
+    fail match failure {
+      journal.Unusable(e) => Failure.bad_input("--journal {file.text()} {e.reason}")
+      journal.Unwritable(e) => journal_lost(e)
+    }
+  }
+}
+
 fn publish(text: Str, out: cli.File?) {
   file = out else return io.write_stdout(text)
   io.save_or_print(file.path(), add => add(text)) catch e {
@@ -87,8 +102,12 @@ fn run(options: Options) -> worker.Outcome {
 
   (shared_bill, sections) = session.open(introduced)
   with Sections = take sections {
-    outcome = worker.serve(shared_bill, options.requests) catch e {
-      fail Failure.output_lost("the session was abandoned: {e.cause}")
+    writer = if options.journal is some(file) { open_journal(file, shared_bill) } else { none }
+    outcome = worker.serve(shared_bill, options.requests, writer) catch failure {
+      fail match failure {
+        worker.OutputLost(e) => Failure.output_lost("the session was abandoned: {e.cause}")
+        journal.Unwritable(e) => journal_lost(e)
+      }
     }
 
     // A bill that may lack a committee's amendments mustn't replace a saved one.

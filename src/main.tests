@@ -1,7 +1,7 @@
 // These tests run the real main on a simulated machine.
 import server/scenarios {
-  CommandResult, becomes_true, check_all_or_nothing, current_failure, power_loss, read_file,
-  run_command, start_command,
+  CommandResult, becomes_true, check_all_or_nothing, power_loss, read_file, run_command,
+  start_command,
 }
 import ./model
 
@@ -360,7 +360,8 @@ fn expect_still_so(output: Str, order: [Text]) {
   }
 }
 
-test "whatever fails, all that committees and readers were told is still so" with scenarios {
+// Runs a test's commands on a machine that has requests for two sessions.
+fn with_committees(scene: fn()) {
   // This is always refused, but its refusal shows whether there's a revision 1.
   refused = "in section 1, insert first \"R:1\"; in section 2 revision 1, strike (z)\n"
   files: List<(Str, [u8])> = [
@@ -370,7 +371,11 @@ test "whatever fails, all that committees and readers were told is still so" wit
     ("late", "fetch bill\n" + insertion_of("late:2")),
   ]
 
-  with_tool(files, () => {
+  with_tool(files, scene)
+}
+
+test "whatever fails, all that committees and readers were told is still so" with scenarios {
+  with_committees(() => {
     (first, second) = simulate(
       () => (
         run_command("bill one two reader --journal log"),
@@ -383,6 +388,92 @@ test "whatever fails, all that committees and readers were told is still so" wit
     expect not order.has("R:1") and Set.of(order).size == order.size
     expect_still_so(first.stdout, order)
     expect_still_so(second.stdout, order)
-    if current_failure() is none { expect order.size == 4 }
+  })
+}
+
+test "in whatever order committees work, their amendments are recorded in it" with scenarios {
+  with_committees(() => {
+    ran = simulate(only: [], () => run_command("bill one two reader --journal log"))
+    order = resume()
+    expect ran.exit_code == 1 and ran.stdout.ends_with(bill_after(order))
+    expect order.sorted() == ["one:1", "one:2", "two:1"]
+    expect_still_so(ran.stdout, order)
+  })
+}
+
+test "a session carries on from its journal, and only with its own bill" with scenarios {
+  first_lines = """
+    in section 2, strike (c)
+    in section 1, strike (a); in section 2 revision 1, strike (z)
+
+    """
+
+  first_output = """
+    -:1: applied: section 2 revision 1
+    -:2: refused: can't find section 2(z) of revision 1
+    A bill to light the harbors.
+
+    Section 1 (revision 0). Duties
+    (a) The keeper shall tend each lamp, as defined in [section 2(c)].
+    (b) The keeper shall sound the horn, as defined in [section 2(c), struck].
+
+    Section 2 (revision 1). Definitions
+    (a) A "harbor" is a sheltered anchorage.
+    (b) A "keeper" is an officer of a harbor.
+    (c) A "lamp" is a light that can be seen at sea.
+    (d) "Dusk" is half an hour after sunset.
+    (e) "Dawn" is half an hour before sunrise.
+
+    """
+
+  second_lines = """
+    in section 2, strike (f)
+    in section 2 revision 1, strike (c)
+    in section 2, insert after (a) "A ""pier"" is part of a harbor."
+
+    """
+
+  second_answers = """
+    -:1: refused: can't find section 2(f) of revision 0
+    -:2: applied: section 2 revision 2
+    -:3: applied: section 2 revision 3
+
+    """
+
+  final = """
+    A bill to light the harbors.
+
+    Section 1 (revision 0). Duties
+    (a) The keeper shall tend each lamp, as defined in [section 2(c), struck].
+    (b) The keeper shall sound the horn, as defined in [section 2(c), struck].
+
+    Section 2 (revision 3). Definitions
+    (a) A "harbor" is a sheltered anchorage.
+    (b) A "pier" is part of a harbor.
+    (c) A "keeper" is an officer of a harbor.
+    (d) "Dusk" is half an hour after sunset.
+    (e) "Dawn" is half an hour before sunrise.
+
+    """
+
+  files: List<(Str, [u8])> = [
+    ("harbors", harbors),
+    ("other", harbors.replace("half an hour after", "an hour after")),
+    ("respaced", harbors.replace("\n", " \r\n")),
+  ]
+
+  with_tool(files, () => {
+    expect run_command("harbors - --journal day1", input: first_lines)
+      == CommandResult { exit_code: 1, stdout: first_output }
+    expect run_command("harbors - --journal day1", input: second_lines)
+      == CommandResult { exit_code: 1, stdout: second_answers + final }
+    expect run_command("other - --journal day1", input: "in section 1, strike (a)\n")
+      == CommandResult {
+        exit_code: 2,
+        stderr: "markup: --journal day1 was started from a different bill\n",
+      }
+
+    expect run_command("harbors --journal day1") == CommandResult { stdout: final }
+    expect run_command("respaced --journal day1") == CommandResult { stdout: final }
   })
 }

@@ -2,7 +2,9 @@
 import cli
 import cores
 import io
+import semaphore { Semaphore }
 import tasks
+import ./journal { Backlog, Turn, Unsaved }
 import ./prose { Malformed }
 import ./request
 import ./section { Refusal }
@@ -60,7 +62,7 @@ fn carry_out(bill: Session, line: Line) -> Text {
     :fetch_bill => fetched(bill.fetch_bill())
     :fetch_section(number) => fetched(bill.fetch_section(number))
     :amend(amendment) => {
-      revisions = bill.amend(amendment)
+      revisions = journal.amend(bill, amendment, text)
       "applied: " + revisions.map(new => "section {new.section} revision {new.revision}").join(", ")
     }
   }
@@ -68,12 +70,25 @@ fn carry_out(bill: Session, line: Line) -> Text {
 
 fn answer(bill: Session, line: Line) -> Text {
   carry_out(bill, line) catch failure {
-    Report.note(:some_refused)
-    match failure {
+    complaint = match failure {
       Malformed(malformed) => "not understood: {malformed.message}"
       Refusal(refusal) => "refused: {refusal}"
+      tasks.CancelReason(reason) => fail reason
     }
+
+    Report.note(:some_refused)
+    complaint
   }
+}
+
+fn respond(bill: Session, line: Line, source: Str) {
+  text = answer(bill, line)
+
+  // A fetch or a refusal can show another committee's amendment, so every answer waits.
+  journal.save()
+
+  // An answer is one write, so that those of different streams never mix.
+  io.write_stdout("{source}: {text}\n") catch cause { fail OutputLost { cause } }
 }
 
 // Answers a stream's lines in order, each as soon as it arrives.
@@ -84,23 +99,19 @@ fn serve_stream(bill: Session, stream: cli.FileOrDash) {
   while tasks.yield_now() and read_line(edit reader) is some(line) {
     line_number += 1
     if line.bytes.trim().is_empty() or line.bytes.trim().starts_with("#") { continue }
-
-    // An answer is one write, so that those of different streams never mix.
-    io.write_stdout("{stream.text()}:{line_number}: {answer(bill, line)}\n") catch cause {
-      fail OutputLost { cause }
-    }
+    respond(bill, line, "{stream.text()}:{line_number}") catch tasks.CancelReason(_) { return }
   }
 }
 
 // Returns once every stream has ended. One that can't be read doesn't stop the others.
-pub fn serve(bill: Session, streams: [cli.FileOrDash]) -> Outcome {
+pub fn serve(bill: Session, streams: [cli.FileOrDash], take writer: journal.Writer?) -> Outcome {
   if streams.is_empty() { return :all_done }
   core_count = min(cores.count(), streams.size)
-  with Report = WorstOutcome {} {
+  with Report = WorstOutcome {}, Turn = Semaphore.new(1), Backlog = Unsaved.new(writer) {
     cores.each(core_count, core => {
       tasks.each_index((streams.size - core).ceil_div(core_count), turn => {
         serve_stream(bill, streams[core + turn * core_count]) catch io.Error(e) {
-          // A cancel comes from another stream's lost output, which is reported instead.
+          // A cancel comes from another stream's failure to write, which is reported instead.
           if not tasks.is_canceled() { io.print_error("markup: {e}") }
           Report.note(:unreadable_stream)
         }

@@ -1,0 +1,128 @@
+// Keeps a session's applied amendments on disk, so that a later session can carry on from them.
+//
+// An amendment is applied in memory first, since only that shows whether it's refused. So any
+// answer may show one that isn't on disk yet, and has to wait for `save`.
+import io
+import semaphore { Semaphore }
+import ./journal_format { Chain }
+import ./prose { Malformed }
+import ./request
+import ./section { Refusal }
+import ./session { Session }
+
+// An open journal, which no other session can open until this is dropped.
+pub unique type Writer { file: io.Appender, chain: Chain }
+
+// Says why a journal can't be carried on from. It hasn't been changed.
+pub data Unusable { reason: Text }
+
+pub data Unwritable { cause: io.Error }
+
+// Applies the journal's amendments to the bill, which has to be as it was introduced.
+pub fn resume(path: Path, bill: Session) -> Writer {
+  var file = io.open_appender(path, wait: 0s) catch e {
+    match e.reason {
+      :busy => fail Unusable { reason: "is in use by another session" }
+      :is_folder | :not_file => fail Unusable { reason: "isn't a journal" }
+      else => fail Unwritable { cause: e }
+    }
+  }
+
+  introduced = bill.fetch_bill()
+  contents = journal_format.read(file.file.read_all(), introduced) catch failure {
+    match failure {
+      journal_format.Problem(problem) => fail Unusable { reason: problem.message }
+      io.Error(e) => fail Unusable { reason: "can't be read: {e}" }
+    }
+  }
+
+  for line in contents.amendments {
+    if not replay(bill, line) {
+      fail Unusable { reason: "has an amendment that can't be applied" }
+    }
+  }
+
+  {
+    file.cut_to(contents.size)
+    if contents.size == 0 { file.add(journal_format.header(introduced)) }
+
+    // A session that was killed may have written its last record, and not synced it.
+    file.sync()
+  } catch cause {
+    fail Unwritable { cause }
+  }
+
+  Writer { file, chain: contents.chain }
+}
+
+fn replay(bill: Session, line: Str) -> Bool {
+  request = request.parse(line) catch Malformed(_) { return false }
+  :amend(amendment) = request else return false
+  _ = bill.amend(amendment) catch Refusal(_) { return false }
+  true
+}
+
+fn Writer.append(edit self, amendments: List<Text>) {
+  @file.add(@chain.record(amendments))
+  @file.sync()
+}
+
+// Whoever has the turn may amend the bill or write to the journal. So amendments are recorded in
+// the order that they were applied, and whoever gets the turn next finds all of them in the
+// backlog.
+pub locked port Turn = Semaphore
+
+pub locked port Backlog = Unsaved { is_kept, add, begin_batch, end_batch, abandon }
+
+// A lock can't be held during a sync, so the writer is lent out with each batch.
+pub type Unsaved { state: State, amendments: List<Text> = [] }
+
+type State = no_journal | ready(Writer) | lent | broken(Unwritable)
+
+type Batch { writer: Writer, amendments: List<Text> }
+
+pub fn Unsaved.new(take writer: Writer?) -> Unsaved {
+  Unsaved { state: if take writer is some(open) { :ready(open) } else { :no_journal } }
+}
+
+fn Unsaved.is_kept(self) -> Bool { @state is not :no_journal }
+
+fn Unsaved.add(edit self, line: Str) { @amendments.push(line) }
+
+// Returns none if everything is on disk already.
+fn Unsaved.begin_batch(edit self) -> Batch? fails Unwritable {
+  if @state is :broken(failure) { fail failure }
+  if @amendments.is_empty() { return none }
+  :ready(writer) = replace(edit @state, :lent) else panic("only one stream has the turn")
+  Batch { writer, amendments: replace(edit @amendments, []) }
+}
+
+fn Unsaved.end_batch(edit self, take writer: Writer) { @state = :ready(writer) }
+
+// The bill now has amendments that the journal lacks, so nothing more can be answered.
+fn Unsaved.abandon(edit self, failure: Unwritable) { @state = :broken(failure) }
+
+// Applies an amendment that was read from `line`, and leaves it for `save` to write.
+pub fn amend(bill: Session, amendment: request.Amendment, line: Str) -> List<session.NewRevision> {
+  if not Backlog.is_kept() { return bill.amend(amendment) }
+  semaphore.with_permit(Turn, () => {
+    revisions = bill.amend(amendment)
+    Backlog.add(line)
+    revisions
+  })
+}
+
+// Returns once every amendment that the caller could have seen is on disk. Those that several
+// committees have waiting share one sync.
+pub fn save() {
+  if not Backlog.is_kept() { return }
+  semaphore.with_permit(Turn, () => {
+    var batch = Backlog.begin_batch() else return
+    batch.writer.append(batch.amendments) catch cause {
+      Backlog.abandon(Unwritable { cause })
+      fail Unwritable { cause }
+    }
+
+    Backlog.end_batch(take batch.writer)
+  })
+}
