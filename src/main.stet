@@ -1,5 +1,6 @@
 // markup BILL [REQUESTS...] [--out FILE] [--journal FILE]
 import cli
+import file_details
 import io
 import system
 import ./bill { Bill }
@@ -44,6 +45,34 @@ fn check_files(options: Options) {
       and io.stat(standard_input)?.kind is some(:file)
       and io.is_same_file(out.path(), standard_input) {
     fail Failure.bad_input("--out would overwrite the file on standard input")
+  }
+}
+
+// Says whether two names are for one file, or will be once it's made.
+fn lead_to_one_file(first: Path, second: Path) -> Bool {
+  if io.stat(first) is not none or io.stat(second) is not none {
+    return io.is_same_file(first, second)
+  }
+
+  {
+    (one, other) = (file_details.resolve_link(first), file_details.resolve_link(second))
+    io.is_within(one, other) and io.is_within(other, one)
+  } catch io.Error { reason: :not_folder, .. } {
+    false  // No file can be made at that name.
+  }
+}
+
+fn check_journal(options: Options) {
+  file = options.journal else return
+  _ = io.stat(file.path()) catch cause { fail journal_lost(journal.Unwritable { cause }) }
+
+  inputs = options.requests.map(stream => stream.path() else standard_input) + [options.bill.path()]
+  if inputs.any(input => lead_to_one_file(file.path(), input)) {
+    fail Failure.bad_input("--journal {file.text()} is also an input")
+  }
+
+  if options.out is some(out) and lead_to_one_file(file.path(), out.path()) {
+    fail Failure.bad_input("--journal {file.text()} is also --out")
   }
 }
 
@@ -93,6 +122,7 @@ fn publish(text: Str, out: cli.File?) {
 
 fn run(options: Options) -> worker.Outcome {
   introduced = {
+    check_journal(options)
     check_files(options)
     check_pipes(options.requests)
     read_bill(options.bill)

@@ -1,8 +1,9 @@
 // These tests run the real main on a simulated machine.
 import server/scenarios {
-  CommandResult, becomes_true, check_all_or_nothing, power_loss, read_file, run_command,
-  start_command,
+  CommandResult, becomes_true, check_all_or_nothing, power_loss, read_file, read_file_bytes,
+  run_command, set_disk_fault, write_file, start_command,
 }
+import ./journal_format
 import ./model
 
 const introduced = """
@@ -475,5 +476,101 @@ test "a session carries on from its journal, and only with its own bill" with sc
 
     expect run_command("harbors --journal day1") == CommandResult { stdout: final }
     expect run_command("respaced --journal day1") == CommandResult { stdout: final }
+  })
+}
+
+// Expects the command to exit with 2 and this message, and to leave these files as they were.
+fn expect_journal_refused(command: Str, message: Str, files: [Str]) {
+  before = files.map(name => read_file_bytes(name))
+  expect run_command(command, input: strike_c)
+    == CommandResult { exit_code: 2, stderr: "markup: --journal {message}\n" }
+  expect files.map(name => read_file_bytes(name)) == before
+}
+
+test "a file that isn't a journal, or is damaged, is refused and left as it is" with scenarios {
+  with_tool([("minutes", "The committee met at noon.\n"), ("folder/file", "")], () => {
+    expect run_command("bill - --journal log", input: strike_c).exit_code == 0
+    recorded = read_file("log") else panic("no journal")
+    write_file("edited", recorded.replace("strike (c)", "strike (b)"))
+
+    var chain = journal_format.read(recorded, introduced).chain
+    write_file("forged", recorded + chain.record([strike_c]) + "12")
+
+    (name, reason) = each(
+      ("minutes", "isn't a journal"),
+      ("folder", "isn't a journal"),
+      ("edited", "is damaged"),
+      ("forged", "has an amendment that can't be applied"),
+    )
+
+    expect_journal_refused("bill - -o final --journal {name}", "{name} {reason}", [name, "final"])
+  })
+}
+
+test "a journal can't be an input or --out, even if it's empty or missing" with scenarios {
+  with_tool([("empty", "")], () => {
+    name = each("empty", "missing", "bill")
+    files = [name, "final"]
+    expect_journal_refused("bill ./{name} --journal {name}", "{name} is also an input", files)
+    expect_journal_refused("./{name} -o final --journal {name}", "{name} is also an input", files)
+    if name == "bill" { return }
+    expect_journal_refused("bill - -o ./{name} --journal {name}", "{name} is also --out", files)
+  })
+}
+
+test "a session that can't start makes no journal" with scenarios {
+  with_tool([("gap", "Section 1. T\n(b) B\n")], () => {
+    expect run_command(each("gap", "bill typo", "bill -o bill") + " --journal log").exit_code == 2
+    expect read_file("log") is none
+  })
+}
+
+test "a journal is refused while another session has it" with scenarios {
+  with_tool([("log", "")], () => {
+    first = start_command("bill - --journal log")
+    first.type_text(strike_c)
+    expect becomes_true(1s, () => first.stdout().contains("applied"))
+    expect_journal_refused("bill - --journal log", "log is in use by another session", ["log"])
+
+    first.close_input()
+    expect first.wait_for_exit(1s) == 0
+    expect run_command("bill --journal log") == CommandResult { stdout: without_c }
+  })
+}
+
+test "a session carries on from a journal whose last record was cut off" with scenarios {
+  with_tool([], () => {
+    lines = insertion_of("kept:1") + insertion_of("cut:2")
+    expect run_command("bill - --journal log", input: lines).exit_code == 0
+    recorded = read_file("log") else panic("no journal")
+    write_file("log", recorded[..recorded.size - each(1, 100)])
+
+    expect run_command("bill - --journal log", input: insertion_of("next:1")).exit_code == 0
+    expect resume() == ["kept:1", "next:1"]
+  })
+}
+
+test "a session doesn't start if its journal can't be made" with scenarios {
+  with_tool([], () => {
+    ran = run_command("bill - -o final --journal {each("nowhere", "bill")}/log", input: strike_c)
+    expect ran.exit_code == 3 and ran.stdout == "" and ran.stderr.contains("journal")
+  })
+}
+
+test "the session ends, with nothing shown or saved, if its journal can't be written"
+    with scenarios {
+  with_tool([], () => {
+    worker = start_command("bill - -o final --journal log")
+    worker.type_text(strike_c)
+    expect becomes_true(1s, () => worker.stdout().contains("applied"))
+
+    set_disk_fault(each(:full, :error))
+    worker.type_text(insertion_of("lost:2") + "fetch bill\n")
+    expect worker.wait_for_exit(1m) == 3
+    expect worker.stdout() == "-:1: applied: section 2 revision 1\n"
+    expect worker.stderr().contains("the journal can't be written") and read_file("final") is none
+
+    set_disk_fault(:ok)
+    expect run_command("bill --journal log") == CommandResult { stdout: without_c }
   })
 }
