@@ -2,6 +2,7 @@
 //
 // An amendment is applied in memory first, since only that shows whether it's refused. So any
 // answer may show one that isn't on disk yet, and has to wait for `save`.
+import file_details
 import io
 import semaphore { Semaphore }
 import ./journal_format { Chain }
@@ -48,6 +49,9 @@ pub fn resume(path: Path, bill: Session) -> Writer {
 
     // A session that was killed may have written its last record, and not synced it.
     file.sync()
+
+    // If the path is a link, that saved the link's name and not the file's own.
+    io.sync_parent(file_details.resolve_link(path))
   } catch cause {
     fail Unwritable { cause }
   }

@@ -2,9 +2,10 @@
 import cli
 import file_details
 import io
+import semaphore { Semaphore }
 import system
 import ./bill { Bill }
-import ./journal
+import ./journal { Backlog, Turn, Unsaved }
 import ./session { Sections, Session }
 import ./worker
 
@@ -120,6 +121,23 @@ fn publish(text: Str, out: cli.File?) {
   }
 }
 
+fn serve_and_publish(shared_bill: Session, options: Options) -> worker.Outcome {
+  outcome = worker.serve(shared_bill, options.requests) catch failure {
+    fail match failure {
+      worker.OutputLost(e) => Failure.output_lost("the session was abandoned: {e.cause}")
+      journal.Unwritable(e) => journal_lost(e)
+    }
+  }
+
+  // A bill that may lack a committee's amendments mustn't replace a saved one.
+  out = if outcome is :unreadable_stream { none } else { options.out }
+  publish(shared_bill.fetch_bill(), out) catch io.Error(e) {
+    fail Failure.output_lost("the final bill was lost: {e}")
+  }
+
+  outcome
+}
+
 fn run(options: Options) -> worker.Outcome {
   introduced = {
     check_journal(options)
@@ -133,20 +151,11 @@ fn run(options: Options) -> worker.Outcome {
   (shared_bill, sections) = session.open(introduced)
   with Sections = take sections {
     writer = if options.journal is some(file) { open_journal(file, shared_bill) } else { none }
-    outcome = worker.serve(shared_bill, options.requests, writer) catch failure {
-      fail match failure {
-        worker.OutputLost(e) => Failure.output_lost("the session was abandoned: {e.cause}")
-        journal.Unwritable(e) => journal_lost(e)
-      }
-    }
 
-    // A bill that may lack a committee's amendments mustn't replace a saved one.
-    out = if outcome is :unreadable_stream { none } else { options.out }
-    publish(shared_bill.fetch_bill(), out) catch io.Error(e) {
-      fail Failure.output_lost("the final bill was lost: {e}")
+    // This keeps other sessions out of the journal until the final bill has been published.
+    with Turn = Semaphore.new(1), Backlog = Unsaved.new(writer) {
+      serve_and_publish(shared_bill, options)
     }
-
-    outcome
   }
 }
 

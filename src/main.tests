@@ -1,7 +1,7 @@
 // These tests run the real main on a simulated machine.
 import server/scenarios {
-  CommandResult, becomes_true, check_all_or_nothing, power_loss, read_file, read_file_bytes,
-  run_command, set_disk_fault, write_file, start_command,
+  CommandResult, becomes_true, check_all_or_nothing, main_host, power_loss, read_file,
+  read_file_bytes, run_command, set_disk_fault, write_file, start_command,
 }
 import ./journal_format
 import ./model
@@ -572,5 +572,14 @@ test "the session ends, with nothing shown or saved, if its journal can't be wri
 
     set_disk_fault(:ok)
     expect run_command("bill --journal log") == CommandResult { stdout: without_c }
+  })
+}
+
+test "a journal that's made through a link survives a power cut" with scenarios {
+  with_tool([("elsewhere/other", "")], () => {
+    main_host().run_function(() => file_details.make_symlink("elsewhere/log", "log"))
+    expect run_command("bill - --journal log", input: insertion_of("-:1")).exit_code == 0
+    main_host().edit_disk(disk => disk.restart(0))  // All that wasn't synced is lost.
+    expect resume() == ["-:1"]
   })
 }

@@ -2,9 +2,8 @@
 import cli
 import cores
 import io
-import semaphore { Semaphore }
 import tasks
-import ./journal { Backlog, Turn, Unsaved }
+import ./journal
 import ./prose { Malformed }
 import ./request
 import ./section { Refusal }
@@ -104,10 +103,10 @@ fn serve_stream(bill: Session, stream: cli.FileOrDash) {
 }
 
 // Returns once every stream has ended. One that can't be read doesn't stop the others.
-pub fn serve(bill: Session, streams: [cli.FileOrDash], take writer: journal.Writer?) -> Outcome {
+pub fn serve(bill: Session, streams: [cli.FileOrDash]) -> Outcome {
   if streams.is_empty() { return :all_done }
   core_count = min(cores.count(), streams.size)
-  with Report = WorstOutcome {}, Turn = Semaphore.new(1), Backlog = Unsaved.new(writer) {
+  with Report = WorstOutcome {} {
     cores.each(core_count, core => {
       tasks.each_index((streams.size - core).ceil_div(core_count), turn => {
         serve_stream(bill, streams[core + turn * core_count]) catch io.Error(e) {
