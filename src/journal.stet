@@ -21,6 +21,13 @@ pub data Unwritable { cause: io.Error }
 
 // Applies the journal's amendments to the bill, which has to be as it was introduced.
 pub fn resume(path: Path, bill: Session) -> Writer {
+  claim if succeeds { result.file.synced_size == result.file.size }
+
+  // A journal that's refused isn't changed.
+  claim if fails Unusable(_) {
+    io.Appender.cut_to never called and io.Appender.add never called
+  }
+
   var file = io.open_appender(path, wait: 0s) catch e {
     match e.reason {
       :busy => fail Unusable { reason: "is in use by another session" }
@@ -67,6 +74,14 @@ fn replay(bill: Session, line: Str) -> Bool {
 }
 
 fn Writer.append(edit self, amendments: List<Text>) {
+  claim if succeeds {
+    any Chain.record(_, recorded) returned record {
+      recorded == amendments and @file.added == old @file.added + record.bytes
+    }
+  }
+
+  claim if succeeds { @file.synced_size == @file.size }
+
   @file.add(@chain.record(amendments))
   @file.sync()
 }
@@ -108,6 +123,12 @@ fn Unsaved.abandon(edit self, failure: Unwritable) { @state = :broken(failure) }
 
 // Applies an amendment that was read from `line`, and leaves it for `save` to write.
 pub fn amend(bill: Session, amendment: request.Amendment, line: Str) -> List<session.NewRevision> {
+  // A refused amendment is never recorded, and an applied one is left to be recorded once.
+  claim before Backlog.add(added) { added == line and Session.amend returned _ }
+  claim Backlog.add.calls.size <= 1
+  claim if succeeds { Backlog.is_kept returned false or Backlog.add called }
+  claim if fails { Session.amend never returned _ }
+
   if not Backlog.is_kept() { return bill.amend(amendment) }
   semaphore.with_permit(Turn, () => {
     revisions = bill.amend(amendment)
@@ -119,6 +140,16 @@ pub fn amend(bill: Session, amendment: request.Amendment, line: Str) -> List<ses
 // Returns once every amendment that the caller could have seen is on disk. Those that several
 // committees have waiting share one sync.
 pub fn save() {
+  claim if succeeds {
+    Backlog.is_kept returned false or Backlog.begin_batch returned _
+  }
+
+  claim if succeeds {
+    after Backlog.begin_batch() returned some(batch) {
+      Writer.append(amendments: batch.amendments) returned _
+    }
+  }
+
   if not Backlog.is_kept() { return }
   semaphore.with_permit(Turn, () => {
     var batch = Backlog.begin_batch() else return

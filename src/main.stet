@@ -12,6 +12,9 @@ import ./worker
 // There's no way to change a section but by an amendment, so the claims about those cover them all.
 claim never uses Sections except [Sections.printed, session.Session.amend]
 
+// Nor is there a way to amend the bill that goes around the journal.
+claim never uses session.Session.amend except [journal.amend, journal.resume]
+
 // Applies many committees' amendments to a bill at once, while readers fetch it.
 data Options {
   bill: cli.File,                  // the bill as introduced

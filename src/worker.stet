@@ -81,6 +81,10 @@ fn answer(bill: Session, line: Line) -> Text {
 }
 
 fn respond(bill: Session, line: Line, source: Str) {
+  // The answer is worked out, then the journal is saved, and only then is anything shown.
+  claim before answer(_, _) { journal.save never called }
+  claim before io.write_stdout(_) { journal.save returned _ }
+
   text = answer(bill, line)
 
   // A fetch or a refusal can show another committee's amendment, so every answer waits.
@@ -104,6 +108,9 @@ fn serve_stream(bill: Session, stream: cli.FileOrDash) {
 
 // Returns once every stream has ended. One that can't be read doesn't stop the others.
 pub fn serve(bill: Session, streams: [cli.FileOrDash]) -> Outcome {
+  claim never uses Stdout except [respond]
+  claim never uses session.Sections except [respond]
+
   if streams.is_empty() { return :all_done }
   core_count = min(cores.count(), streams.size)
   with Report = WorstOutcome {} {
