@@ -21,7 +21,9 @@ pub data Unwritable { cause: io.Error }
 
 // Applies the journal's amendments to the bill, which has to be as it was introduced.
 pub fn resume(path: Path, bill: Session) -> Writer {
-  claim if succeeds { result.file.synced_size == result.file.size }
+  claim if succeeds {
+    io.Appender.sync returned _ and result.file.synced_size == result.file.size
+  }
 
   // A journal that's refused isn't changed.
   claim if fails Unusable(_) {
@@ -110,6 +112,14 @@ fn Unsaved.add(edit self, line: Str) { @amendments.push(line) }
 
 // Returns none if everything is on disk already.
 fn Unsaved.begin_batch(edit self) -> Batch? fails Unwritable {
+  claim fails == (old @state is :broken(_))
+  claim if succeeds {
+    match result {
+      some(batch) => batch.amendments == old @amendments and @amendments.is_empty()
+      none => (old @amendments).is_empty()
+    }
+  }
+
   if @state is :broken(failure) { fail failure }
   if @amendments.is_empty() { return none }
   :ready(writer) = replace(edit @state, :lent) else panic("only one stream has the turn")
@@ -140,6 +150,7 @@ pub fn amend(bill: Session, amendment: request.Amendment, line: Str) -> List<ses
 // Returns once every amendment that the caller could have seen is on disk. Those that several
 // committees have waiting share one sync.
 pub fn save() {
+  claim after Writer.append(_, _) failed _ { Backlog.abandon called }
   claim if succeeds {
     Backlog.is_kept returned false or Backlog.begin_batch returned _
   }

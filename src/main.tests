@@ -392,6 +392,24 @@ test "whatever fails, all that committees and readers were told is still so" wit
   })
 }
 
+test "a refusal doesn't show a revision that could still be lost" with scenarios {
+  probes = "in section 2 revision 1, strike (z)\n".repeat(8)
+  with_tool([("one", insertion_of("one:1")), ("prober", probes)], () => {
+    ran = simulate(() => run_command("bill one prober --journal log"))
+    power_loss()
+    expect_still_so(ran.stdout, resume())
+  })
+}
+
+test "what a session shows of a killed one's work survives a power cut" with scenarios {
+  with_committees(() => {
+    _ = simulate(only: [:crash], () => run_command("bill one --journal log"))
+    shown = resume()
+    main_host().edit_disk(disk => disk.restart(0))  // All that wasn't synced is lost.
+    expect resume() == shown
+  })
+}
+
 test "in whatever order committees work, their amendments are recorded in it" with scenarios {
   with_committees(() => {
     ran = simulate(only: [], () => run_command("bill one two reader --journal log"))
