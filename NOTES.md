@@ -1,22 +1,13 @@
 # Notes
 
 ## Open questions about the spec
-- **Does a designation still exist once its paragraph has been redesignated?** We say no. If (d) has
-  become (c), an amendment drafted before that, which names (d), is refused. It doesn't follow the
-  paragraph to (c). It's refused even if the paragraph has since gone back to (d).
-- **What becomes of a cross-reference to a struck paragraph?** The strike is applied, and the
-  reference is marked as struck in the same step. The other choice was to refuse the strike.
-- **Must an amendment that's been answered as applied outlive a crash?** It doesn't. The bill is
-  held in memory until the session ends, so a session that's killed or interrupted, or whose answers
-  can't be written, saves nothing. A new session from the same bill then gives out the same revision
-  numbers again, so a draft against a lost revision can land on the wrong paragraph, against rule 3.
-  The other choice is to save each amendment before it's answered.
-- **May one amendment reorder a paragraph and insert after it?** We refuse it, so that takes two
-  amendments. A redesignation that only closes up or makes room is fine. The other choice was to
-  have the new paragraph travel with it, which would move paragraphs that the amendment doesn't
-  name.
-- **What comes after (aa)?** We use (bb), (cc) … (zz), (aaa), as United States bills do, and not
-  (ab) as a spreadsheet does.
+- **Should a journal that has lost its end some other way be refused?** It can't be told from one
+  that a crash cut off, so it opens with the amendments that are left. That goes for a partial copy,
+  an older backup, and a last record whose disk sectors read as zeros. Revision numbers are then
+  given out again, against rule 7. Noticing it would take a record kept somewhere else.
+- **Is the (e) in `[see [section 2(d)] and (e)]` bracketed?** We say no, since there's another `[`
+  between the outer brackets. So it's accepted, and goes out of date. The other choice is to match
+  nested brackets, and reject it.
 
 ## Rules that must always hold
 1. In every section that I read, designations run from (a) with no gap and no repeat.
@@ -28,8 +19,16 @@
 5. An amendment is applied whole or not at all, and no paragraph that it didn't strike is lost.
 6. However many committees and readers work at once, each gets an answer that they could have got
    by taking turns.
+7. With a journal, whatever I've been told is applied, or have read, is still so after any crash,
+   and no revision number that I've seen ever means another text.
+8. A refused amendment changes nothing, now or after a restart.
 
 ## Other rules
+- A draft that names a paragraph which has since been redesignated is refused, even if the paragraph
+  has gone back to that designation.
+- A strike goes ahead even if its paragraph is cited. The references are marked in the same step.
+- An amendment that inserts after a paragraph may still redesignate it, if that only closes up or
+  makes room.
 - Every designation in an amendment, including those in the text that it inserts, means the
   paragraph that had it before the amendment. So new text can't cite a paragraph that the same
   amendment inserts. Only what follows `as` is a new designation.
@@ -64,3 +63,10 @@
 - If a stream can't be read, the others carry on, and the final bill is printed and not saved. It's
   also printed if saving it fails. `--out` can't be one of the inputs.
 - A pipe can only be given once, by whatever name. A file that's given twice is served twice.
+- A journal belongs to its bill from the first session, even if nothing is amended. Two bills are
+  the same if they'd be printed the same, so blank lines, indents and line endings don't matter.
+- A journal has to be a regular file. A folder, a pipe or a device "isn't a journal" (exit 2).
+  One that can't be created or opened for writing gives exit 3, before any request is read.
+- If the journal can't be written, the final bill is neither printed nor saved.
+- What a crash left of a journal's last record is dropped without a message. It may be cut short, or
+  have whole 512-byte sectors of zeros. Any other bytes there count as damage.

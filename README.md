@@ -15,7 +15,32 @@ line is answered on standard output as it's done:
 
 When they've all ended, the final bill is printed, or saved with `--out FILE`. The exit code is 0 if
 every request was carried out, 1 if any was refused or not understood, 2 for a bad bill, option or
-file, and 3 if output couldn't be written.
+file, and 3 if output or the journal couldn't be written.
+
+## Resuming after a crash
+**Without `--journal`, a crash or an interruption loses everything,** even amendments that were
+answered as applied. The next session then gives their revision numbers to other texts.
+
+With `--journal FILE`, each amendment is safely on disk before any answer shows it, so it outlives a
+kill or a power cut. To resume, give the same bill and the same journal:
+
+    tmp/main example/bill - --journal day1 --out final    # This is interrupted.
+    tmp/main example/bill - --journal day1 --out final    # This carries on.
+    tmp/main example/bill --journal day1                  # This prints the bill so far.
+
+The session carries on as if it had never stopped, but doesn't repeat earlier answers or count them
+in its exit code. If FILE is missing or empty, it starts from the bill.
+
+**An amendment that's sent again is a new amendment,** so an insertion may go in twice. Don't give a
+resumed session the files of requests that it has already had. An amendment that wasn't answered is
+wholly there or wholly absent, so fetch its section before you send it again.
+
+A journal is refused, with exit code 2 and no file changed, if it was started from a different bill,
+isn't a journal, is damaged, is in use, or is also an input or `--out`. One whose end is cut off
+can't be told from a crash's, and opens with the amendments that are left. To start from a saved
+bill, use a new journal.
+
+With a journal, amendments are applied one at a time, and answers wait for the disk.
 
 ## The bill
 A bill has an optional title, and then sections with one paragraph on each line, as in
@@ -52,8 +77,8 @@ the bill as introduced. If a paragraph that you name has been struck or redesign
 the amendment is refused with that designation. Fetch the section, and draft it again.
 
 ## What's proved, and what's tested
-The proofs are about calls that return. They start from a bill or an amendment that has been read,
-and end with a section's printed text.
+The proofs are about calls that return. Those about the bill start from a bill or an amendment that
+has been read, and end with a section's printed text.
 
 Proved of designations:
 - A position's letters convert back to that position, and no position has a second spelling.
@@ -87,10 +112,19 @@ Those four are proved one by one, of the calls that an amendment makes and of wh
 with each call. That they add up to right references in the whole bill, after any series of
 amendments, is only tested.
 
+Proved of the journal, one step at a time:
+- An answer is worked out before the journal is saved, and isn't printed unless that succeeds.
+- A refused amendment is never queued for the journal, and an applied one is queued once.
+- A save takes all that's queued, and only succeeds once that has been written and synced.
+- Opening a journal doesn't write to it or cut it if it's refused, and otherwise syncs it.
+
+That those add up to a journal which keeps every answer true through a crash is only tested.
+
 Checked at run time, where only a bug could fail the check, and would end the session:
 - An amendment touches only the sections whose locks it holds.
 - A cross-reference that follows its paragraph names one that the section had.
 - A heading or a paragraph has no line break, which the proof about printing relies on.
+- Only one stream writes to the journal at a time.
 
 Only tested:
 - Reading bills and requests. That includes telling a cross-reference from other text, rejecting its
@@ -100,6 +134,9 @@ Only tested:
   doesn't amend.
 - Joining sections into a whole bill, the wording and indenting of answers, and the command itself.
 - That a whole amendment is accepted if each of its changes and new cross-references is sound.
+- That amendments are recorded in the order they were applied, that a journal reads back as it was
+  written, and which journals are refused. A simulation kills sessions, cuts their power and fails
+  their disks, and test/journal.py kills real ones. No real power cut was tried.
 - That an amendment and its cross-references change in one step, and that concurrent answers match
   some order of the calls. That's checked against a plain model in simulation, and test/stress.py
   checks what readers get on real threads.
