@@ -97,18 +97,26 @@ pub locked port Backlog = Unsaved { is_kept, add, begin_batch, end_batch, abando
 
 // A lock can't be held during a sync, so the writer is lent out with each batch.
 pub type Unsaved { state: State, amendments: List<Text> = [] }
+  // A session that has a journal never carries on without it.
+  claim every method { @is_kept() or not (old self).is_kept() }
 
 type State = no_journal | ready(Writer) | lent | broken(Unwritable)
 
 type Batch { writer: Writer, amendments: List<Text> }
 
 pub fn Unsaved.new(take writer: Writer?) -> Unsaved {
+  claim result.is_kept() == (old writer is not none)
+
   Unsaved { state: if take writer is some(open) { :ready(open) } else { :no_journal } }
 }
 
 fn Unsaved.is_kept(self) -> Bool { @state is not :no_journal }
 
-fn Unsaved.add(edit self, line: Str) { @amendments.push(line) }
+fn Unsaved.add(edit self, line: Str) {
+  claim @amendments == old @amendments + [line]
+
+  @amendments.push(line)
+}
 
 // Returns none if everything is on disk already.
 fn Unsaved.begin_batch(edit self) -> Batch? fails Unwritable {
