@@ -67,6 +67,8 @@
   the same if they'd be printed the same, so blank lines, indents and line endings don't matter.
 - A journal has to be a regular file. A folder, a pipe or a device "isn't a journal" (exit 2).
   One that can't be created or opened for writing gives exit 3, before any request is read.
+- A symbolic link to a journal is followed. Another hard link to it keeps the journal as it was
+  before the next session, like a backup.
 - If the journal can't be written, the final bill is neither printed nor saved.
 - What a crash left of a journal's last record is dropped without a message. It may be cut short, or
   have whole 512-byte sectors of zeros. Any other bytes there count as damage.

@@ -40,7 +40,8 @@ isn't a journal, is damaged, is in use, or is also an input or `--out`. One whos
 can't be told from a crash's, and opens with the amendments that are left. To start from a saved
 bill, use a new journal.
 
-With a journal, amendments are applied one at a time, and answers wait for the disk.
+With a journal, amendments are applied one at a time, and answers wait for the disk. Each session
+begins by replacing the journal with a fresh copy, so its folder has to be writable and have room.
 
 ## The bill
 A bill has an optional title, and then sections with one paragraph on each line, as in
@@ -116,7 +117,8 @@ Proved of the journal, one step at a time:
 - An answer is worked out before the journal is saved, and isn't printed unless that succeeds.
 - A refused amendment is never queued for the journal, and an applied one is queued once.
 - A save takes all that's queued, and only succeeds once that has been written and synced.
-- Opening a journal doesn't write to it or cut it if it's refused, and otherwise syncs it.
+- A session doesn't rewrite a journal until it has read and applied it, and doesn't start until the
+  rewritten copy is saved.
 
 That those add up to a journal which keeps every answer true through a crash is only tested.
 

@@ -2,7 +2,6 @@
 //
 // An amendment is applied in memory first, since only that shows whether it's refused. So any
 // answer may show one that isn't on disk yet, and has to wait for `save`.
-import file_details
 import io
 import semaphore { Semaphore }
 import ./journal_format { Chain }
@@ -11,39 +10,44 @@ import ./request
 import ./section { Refusal }
 import ./session { Session }
 
-// An open journal, which no other session can open until this is dropped.
-pub unique type Writer { file: io.Appender, chain: Chain }
+// An open journal, which no other session can open until this is dropped. `original` is the file
+// that it was copied from, which may have other names, and so stays locked too.
+pub unique type Writer { file: io.Appender, original: io.Appender, chain: Chain }
 
-// Says why a journal can't be carried on from. It hasn't been changed.
+// Says why a journal can't be carried on from. It has lost none of its amendments.
 pub data Unusable { reason: Text }
 
 pub data Unwritable { cause: io.Error }
 
-// Applies the journal's amendments to the bill, which has to be as it was introduced.
-pub fn resume(path: Path, bill: Session) -> Writer {
-  claim if succeeds {
-    io.Appender.sync returned _ and result.file.synced_size == result.file.size
-  }
+const in_use = "is in use by another session"
 
-  // A journal that's refused isn't changed.
-  claim if fails Unusable(_) {
-    io.Appender.cut_to never called and io.Appender.add never called
-  }
-
-  var file = io.open_appender(path, wait: 0s) catch e {
+fn open_locked(path: Path) -> io.Appender {
+  io.open_appender(path, wait: 0s) catch e {
     match e.reason {
-      :busy => fail Unusable { reason: "is in use by another session" }
+      :busy => fail Unusable { reason: in_use }
       :is_folder | :not_file => fail Unusable { reason: "isn't a journal" }
       else => fail Unwritable { cause: e }
     }
   }
+}
 
+// Applies the journal's amendments to the bill, which has to be as it was introduced.
+pub fn resume(path: Path, bill: Session) -> Writer {
+  claim if succeeds { io.save returned _ }
+
+  // Nothing is written until the whole journal has been found good.
+  claim before io.save(_, _) {
+    journal_format.read returned _ and replay never returned false
+  }
+
+  claim before replay(_, _) { io.save never called }
+  claim io.Appender.cut_to never called and io.Appender.add never called
+
+  original = open_locked(path)
   introduced = bill.fetch_bill()
-  contents = journal_format.read(file.file.read_all(), introduced) catch failure {
-    match failure {
-      journal_format.Problem(problem) => fail Unusable { reason: problem.message }
-      io.Error(e) => fail Unusable { reason: "can't be read: {e}" }
-    }
+  bytes = original.file.read_all() catch e { fail Unusable { reason: "can't be read: {e}" } }
+  contents = journal_format.read(bytes, introduced) catch problem {
+    fail Unusable { reason: problem.message }
   }
 
   for line in contents.amendments {
@@ -52,20 +56,16 @@ pub fn resume(path: Path, bill: Session) -> Writer {
     }
   }
 
-  {
-    file.cut_to(contents.size)
-    if contents.size == 0 { file.add(journal_format.header(introduced)) }
+  // An earlier session may have left bytes that it didn't sync, or whose sync failed. Those read
+  // back, but a failed sync's never reach the disk, so this one carries on in a fresh copy.
+  header = journal_format.header(introduced)
+  kept = if contents.size == 0 { header.bytes } else { bytes[..contents.size] }
+  io.save(path, kept) catch cause { fail Unwritable { cause } }
 
-    // A session that was killed may have written its last record, and not synced it.
-    file.sync()
-
-    // If the path is a link, that saved the link's name and not the file's own.
-    io.sync_parent(file_details.resolve_link(path))
-  } catch cause {
-    fail Unwritable { cause }
-  }
-
-  Writer { file, chain: contents.chain }
+  // Another session may have got to the copy first.
+  file = open_locked(path)
+  if file.size != kept.size { fail Unusable { reason: in_use } }
+  Writer { file, original, chain: contents.chain }
 }
 
 fn replay(bill: Session, line: Str) -> Bool {

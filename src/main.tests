@@ -3,6 +3,7 @@ import server/scenarios {
   CommandResult, becomes_true, check_all_or_nothing, main_host, power_loss, read_file,
   read_file_bytes, run_command, set_disk_fault, write_file, start_command,
 }
+import tasks
 import ./journal_format
 import ./model
 
@@ -553,6 +554,26 @@ test "a journal is refused while another session has it" with scenarios {
     first.close_input()
     expect first.wait_for_exit(1s) == 0
     expect run_command("bill --journal log") == CommandResult { stdout: without_c }
+  })
+}
+
+test "of two sessions that start together, neither loses the other's work" with scenarios {
+  with_committees(() => {
+    (first, second) = simulate(
+      only: [],
+      () => tasks.all(
+        () => run_command("bill one --journal log"),
+        () => run_command("bill late --journal log"),
+      ),
+    )
+
+    order = resume()
+    for ran in [first, second] {
+      expect ran.exit_code == 0 or ran.stderr.contains("log is in use by another session")
+      expect_still_so(ran.stdout, order)
+    }
+
+    expect first.exit_code == 0 or second.exit_code == 0
   })
 }
 

@@ -9,9 +9,9 @@ PROGRAM, SECTIONS, COMMITTEES, AMENDMENTS = os.environ["PROGRAM"], 20, 8, 200
 ENV = {**os.environ, "STET_CORES": "8"}
 
 
-def start(*arguments, **options):
+def start(*arguments, journal="log", **options):
     return subprocess.Popen(
-        [PROGRAM, "bill", *arguments, "--journal", "log"],
+        [PROGRAM, "bill", *arguments, "--journal", journal],
         env=ENV, stdout=subprocess.PIPE, stderr=subprocess.PIPE, text=True, **options,
     )
 
@@ -62,13 +62,15 @@ output += worker.stdout.read()
 check(output)
 
 # A session has its journal until it ends. This one's final bill is too long to fit in the pipe.
+os.link("log", "alias")
 worker = start("-", stdin=subprocess.PIPE)
 worker.stdin.write(f'in section 0, insert first "{"x" * 2_000_000}"\n')
 worker.stdin.close()
 assert "applied" in worker.stdout.readline() and worker.stdout.readline().startswith("Section 0")
-second = start()
-errors = second.communicate(timeout=60)[1]
-assert second.returncode == 2 and "journal log is in use" in errors, errors
+for name in ["log", "alias"]:
+    second = start(journal=name)
+    errors = second.communicate(timeout=60)[1]
+    assert second.returncode == 2 and f"journal {name} is in use" in errors, errors
 worker.stdout.read()
 assert worker.wait(timeout=60) == 0
 print(f"{check(output)} answers were checked")
