@@ -1,31 +1,40 @@
 # Notes
 
 ## Open questions about the spec
-- **Should a journal that has lost its end some other way be refused?** It can't be told from one
-  that a crash cut off, so it opens with the amendments that are left. That goes for a partial copy,
-  an older backup, and a last record whose disk sectors read as zeros. Revision numbers are then
-  given out again, against rule 7. Noticing it would take a record kept somewhere else.
-- **Is the (e) in `[see [section 2(d)] and (e)]` bracketed?** We say no, since there's another `[`
-  between the outer brackets. So it's accepted, and goes out of date. The other choice is to match
-  nested brackets, and reject it.
+None.
 
 ## Rules that must always hold
 1. In every section that I read, designations run from (a) with no gap and no repeat.
 2. A position's designation converts back to the same position, past (z) too.
 3. My amendment never lands on a paragraph that I didn't mean. If a designation that it names is
-   gone, it's refused, and I'm told which one.
+   gone, it's refused, and I'm told which one, unless I asked for it to be conformed.
 4. Every cross-reference that I read names the paragraph that it was written about, or says that
    the paragraph was struck. So does every designation in bracketed text.
 5. An amendment is applied whole or not at all, and no paragraph that it didn't strike is lost.
 6. However many committees and readers work at once, each gets an answer that they could have got
    by taking turns.
 7. With a journal, whatever I've been told is applied, or have read, is still so after any crash,
-   and no revision number that I've seen ever means another text.
+   and no revision number that I've seen ever means another text. A journal that loses its end in
+   some other way isn't covered.
 8. A refused amendment changes nothing, now or after a restart.
+9. My conforming amendment strikes, inserts after and cites exactly the paragraphs that I saw,
+   however they've moved since, or is refused whole.
+10. Take conforming amendments against one revision that reorder nothing, where no two strike,
+    insert after or cite the same paragraph, or both insert first in a section. If each would be
+    applied alone, then short of the size limit all are applied, and leave the same paragraphs in
+    the same order, whichever comes first.
+11. Whatever would be applied without `conform` is applied the same way with it.
+12. A trace agrees with what a fetch at that moment would show.
 
 ## Other rules
 - A draft that names a paragraph which has since been redesignated is refused, even if the paragraph
-  has gone back to that designation.
+  has gone back to that designation. With `conform`, that only goes for a clause that reorders.
+- A conforming clause that reorders gets `can't find`, and not `was struck`, for a struck paragraph
+  that it strikes, redesignates or inserts after.
+- A conforming clause's redesignations have to name paragraphs that its revision had, even if
+  they're then dropped. A clause that's left with nothing to do still makes a new revision.
+- A conformed insertion goes directly after its paragraph, ahead of any inserted there since.
+- `conform` leaves a cross-reference that's written as struck just as it is.
 - A strike goes ahead even if its paragraph is cited. The references are marked in the same step.
 - An amendment that inserts after a paragraph may still redesignate it, if that only closes up or
   makes room.
@@ -42,7 +51,7 @@
   most once.
 - A section's revision doesn't change when only its cross-references are updated.
 - A saved bill keeps its revision numbers. A session that starts from it refuses designations from
-  any earlier revision.
+  any earlier revision, even with `conform`. A clause that only inserts first names none.
 - A bill may begin with a section of more than 1,000 paragraphs. It can be amended, but can't grow,
   even back to the size that it had. Nothing else has a limit.
 - Sections are never added, removed or renumbered, and one may be left with no paragraphs. Their

@@ -36,9 +36,12 @@ resumed session the files of requests that it has already had. An amendment that
 wholly there or wholly absent, so fetch its section before you send it again.
 
 A journal is refused, with exit code 2 and no file changed, if it was started from a different bill,
-isn't a journal, is damaged, is in use, or is also an input or `--out`. One whose end is cut off
-can't be told from a crash's, and opens with the amendments that are left. To start from a saved
-bill, use a new journal.
+isn't a journal, is damaged, is in use, or is also an input or `--out`. To start from a saved bill,
+use a new journal.
+
+**A journal that has lost its end isn't refused,** since it can't be told from one that a crash cut
+off. A partial copy, an older backup, or one whose last record has disk sectors that read as zeros
+opens with the amendments that are left. The lost revision numbers are then given to other texts.
 
 With a journal, amendments are applied one at a time, and answers wait for the disk. Each session
 begins by replacing the journal with a fresh copy, so its folder has to be writable and have room.
@@ -54,8 +57,9 @@ would go out of date, as in `[Section 2(d)]`, `[see section 2(d)]` or `[subsecti
 
 Text outside brackets may be about another law, so it's left alone and **never updated**. That goes
 for "section 501(c) of the Code", but also for "section 2(d)" with no brackets. Bracketed text runs
-from a `[` to the next `]`, with no other `[` between, so the (c) in `[see (c) and [section 2(d)]]`
-is outside it too.
+from a `[` to the next `]`, with no other `[` between, so nested brackets aren't matched. The (c) in
+`[see (c) and [section 2(d)]]` and the (e) in `[see [section 2(d)] and (e)]` are outside it too.
+They're accepted, and can go out of date.
 
 ## Requests
     fetch bill
