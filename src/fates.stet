@@ -25,6 +25,37 @@ pub type Fates { pub readonly orders: List<Order> = [] }
 
 pub fn Fates.new() -> Fates { Fates {} }
 
+// Returns the fates that send each paragraph to its destination, or strike it if it has none. They
+// take as few runs as they can, and leave out the paragraphs that stay where they are.
+pub fn Fates.leading_to(destinations: [Position?]) -> Fates {
+  var orders = List<Order>(), first = 0
+  while first < destinations.size {
+    last = end_of_run(destinations, first)
+    if destinations[first] != first {
+      to = destinations[first].map(start => Run { first: start, last: start + (last - first) })
+      orders.push(Order { run: Run { first, last }, to })
+    }
+
+    first = last + 1
+  }
+
+  Fates { orders }
+}
+
+// Returns the last of the paragraphs that are struck, or stay together, with the one at `first`.
+fn end_of_run(destinations: [Position?], first: Position) -> Position {
+  var last = first
+  while last + 1 < destinations.size and go_together(destinations[last], destinations[last + 1]) {
+    last += 1
+  }
+
+  last
+}
+
+fn go_together(one: Position?, next: Position?) -> Bool {
+  if one is some(to) { next is some(after) and after == to + 1 } else { next is none }
+}
+
 // Searching the list is cheap beside reading it, since n different designations take about n² / 52
 // letters to write.
 pub fn Fates.add(edit self, run: Run, to: Run?) {
