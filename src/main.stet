@@ -10,7 +10,7 @@ import ./session { Sections, Session }
 import ./worker
 
 // There's no way to change a section but by an amendment, so the claims about those cover them all.
-claim never uses Sections except [Sections.printed, session.Session.amend]
+claim never uses Sections except [Sections.printed, Sections.traced, session.Session.amend]
 
 // Nor is there a way to amend the bill that goes around the journal.
 claim never uses session.Session.amend except [journal.amend, journal.resume]

@@ -622,3 +622,85 @@ test "a journal that's made through a link survives a power cut" with scenarios 
     expect resume() == ["-:1"]
   })
 }
+
+const lamps = """
+  Section 1 (revision 0). Duties
+  (a) Tend [section 2(d)].
+  (b) Sound [section 2(c)].
+
+  Section 2 (revision 0). Definitions
+  (a) Harbor
+  (b) Keeper
+  (c) Horn
+  (d) Lamp
+  (e) Dusk
+  (f) Dawn
+
+  """
+
+// Expects a session to answer these lines, and then print the bill, in just these words.
+fn expect_session(command: Str, lines: Str, exit_code: u8, output: Str) {
+  expect run_command(command, input: "{lines}\n")
+    == CommandResult { exit_code, stdout: "{output}\n" }
+}
+
+test "a trace says what became of each paragraph of a revision" with scenarios {
+  lines = """
+    trace section 1
+    in section 2, strike (b) and insert after (b) "Warden" and insert first "Pier"
+    in section 2 revision 1, strike (a)
+    trace section 2
+    trace section 2 revision 1
+    trace section 2 revision 3
+    trace section 9
+    """
+
+  output = """
+    -:1: traced: section 1 from revision 0 to 0
+      (a) is now (a)
+      (b) is now (b)
+    -:2: applied: section 2 revision 1
+    -:3: applied: section 2 revision 2
+    -:4: traced: section 2 from revision 0 to 2
+      (a) is now (a)
+      (b) was struck in revision 1
+      (c) is now (c)
+      (d) is now (d)
+      (e) is now (e)
+      (f) is now (f)
+    -:5: traced: section 2 from revision 1 to 2
+      (a) was struck in revision 2
+      (b) is now (a)
+      (c) is now (b)
+      (d) is now (c)
+      (e) is now (d)
+      (f) is now (e)
+      (g) is now (f)
+    -:6: refused: section 2 has no revision 3 yet
+    -:7: refused: can't find section 9
+    Section 1 (revision 0). Duties
+    (a) Tend [section 2(d)].
+    (b) Sound [section 2(c)].
+
+    Section 2 (revision 2). Definitions
+    (a) Harbor
+    (b) Warden
+    (c) Horn
+    (d) Lamp
+    (e) Dusk
+    (f) Dawn
+    """
+
+  with_tool([("lamps", lamps)], () => expect_session("lamps -", lines, 1, output))
+}
+
+test "a trace of an empty section lists nothing" with scenarios {
+  with_tool([("empty", "Section 1 (revision 3). Reserved\n")], () => {
+    expect_session(
+      "empty - -o final",
+      "trace section 1 revision 3",
+      0,
+      "-:1: traced: section 1 from revision 3 to 3",
+    )
+  })
+}

@@ -31,11 +31,18 @@ pub fn Clause.has_fate_in(self, span: Span) -> Bool {
   span.positions().any(position => named.has(position))
 }
 
-pub type Step = fetch_bill | fetch_section(Int) | amend(List<Clause>)
+pub type Step =
+  | fetch_bill
+  | fetch_section(Int)
+  | trace(section: Int, revision: Int)
+  | amend(List<Clause>)
 
 pub type Model {
   // For each section, its paragraphs in each revision. Those from before the session have none.
   history: Map<Int, List<List<Text>>>,
+
+  // The revisions that sections 1 to 3 started with.
+  first_revisions: [StartRevision; 3],
 
   // For a paragraph that cites others, the section and name of each.
   targets: Map<Text, List<(Int, Text)>>,
@@ -61,7 +68,7 @@ pub fn label(position: Int) -> Text {
 // Sections 1 and 2 cite themselves and each other, and section 3 starts out with no ties to them.
 // Section 2's only reference to section 1 is neither the first nor the last in its paragraph.
 pub fn Model.new(start: Start) -> Model {
-  var model = Model { history: Map(), targets: Map() }
+  var model = Model { history: Map(), first_revisions: start.revisions, targets: Map() }
   for index, named in ["A B C", "D E F", "G H I"] {
     padding = List.filled_by(start.padding.size, position => "P{index}.{position}")
     var revisions = List.filled(start.revisions[index], List<Text>())
@@ -109,6 +116,31 @@ fn Model.section_text(self, section: Int) -> Text {
 
 pub fn Model.bill_text(self) -> Text {
   @history.keys().map(section => @section_text(section)).join("\n")
+}
+
+// Returns the first revision that lacks a paragraph which this one has.
+fn Model.struck_in(self, section: Int, revision: Int, name: Text) -> Int? {
+  @history[section][revision..].find_where(names => not names.has(name)).map(age => revision + age)
+}
+
+fn Model.trace_text(self, section: Int, revision: Int) -> Text {
+  if revision > @revision(section) { return "section {section} has no revision {revision} yet" }
+  if revision < @first_revisions[section - 1] {
+    return "can't find section {section} revision {revision}"
+  }
+
+  var text = "section {section} from revision {revision} to {@revision(section)}"
+  for position, name in @history[section][revision] {
+    fate = if @names(section).find(name) is some(now) {
+      "is now {label(now)}"
+    } else {
+      "was struck in revision {@struck_in(section, revision, name) else panic("it's gone")}"
+    }
+
+    text.add("\n  {label(position)} {fate}")
+  }
+
+  text
 }
 
 // A designation exists if one paragraph has had it in every revision since the draft.
@@ -213,6 +245,7 @@ pub fn Model.step(edit self, step: Step) -> List<Text> {
   match step {
     :fetch_bill => [@bill_text()]
     :fetch_section(section) => [@section_text(section)]
+    :trace(section, revision) => [@trace_text(section, revision)]
     :amend(clauses) => @amend(clauses)
   }
 }

@@ -2,6 +2,7 @@
 //
 //     fetch bill
 //     fetch section 2
+//     trace section 2 revision 1
 //     in section 2, strike (c) and redesignate (d) through (f) as (c) through (e)
 //     in section 2 revision 1, insert after (b) "See [section 4(a)]."; citing section 4 revision 3
 import scan { Scanner }
@@ -27,7 +28,11 @@ pub fn Amendment.drafted_against(self, number: SectionNumber) -> Revision {
   @revisions.get(number) else 0
 }
 
-pub type Request = fetch_bill | fetch_section(SectionNumber) | amend(Amendment)
+pub type Request =
+  | fetch_bill
+  | fetch_section(SectionNumber)
+  | trace(SectionNumber, Revision)
+  | amend(Amendment)
 
 const letters = ascii_set_where(c => c is 'a'..='z' | 'A'..='Z')
 
@@ -40,6 +45,15 @@ fn expect_word(edit scanner: Scanner, word: Str) {
 fn read_section_number(edit scanner: Scanner) -> SectionNumber {
   expect_word(edit scanner, "section")
   prose.read_number(edit scanner, "a section number")
+}
+
+// Reads "revision 3", if it's there. Otherwise the bill as introduced is meant.
+fn read_revision(edit scanner: Scanner) -> Revision {
+  if eat(edit scanner, "revision") {
+    prose.read_number(edit scanner, "a revision number")
+  } else {
+    0
+  }
 }
 
 // Reads "(d)" or "(d) through (f)".
@@ -109,12 +123,7 @@ fn Amendment.read_basis(edit self, edit scanner: Scanner) -> SectionNumber {
     fail Malformed { message: "section {number} has two clauses" }
   }
 
-  @revisions[number] = if eat(edit scanner, "revision") {
-    prose.read_number(edit scanner, "a revision number")
-  } else {
-    0
-  }
-
+  @revisions[number] = read_revision(edit scanner)
   number
 }
 
@@ -153,6 +162,11 @@ fn read_amendment(edit scanner: Scanner) -> Amendment {
 
 fn read_request(edit scanner: Scanner) -> Request {
   if eat(edit scanner, "in") { return :amend(read_amendment(edit scanner)) }
+  if eat(edit scanner, "trace") {
+    number = read_section_number(edit scanner)
+    return :trace(number, read_revision(edit scanner))
+  }
+
   if not eat(edit scanner, "fetch") { fail Malformed { message: "expected \"in\" or \"fetch\"" } }
   if eat(edit scanner, "bill") {
     :fetch_bill

@@ -5,6 +5,8 @@ fn amendment_of(line: Str) -> Amendment {
 
 expect parse("fetch bill") == :fetch_bill
 expect parse("  fetch section 12 ") == :fetch_section(12)
+expect parse("trace section 2") == :trace(2, 0)
+expect parse("trace section 2 revision 7") == :trace(2, 7)
 
 test "a strike with its redesignations" {
   line = "in section 2, strike (c) and redesignate (d) through (f) as (c) through (e)"
@@ -46,6 +48,8 @@ test "a line that's malformed or contradicts itself is explained" {
   (line, expected) = each(
     ("strike (a)", `expected "in" or "fetch"`),
     ("fetch section", "expected a section number"),
+    ("trace bill", `expected "section"`),
+    ("trace section 1 revision", "expected a revision number"),
     ("in section 1", `expected "strike", "redesignate" or "insert"`),
     ("in section 1, strike (ab)", "expected a designation, such as (c) or (bb)"),
     ("in section 1, strike (a) (b)", "unexpected text at column 26"),

@@ -2,10 +2,11 @@
 //
 // A paragraph doesn't store its designation. That's worked out from its position, so a section has
 // no way to hold a gap or a repeat.
-part layout, printing
+part conforming, layout, printing
 
 import ./designation { Position }
 import ./fates { Fate, Fates, Run }
+import ./history { History, Whereabouts }
 import ./prose { Citation, Moves, OneLine, Prose, SectionNumber }
 
 // Goes up by one with each amendment to a section.
@@ -54,6 +55,7 @@ pub fn Change.citations(self) -> List<Citation> {
 pub type Refusal =
   | no_such_section(SectionNumber)
   | no_such_revision(SectionNumber, Revision)
+  | before_history(SectionNumber, Revision)
   | not_found(Citation, Revision)
   | would_repeat(Citation)
   | would_leave_gap(before: Citation)
@@ -66,6 +68,7 @@ pub Refusal is Shown {
     match self {
       :no_such_section(number) => "can't find section {number}"
       :no_such_revision(number, revision) => "section {number} has no revision {revision} yet"
+      :before_history(number, revision) => "can't find section {number} revision {revision}"
       :not_found(citation, revision) => "can't find {citation} of revision {revision}"
       :would_repeat(citation) => "two paragraphs would be {citation}"
       :would_leave_gap(citation) => "there would be a gap before {citation}"

@@ -2,29 +2,37 @@
 // unrelated sections are applied in parallel.
 import ./bill { Bill }
 import ./designation { Position }
+import ./history { History }
 import ./prose { Citation, Moves, SectionNumber }
 import ./request { Amendment }
-import ./section { Amended, Change, Refusal, Revision, Section }
+import ./section { Amended, Change, Refusal, Revision, Section, Trace }
 
 // A section's place in the bill. The first argument of each operation picks the section by it.
 type Slot = Int
 
 pub port Sections {
   printed(slot: Slot) readonly -> Text
+  traced(slot: Slot, revision: Revision) readonly -> Trace fails Refusal
   citers(slot: Slot) readonly -> List<Slot>
   find(slot: Slot, position: Position, revision: Revision) readonly fails Refusal
   amended(slot: Slot, change: Change) readonly -> Amended fails Refusal
-  replace(slot: Slot, take section: Section)
+  replace(slot: Slot, take section: Section, moves: Moves)
   add_citer(slot: Slot, citer: Slot)
   follow(slot: Slot, moves: Moves)
 }
 
 // `citers` has every section that refers to this one. It never shrinks, so it may also have some
 // that no longer do, which only costs an amendment their locks.
-pub locked type LockedSection { section: Section, citers: Set<Slot> = Set() }
+//
+// The history is beside the section and not in it, since each amendment copies the section.
+pub locked type LockedSection { section: Section, history: History, citers: Set<Slot> = Set() }
   claim every method {
     every citer in old @citers { @citers.has(citer) }
   }
+
+fn LockedSection.new(section: Section) -> LockedSection {
+  LockedSection { section, history: History.new(section.revision, section.paragraphs.size) }
+}
 
 pub LockedSection is Sections {
   fn printed(self, _slot: Slot) -> Text {
@@ -32,6 +40,8 @@ pub LockedSection is Sections {
 
     @section.printed()
   }
+
+  fn traced(self, _slot: Slot, revision: Revision) -> Trace { @section.traced(@history, revision) }
 
   fn citers(self, _slot: Slot) -> List<Slot> {
     claim every citer in @citers { result.count_of(citer) == 1 }
@@ -53,9 +63,10 @@ pub LockedSection is Sections {
     @section.amended(change)
   }
 
-  fn replace(edit self, _slot: Slot, take section: Section) {
+  fn replace(edit self, _slot: Slot, take section: Section, moves: Moves) {
     claim @section == old section
 
+    @history.record(moves.destinations, section.paragraphs.size)
     @section = section
   }
 
@@ -103,7 +114,7 @@ pub fn open(introduced: Bill) -> (Session, List<LockedSection>) {
     slots[each.number] = slot
   }
 
-  var sections = introduced.sections.map(each => LockedSection { section: each })
+  var sections = introduced.sections.map(each => LockedSection.new(each))
   for citer, each in introduced.sections {
     invariant every earlier in 0..citer {
       every number, slot in slots {
@@ -156,6 +167,10 @@ pub fn Session.fetch_section(self, number: SectionNumber) -> Text {
 pub fn Session.fetch_bill(self) -> Text {
   sections = atomic Sections { @slots.map((_, slot) => Sections.printed(slot)) }
   bill.assemble(@title, sections)
+}
+
+pub fn Session.trace_section(self, number: SectionNumber, revision: Revision) -> Trace {
+  Sections.traced(@slot_of(number), revision)
 }
 
 // A cross-reference in the text that an amendment inserts.
@@ -243,13 +258,14 @@ fn apply(slots: [Slot], changes: [Change], references: [NewReference]) -> List<N
     index < changes.size and slot == slots[index] and change == changes[index] and not has_written()
   }
 
-  claim before Sections.replace(slot, section) {
+  claim before Sections.replace(slot, section, moves) {
     index = Sections.replace.calls.size
     index < changes.size
       and slot == slots[index]
       and index < Sections.amended.calls.size
       and Sections.amended.calls[index].result is some(amended)
       and section == amended.section
+      and moves == amended.moves
   }
 
   // Each new reference is checked against the bill as it was, and its section is noted as a citer.
@@ -271,7 +287,7 @@ fn apply(slots: [Slot], changes: [Change], references: [NewReference]) -> List<N
       and moves == amended.moves
   }
 
-  claim before Sections.replace(_, _) { tell_citers never called }
+  claim before Sections.replace(_, _, _) { tell_citers never called }
   claim before Sections.add_citer(_, _) { tell_citers never called }
   claim if succeeds {
     Sections.replace.calls.size == changes.size and tell_citers.calls.size == changes.size
@@ -293,7 +309,10 @@ fn apply(slots: [Slot], changes: [Change], references: [NewReference]) -> List<N
   // New text cites the designations from before this amendment, so it goes in first, and then
   // follows the moves like any other text.
   for each in references { Sections.add_citer(each.cited, each.citer) }
-  for index, amended in results { Sections.replace(slots[index], amended.section) }
+  for index, amended in results {
+    Sections.replace(slots[index], amended.section, amended.moves)
+  }
+
   for index, amended in results { tell_citers(slots[index], amended.moves) }
 
   results.map(each => NewRevision { section: each.section.number, revision: each.section.revision })

@@ -107,6 +107,7 @@ type Instruction =
 type Intent =
   | fetch_bill
   | fetch_section(Number)
+  | trace(Number)
   | amend(Number, Instruction)
   | amend_twice(Number, Instruction, Number, Instruction)
 
@@ -116,6 +117,7 @@ fn draft(intent: Intent, start: Start, revisions: [Int], tag: Str) -> Step {
   instructions: List<(Number, Instruction)> = match intent {
     :fetch_bill => return :fetch_bill
     :fetch_section(number) => return :fetch_section(number)
+    :trace(number) => return :trace(number, revisions[number - 1])
     :amend(number, instruction) => [(number, instruction)]
     :amend_twice(first, one, second, other) => [(first, one), (second, other)]
   }
@@ -175,6 +177,7 @@ fn Session.perform(self, step: Step) -> Text {
   match step {
     :fetch_bill => @fetch_bill()
     :fetch_section(number) => @fetch_section(Size(number))
+    :trace(number, revision) => "{@trace_section(Size(number), Revision(revision))}"
     :amend(clauses) => {
       :amend(amendment) = request.parse(model.line_of(clauses)) else panic("not an amendment")
 

@@ -60,6 +60,7 @@ fn carry_out(bill: Session, line: Line) -> Text {
   match request.parse(text) {
     :fetch_bill => fetched(bill.fetch_bill())
     :fetch_section(number) => fetched(bill.fetch_section(number))
+    :trace(number, revision) => "traced: {bill.trace_section(number, revision)}"
     :amend(amendment) => {
       revisions = journal.amend(bill, amendment, text)
       "applied: " + revisions.map(new => "section {new.section} revision {new.revision}").join(", ")
