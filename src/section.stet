@@ -57,6 +57,7 @@ pub type Refusal =
   | no_such_revision(SectionNumber, Revision)
   | before_history(SectionNumber, Revision)
   | not_found(Citation, Revision)
+  | was_struck(Citation, Revision, struck_in: Revision)
   | would_repeat(Citation)
   | would_leave_gap(before: Citation)
   | would_misplace(after: Citation)
@@ -70,6 +71,8 @@ pub Refusal is Shown {
       :no_such_revision(number, revision) => "section {number} has no revision {revision} yet"
       :before_history(number, revision) => "can't find section {number} revision {revision}"
       :not_found(citation, revision) => "can't find {citation} of revision {revision}"
+      :was_struck(citation, revision, later) =>
+        "{citation} of revision {revision} was struck in revision {later}"
       :would_repeat(citation) => "two paragraphs would be {citation}"
       :would_leave_gap(citation) => "there would be a gap before {citation}"
       :would_misplace(citation) => "can't insert after {citation} while reordering it"
@@ -138,6 +141,26 @@ fn Section.find_run(self, run: Run, revision: Revision) {
   }
 
   for position in run.first..=run.last { @find(position, revision) }
+}
+
+// Fails unless each paragraph that the change names has stayed where its drafter saw it.
+fn Section.find_named(self, change: Change) {
+  require change.drafted_against <= @revision
+  claim succeeds == every position: Position {
+    if change.names(position) { @has_held(position, change.drafted_against) }
+  }
+
+  claim if fails {
+    fails Refusal.not_found(cited, _)
+      and cited.section == @number
+      and change.names(cited.position)
+      and not @has_held(cited.position, change.drafted_against)
+  }
+
+  for order in change.fates.orders { @find_run(order.run, change.drafted_against) }
+  for insertion in change.insertions {
+    if insertion.after is some(position) { @find(position, change.drafted_against) }
+  }
 }
 
 // The section's next revision, while its paragraphs are being put in their places.
@@ -395,11 +418,7 @@ pub fn Section.amended(self, change: Change) -> Amended {
     fail Refusal.no_such_revision(@number, change.drafted_against)
   }
 
-  for order in change.fates.orders { @find_run(order.run, change.drafted_against) }
-  for insertion in change.insertions {
-    if insertion.after is some(position) { @find(position, change.drafted_against) }
-  }
-
+  @find_named(change)
   revision = @revision.checked_add(1) else fail Refusal.out_of_revisions(@number)
   layout = lay_out(@paragraphs.size, change)
   if layout.size > max(max_paragraphs, @paragraphs.size) { fail Refusal.too_long(@number) }
