@@ -653,6 +653,8 @@ test "a trace says what became of each paragraph of a revision" with scenarios {
     trace section 2 revision 1
     trace section 2 revision 3
     trace section 9
+    conform in section 2, insert after (d) "Bell"
+    conform in section 2, strike (b)
     """
 
   output = """
@@ -678,17 +680,20 @@ test "a trace says what became of each paragraph of a revision" with scenarios {
       (g) is now (f)
     -:6: refused: section 2 has no revision 3 yet
     -:7: refused: can't find section 9
+    -:8: applied: section 2 revision 3
+    -:9: refused: section 2(b) of revision 0 was struck in revision 1
     Section 1 (revision 0). Duties
     (a) Tend [section 2(d)].
     (b) Sound [section 2(c)].
 
-    Section 2 (revision 2). Definitions
+    Section 2 (revision 3). Definitions
     (a) Harbor
     (b) Warden
     (c) Horn
     (d) Lamp
-    (e) Dusk
-    (f) Dawn
+    (e) Bell
+    (f) Dusk
+    (g) Dawn
     """
 
   with_tool([("lamps", lamps)], () => expect_session("lamps -", lines, 1, output))
@@ -702,5 +707,221 @@ test "a trace of an empty section lists nothing" with scenarios {
       0,
       "-:1: traced: section 1 from revision 3 to 3",
     )
+  })
+}
+
+test "a conforming amendment finds a paragraph that has moved, or says why not" with scenarios {
+  lines = """
+    in section 2, strike (c) and redesignate (d) through (f) as (c) through (e)
+    in section 2, strike (d)
+    conform in section 2, strike (d)
+    conform in section 2, strike (d)
+    conform in section 2, strike (g)
+    """
+
+  output = """
+    -:1: applied: section 2 revision 1
+    -:2: refused: can't find section 2(d) of revision 0
+    -:3: applied: section 2 revision 2
+    -:4: refused: section 2(d) of revision 0 was struck in revision 2
+    -:5: refused: can't find section 2(g) of revision 0
+    Section 1 (revision 0). Duties
+    (a) Tend [section 2(c), struck].
+    (b) Sound [section 2(c), struck].
+
+    Section 2 (revision 2). Definitions
+    (a) Harbor
+    (b) Keeper
+    (c) Dusk
+    (d) Dawn
+    """
+
+  with_tool([("lamps", lamps)], () => expect_session("lamps -", lines, 1, output))
+}
+
+test "conformed redesignations that only closed up or made room are dropped" with scenarios {
+  lines = """
+    conform in section 2, strike (e) and redesignate (f) as (e)
+    conform in section 2, strike (a) and redesignate (b) through (f) as (a) through (e)
+    conform in section 2, insert after (c) "Bell" and redesignate (d) through (f) as (e) through (g)
+    trace section 2
+    """
+
+  output = """
+    -:1: applied: section 2 revision 1
+    -:2: applied: section 2 revision 2
+    -:3: applied: section 2 revision 3
+    -:4: traced: section 2 from revision 0 to 3
+      (a) was struck in revision 2
+      (b) is now (a)
+      (c) is now (b)
+      (d) is now (d)
+      (e) was struck in revision 1
+      (f) is now (e)
+    Section 1 (revision 0). Duties
+    (a) Tend [section 2(d)].
+    (b) Sound [section 2(b)].
+
+    Section 2 (revision 3). Definitions
+    (a) Keeper
+    (b) Horn
+    (c) Bell
+    (d) Lamp
+    (e) Dawn
+    """
+
+  with_tool([("lamps", lamps)], () => expect_session("lamps -", lines, 0, output))
+}
+
+test "conforming covers every clause, and the new cross-references" with scenarios {
+  lines = """
+    conform in section 2, insert first "Pier" and insert after (c) "Bell"
+    conform in section 2, strike (c) through (d); in section 1, insert after (a) "Light at [section 2(e)]."
+    conform in section 2, strike (f); in section 1, insert first "Trim [section 2(d)]."
+    conform in section 1 revision 1, insert after (c) "Ring [section 2(e)]."; citing section 2 revision 1
+    """
+
+  output = """
+    -:1: applied: section 2 revision 1
+    -:2: applied: section 2 revision 2, section 1 revision 1
+    -:3: refused: section 2(d) of revision 0 was struck in revision 2
+    -:4: applied: section 1 revision 2
+    Section 1 (revision 2). Duties
+    (a) Tend [section 2(f), struck].
+    (b) Light at [section 2(e)].
+    (c) Sound [section 2(d), struck].
+    (d) Ring [section 2(d)].
+
+    Section 2 (revision 2). Definitions
+    (a) Pier
+    (b) Harbor
+    (c) Keeper
+    (d) Bell
+    (e) Dusk
+    (f) Dawn
+    """
+
+  with_tool([("lamps", lamps)], () => expect_session("lamps -", lines, 1, output))
+}
+
+test "a conforming clause can reorder only paragraphs that haven't moved" with scenarios {
+  lines = """
+    in section 2, strike (c)
+    conform in section 2, redesignate (a) as (e) and redesignate (e) as (a)
+    conform in section 2, redesignate (a) as (b)
+    conform in section 2, redesignate (a) as (b) and redesignate (b) as (a)
+    conform in section 2, insert after (a) "Pier, in [section 2(a)]."
+    """
+
+  output = """
+    -:1: applied: section 2 revision 1
+    -:2: refused: can't find section 2(e) of revision 0
+    -:3: refused: two paragraphs would be section 2(b)
+    -:4: applied: section 2 revision 2
+    -:5: applied: section 2 revision 3
+    Section 1 (revision 0). Duties
+    (a) Tend [section 2(d)].
+    (b) Sound [section 2(c), struck].
+
+    Section 2 (revision 3). Definitions
+    (a) Keeper
+    (b) Harbor
+    (c) Pier, in [section 2(b)].
+    (d) Lamp
+    (e) Dusk
+    (f) Dawn
+    """
+
+  with_tool([("lamps", lamps)], () => expect_session("lamps -", lines, 1, output))
+}
+
+test "a saved bill has no history" with scenarios {
+  lines = """
+    conform in section 2, strike (c)
+    trace section 2
+    conform in section 2 revision 2, strike (a)
+    conform in section 2 revision 2, strike (f)
+    trace section 2 revision 2
+    """
+
+  output = """
+    -:1: refused: can't find section 2(c) of revision 0
+    -:2: refused: can't find section 2 revision 0
+    -:3: applied: section 2 revision 3
+    -:4: applied: section 2 revision 4
+    -:5: traced: section 2 from revision 2 to 4
+      (a) was struck in revision 3
+      (b) is now (a)
+      (c) is now (b)
+      (d) is now (c)
+      (e) is now (d)
+      (f) was struck in revision 4
+    Section 1 (revision 0). Duties
+    (a) Tend [section 2(c)].
+    (b) Sound [section 2(b)].
+
+    Section 2 (revision 4). Definitions
+    (a) Keeper
+    (b) Horn
+    (c) Lamp
+    (d) Dusk
+    """
+
+  saved = lamps.replace("2 (revision 0)", "2 (revision 2)")
+  with_tool([("saved", saved)], () => expect_session("saved -", lines, 1, output))
+}
+
+test "conforming and tracing carry on from a journal" with scenarios {
+  first_lines = """
+    in section 2, strike (a)
+    conform in section 2, insert after (d) "Bell"
+    """
+
+  first_output = """
+    -:1: applied: section 2 revision 1
+    -:2: applied: section 2 revision 2
+    Section 1 (revision 0). Duties
+    (a) Tend [section 2(c)].
+    (b) Sound [section 2(b)].
+
+    Section 2 (revision 2). Definitions
+    (a) Keeper
+    (b) Horn
+    (c) Lamp
+    (d) Bell
+    (e) Dusk
+    (f) Dawn
+    """
+
+  second_lines = """
+    conform in section 2, strike (e)
+    conform in section 2, insert after (a) "Pier"
+    trace section 2 revision 1
+    """
+
+  second_output = """
+    -:1: applied: section 2 revision 3
+    -:2: refused: section 2(a) of revision 0 was struck in revision 1
+    -:3: traced: section 2 from revision 1 to 3
+      (a) is now (a)
+      (b) is now (b)
+      (c) is now (c)
+      (d) was struck in revision 3
+      (e) is now (e)
+    Section 1 (revision 0). Duties
+    (a) Tend [section 2(c)].
+    (b) Sound [section 2(b)].
+
+    Section 2 (revision 3). Definitions
+    (a) Keeper
+    (b) Horn
+    (c) Lamp
+    (d) Bell
+    (e) Dawn
+    """
+
+  with_tool([("lamps", lamps)], () => {
+    expect_session("lamps - --journal j", first_lines, 0, first_output)
+    expect_session("lamps - --journal j", second_lines, 1, second_output)
   })
 }

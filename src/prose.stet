@@ -173,6 +173,15 @@ pub spec fn Prose.refers_to(self, number: Int) -> Bool {
   any piece in @pieces { piece is :reference(cited) and cited.section == number }
 }
 
+// Gives each cross-reference the designation that `positions` has for it.
+pub fn Prose.redirect(edit self, positions: Map<Citation, Position>) {
+  for edit piece in @pieces {
+    if piece is :reference(cited) {
+      piece = :reference(Citation { ..cited, position: positions[cited] })
+    }
+  }
+}
+
 // Where an amendment put each of a section's paragraphs. `destinations` is indexed by a paragraph's
 // old position, and has none for one that was struck.
 pub data Moves { section: SectionNumber, destinations: List<Position?> }

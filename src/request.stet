@@ -5,6 +5,7 @@
 //     trace section 2 revision 1
 //     in section 2, strike (c) and redesignate (d) through (f) as (c) through (e)
 //     in section 2 revision 1, insert after (b) "See [section 4(a)]."; citing section 4 revision 3
+//     conform in section 2, strike (d)
 import scan { Scanner }
 import ./designation
 import ./fates { Fates, Run }
@@ -12,7 +13,11 @@ import ./prose { Malformed, Prose, SectionNumber }
 import ./section { Change, Insertion, Revision }
 
 // `read_amendment` gives at least one change.
-pub type Amendment { pub readonly changes: List<Change>, revisions: Map<SectionNumber, Revision> }
+pub type Amendment {
+  pub readonly changes: List<Change>,
+  pub readonly is_conforming: Bool,  // Its designations follow paragraphs that have moved.
+  revisions: Map<SectionNumber, Revision>,
+}
   // No two changes are to the same section.
   claim every index, change in @changes {
     every earlier in @changes[..index] { earlier.section != change.section }
@@ -26,6 +31,21 @@ pub fn Amendment.drafted_against(self, number: SectionNumber) -> Revision {
   claim every change in @changes { change.section != number or result == change.drafted_against }
 
   @revisions.get(number) else 0
+}
+
+// Returns an ordinary amendment that makes these changes in place of this one's. `cited` has the
+// revision of each section that their new text cites.
+pub fn Amendment.redrafted(
+  self,
+  take changes: List<Change>,
+  take cited: Map<SectionNumber, Revision>,
+) -> Amendment {
+  require changes.size == @changes.size
+  require every index, change in changes { change.section == @changes[index].section }
+
+  var revisions = cited
+  for change in changes { revisions[change.section] = change.drafted_against }
+  Amendment { changes, is_conforming: false, revisions }
 }
 
 pub type Request =
@@ -144,8 +164,8 @@ fn Amendment.read_change(edit self, edit scanner: Scanner) {
 }
 
 // Reads an amendment, from just after its first "in".
-fn read_amendment(edit scanner: Scanner) -> Amendment {
-  var amendment = Amendment { changes: [], revisions: Map() }
+fn read_amendment(edit scanner: Scanner, is_conforming: Bool) -> Amendment {
+  var amendment = Amendment { changes: [], is_conforming, revisions: Map() }
   amendment.read_change(edit scanner)
   while scanner.eat_token(";") {
     if eat(edit scanner, "in") {
@@ -161,7 +181,15 @@ fn read_amendment(edit scanner: Scanner) -> Amendment {
 }
 
 fn read_request(edit scanner: Scanner) -> Request {
-  if eat(edit scanner, "in") { return :amend(read_amendment(edit scanner)) }
+  if eat(edit scanner, "in") {
+    return :amend(read_amendment(edit scanner, is_conforming: false))
+  }
+
+  if eat(edit scanner, "conform") {
+    expect_word(edit scanner, "in")
+    return :amend(read_amendment(edit scanner, is_conforming: true))
+  }
+
   if eat(edit scanner, "trace") {
     number = read_section_number(edit scanner)
     return :trace(number, read_revision(edit scanner))

@@ -39,6 +39,13 @@ test "each section is read in its own revision, which is 0 unless it's given" {
   expect [1, 2, 3, 4].map(number => amendment.drafted_against(number)) == [4, 0, 7, 0]
 }
 
+test "conform covers the whole line, and changes nothing else about it" {
+  line =
+    "in section 1 revision 4, strike (a); in section 2, strike (a); citing section 3 revision 7"
+  expect not amendment_of(line).is_conforming
+  expect amendment_of("conform {line}") == Amendment { ..amendment_of(line), is_conforming: true }
+}
+
 fn complaint(line: Str) -> Text {
   _ = parse(line) catch e { return e.message }
   "no complaint"
@@ -48,6 +55,8 @@ test "a line that's malformed or contradicts itself is explained" {
   (line, expected) = each(
     ("strike (a)", `expected "in" or "fetch"`),
     ("fetch section", "expected a section number"),
+    ("conform fetch bill", `expected "in"`),
+    ("in section 1, strike (a); conform in section 2, strike (a)", `expected "in" or "citing"`),
     ("trace bill", `expected "section"`),
     ("trace section 1 revision", "expected a revision number"),
     ("in section 1", `expected "strike", "redesignate" or "insert"`),

@@ -13,8 +13,11 @@ type Slot = Int
 pub port Sections {
   printed(slot: Slot) readonly -> Text
   traced(slot: Slot, revision: Revision) readonly -> Trace fails Refusal
+  revision(slot: Slot) readonly -> Revision
   citers(slot: Slot) readonly -> List<Slot>
   find(slot: Slot, position: Position, revision: Revision) readonly fails Refusal
+  locate(slot: Slot, position: Position, revision: Revision) readonly -> Position fails Refusal
+  conformed(slot: Slot, change: Change) readonly -> Change fails Refusal
   amended(slot: Slot, change: Change) readonly -> Amended fails Refusal
   replace(slot: Slot, take section: Section, moves: Moves)
   add_citer(slot: Slot, citer: Slot)
@@ -43,6 +46,8 @@ pub LockedSection is Sections {
 
   fn traced(self, _slot: Slot, revision: Revision) -> Trace { @section.traced(@history, revision) }
 
+  fn revision(self, _slot: Slot) -> Revision { @section.revision }
+
   fn citers(self, _slot: Slot) -> List<Slot> {
     claim every citer in @citers { result.count_of(citer) == 1 }
     claim every citer in result { @citers.has(citer) }
@@ -55,6 +60,12 @@ pub LockedSection is Sections {
 
     @section.find(position, revision)
   }
+
+  fn locate(self, _slot: Slot, position: Position, revision: Revision) -> Position {
+    @section.locate(@history, position, revision)
+  }
+
+  fn conformed(self, _slot: Slot, change: Change) -> Change { @section.conformed(@history, change) }
 
   fn amended(self, _slot: Slot, change: Change) -> Amended {
     claim succeeds == @section.can_take(change)
@@ -205,6 +216,16 @@ spec fn Session.lists_one(
   }
 }
 
+spec fn Session.is_all_of(
+  self,
+  amendment: Amendment,
+  changes: [Change],
+  references: [NewReference],
+) -> Bool {
+  changes == amendment.changes
+    and every change in amendment.changes { @lists(references, amendment, change) }
+}
+
 fn Session.new_references(self, amendment: Amendment) -> List<NewReference> {
   claim if succeeds {
     every change in amendment.changes { @lists(result, amendment, change) }
@@ -333,6 +354,49 @@ fn tell_citers(slot: Slot, moves: Moves) {
   }
 }
 
+// Returns where each paragraph that the amendment's new text cites is now.
+fn Session.locate_citations(self, amendment: Amendment) -> Map<Citation, Position> {
+  var positions = Map<Citation, Position>()
+  for cited in amendment.changes.flat_map(change => change.citations()) {
+    revision = amendment.drafted_against(cited.section)
+    positions[cited] = Sections.locate(@slot_of(cited.section), cited.position, revision)
+  }
+
+  positions
+}
+
+// Redrafts an amendment against the bill as it stands.
+fn Session.conformed(self, amendment: Amendment) -> Amendment {
+  var changes = List<Change>()
+  for change in amendment.changes {
+    changes.push(Sections.conformed(@slot_of(change.section), change))
+  }
+
+  positions = @locate_citations(amendment)
+  for edit change in changes {
+    for edit insertion in change.insertions { insertion.prose.redirect(positions) }
+  }
+
+  var revisions = Map<SectionNumber, Revision>()
+  for cited, _ in positions {
+    revisions[cited.section] = Sections.revision(@slot_of(cited.section))
+  }
+
+  amendment.redrafted(changes, revisions)
+}
+
+// The caller has to hold what `apply` needs, so that nothing moves once it has been conformed to.
+fn Session.conform_and_apply(
+  self,
+  amendment: Amendment,
+  slots: [Slot],
+  references: [NewReference],
+) -> List<NewRevision> {
+  if not amendment.is_conforming { return apply(slots, amendment.changes, references) }
+  redrafted = @conformed(amendment)
+  apply(slots, redrafted.changes, @new_references(redrafted))
+}
+
 // Each call in an atomic block searches the block's keys. So an amendment that needs more sections
 // than this holds the whole bill instead, which takes no search.
 const max_held_by_key = 128
@@ -346,18 +410,29 @@ pub fn Session.amend(
 ) -> List<NewRevision> {
   claim if fails { not has_written() }
 
-  // It writes only by one call of `apply`, which is given all of its changes.
-  claim never uses Sections except [Sections.citers, apply]
+  // It writes only by one call of `apply`, which is given all of its changes, conformed if it asks.
+  claim never uses Sections except [
+    Sections.citers,
+    Sections.conformed,
+    Sections.locate,
+    Sections.revision,
+    apply,
+  ]
   claim apply.calls.size <= 1
   claim if succeeds { apply returned _ }
   claim before apply(slots, changes, _) {
-    changes == amendment.changes
-      and slots.size == changes.size
+    slots.size == changes.size
       and every index, change in changes { @slots.get(change.section) == slots[index] }
   }
 
-  claim before apply(_, _, references) {
-    every change in amendment.changes { @lists(references, amendment, change) }
+  claim before apply(_, changes, references) {
+    if amendment.is_conforming {
+      any Session.conformed(_, drafted) returned redrafted {
+        drafted == amendment and @is_all_of(redrafted, changes, references)
+      }
+    } else {
+      @is_all_of(amendment, changes, references)
+    }
   }
 
   // No section is replaced twice, which would lose the first change to it.
@@ -377,9 +452,9 @@ pub fn Session.amend(
     keys = held.keys()
     atomic Sections[..keys] {
       for slot in slots { held.extend(Sections.citers(slot)) }
-      if held.size == keys.size { return apply(slots, amendment.changes, references) }
+      if held.size == keys.size { return @conform_and_apply(amendment, slots, references) }
     }
   }
 
-  atomic Sections { apply(slots, amendment.changes, references) }
+  atomic Sections { @conform_and_apply(amendment, slots, references) }
 }
