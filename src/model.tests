@@ -36,6 +36,7 @@ pub type Step =
   | fetch_section(Int)
   | trace(section: Int, revision: Int)
   | amend(List<Clause>)
+  | conform(List<Clause>)
 
 pub type Model {
   // For each section, its paragraphs in each revision. Those from before the session have none.
@@ -159,15 +160,14 @@ fn Model.objections_to(self, cite: Cite) -> List<Text> {
   ["can't find section {cite.section}{label(cite.position)} of revision {cite.revision}"]
 }
 
-// Returns each paragraph that the clause leaves, with its new position.
-fn Model.outcome(self, clause: Clause) -> List<(Int, Text)> {
-  before = @names(clause.section)
-  struck = clause.struck()
-  redesignations = clause.redesignations()
-  var names = clause.inserts.filter(new => new.after is none).map(new => copy new.name)
+// Returns each paragraph that the clause leaves of these, with its new position.
+fn Clause.outcome(self, before: [Text]) -> List<(Int, Text)> {
+  struck = @struck()
+  redesignations = @redesignations()
+  var names = @inserts.filter(new => new.after is none).map(new => copy new.name)
   for position, name in before {
     if not struck.has(position) { names.push(name) }
-    for new in clause.inserts {
+    for new in @inserts {
       if new.after == position { names.push(new.name) }
     }
   }
@@ -181,62 +181,149 @@ fn Model.outcome(self, clause: Clause) -> List<(Int, Text)> {
   placed
 }
 
-fn Model.objections(self, clause: Clause) -> List<Text> {
-  section = clause.section
-  if clause.revision > @revision(section) {
-    return ["section {section} has no revision {clause.revision} yet"]
-  }
+fn Clause.cite(self, position: Int) -> Cite {
+  Cite { section: @section, revision: @revision, position }
+}
 
-  named = clause.struck()
-    + clause.redesignations().map(pair => pair.0)
-    + clause.inserts.filter_map(new => new.after)
-  cites = named.map(position => Cite { section, revision: clause.revision, position })
-  var objections = cites.flat_map(cite => @objections_to(cite))
-  if not objections.is_empty() { return objections }
+fn Clause.named(self) -> List<Cite> {
+  positions = @struck() + @redesignations().map(pair => pair.0) + @anchors()
+  positions.map(position => @cite(position))
+}
 
-  placed = @outcome(clause)
+fn Clause.anchors(self) -> List<Int> { @inserts.filter_map(new => new.after) }
+fn Clause.cites(self) -> List<Cite> { @inserts.flat_map(new => new.cites) }
+
+// Returns the paragraphs that it strikes, inserts after or cites.
+pub fn Clause.relied_on(self) -> List<Cite> {
+  (@struck() + @anchors()).map(position => @cite(position)) + @cites()
+}
+
+// Returns the gaps, repeats and misplaced insertions that the clause would make of these.
+fn Clause.misfits(self, before: [Text]) -> List<Text> {
+  var objections = List<Text>()
+  placed = @outcome(before)
   for (position, _) in placed {
-    at = "section {section}{label(position)}"
+    at = "section {@section}{label(position)}"
     if position >= placed.size { objections.push("there would be a gap before {at}") }
     if placed.count(other => other.0 == position) > 1 {
       objections.push("two paragraphs would be {at}")
     }
   }
 
-  before = @names(section)
-  if placed.size > 1000 and placed.size > before.size {
-    objections.push("section {section} would have more than 1000 paragraphs")
-  }
-
   // Reading back from a new paragraph, the first old one has to be the one that it names.
   names = placed.sorted().map(pair => copy pair.1)
-  for new in clause.inserts {
+  for new in @inserts {
     after = new.after else continue
     at = names.find(new.name) else panic("every new paragraph is placed")
     previous = names[..at].last_where(name => before.has(name))
     if names.has(before[after]) and previous != before[after] {
-      objections.push("can't insert after section {section}{label(after)} while reordering it")
+      objections.push("can't insert after section {@section}{label(after)} while reordering it")
     }
   }
 
-  objections + clause.inserts.flat_map(new => new.cites).flat_map(cite => @objections_to(cite))
+  objections
+}
+
+fn Model.size_objections(self, clause: Clause) -> List<Text> {
+  growth = clause.inserts.size - clause.struck().size
+  if growth <= 0 or @names(clause.section).size + growth <= 1000 { return [] }
+  ["section {clause.section} would have more than 1000 paragraphs"]
+}
+
+fn Model.objections(self, clause: Clause) -> List<Text> {
+  section = clause.section
+  if clause.revision > @revision(section) {
+    return ["section {section} has no revision {clause.revision} yet"]
+  }
+
+  gone = clause.named().flat_map(cite => @objections_to(cite))
+  if not gone.is_empty() { return gone }
+
+  clause.misfits(@names(section))
+    + @size_objections(clause)
+    + clause.cites().flat_map(cite => @objections_to(cite))
+}
+
+fn Model.names_after(self, clause: Clause) -> List<Text> {
+  clause.outcome(@names(clause.section)).sorted().map(pair => copy pair.1)
+}
+
+fn Model.name_of(self, cite: Cite) -> Text { @history[cite.section][cite.revision][cite.position] }
+
+// Gives each clause's section the paragraphs in `names`.
+fn Model.enact(edit self, clauses: [Clause], names: [List<Text>]) -> List<Text> {
+  for index, clause in clauses {
+    for new in clause.inserts {
+      @targets[new.name] = new.cites.map(cite => (cite.section, @name_of(cite)))
+    }
+
+    @history[clause.section].push(names[index])
+  }
+
+  ["applied {clauses.map(clause => (clause.section, @revision(clause.section)))}"]
 }
 
 fn Model.amend(edit self, clauses: [Clause]) -> List<Text> {
   objections = clauses.flat_map(clause => @objections(clause))
   if not objections.is_empty() { return objections }
+  @enact(clauses, clauses.map(clause => @names_after(clause)))
+}
 
-  for clause in clauses {
-    for new in clause.inserts {
-      @targets[new.name] =
-        new.cites.map(cite => (cite.section, @history[cite.section][cite.revision][cite.position]))
-    }
-
-    names = @outcome(clause).sorted().map(pair => copy pair.1)
-    @history[clause.section].push(names)
+// With `conform`, a designation is good until its paragraph is struck.
+fn Model.conforming_objections_to(self, cite: Cite) -> List<Text> {
+  if cite.revision > @revision(cite.section) {
+    return ["section {cite.section} has no revision {cite.revision} yet"]
   }
 
-  ["applied {clauses.map(clause => (clause.section, @revision(clause.section)))}"]
+  named = "section {cite.section}{label(cite.position)} of revision {cite.revision}"
+  name = @history[cite.section][cite.revision].get(cite.position) else return ["can't find {named}"]
+
+  later = @struck_in(cite.section, cite.revision, name) else return []
+  ["{named} was struck in revision {later}"]
+}
+
+pub fn Model.reorders(self, clause: Clause) -> Bool {
+  then = @history[clause.section][clause.revision]
+  clause.outcome(then) != Clause { ..clause, shifts: [] }.outcome(then)
+}
+
+fn Model.conforming_objections(self, clause: Clause) -> List<Text> {
+  then = @history[clause.section].get(clause.revision)
+    else return ["section {clause.section} has no revision {clause.revision} yet"]
+
+  unseen = clause.named().filter(cite => cite.position >= then.size)
+  if not unseen.is_empty() {
+    return unseen.flat_map(cite => @conforming_objections_to(cite))
+  }
+
+  misfits = clause.misfits(then)
+  if not misfits.is_empty() { return misfits }
+
+  gone = clause.relied_on().flat_map(cite => @conforming_objections_to(cite))
+  moved = if @reorders(clause) { clause.named().flat_map(cite => @objections_to(cite)) } else { [] }
+  gone + moved + @size_objections(clause)
+}
+
+fn Model.conformed_names_after(self, clause: Clause) -> List<Text> {
+  if @reorders(clause) { return @names_after(clause) }
+
+  then = @history[clause.section][clause.revision]
+  struck = clause.struck().map(position => copy then[position])
+  var names = clause.inserts.filter(new => new.after is none).map(new => copy new.name)
+  for name in @names(clause.section) {
+    if not struck.has(name) { names.push(name) }
+    for new in clause.inserts {
+      if new.after is some(position) and then[position] == name { names.push(new.name) }
+    }
+  }
+
+  names
+}
+
+fn Model.conform(edit self, clauses: [Clause]) -> List<Text> {
+  objections = clauses.flat_map(clause => @conforming_objections(clause))
+  if not objections.is_empty() { return objections }
+  @enact(clauses, clauses.map(clause => @conformed_names_after(clause)))
 }
 
 // Takes the step, and returns the answers that would be right. An amendment that has several
@@ -247,6 +334,7 @@ pub fn Model.step(edit self, step: Step) -> List<Text> {
     :fetch_section(section) => [@section_text(section)]
     :trace(section, revision) => [@trace_text(section, revision)]
     :amend(clauses) => @amend(clauses)
+    :conform(clauses) => @conform(clauses)
   }
 }
 

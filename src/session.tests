@@ -98,6 +98,8 @@ type Citations = List<(Number, Letter)> where it.size <= 3
 type Instruction =
   | strike(Letter)
   | strike_run(Letter, Length)
+  | close_up(Letter)   // Strikes a paragraph, and redesignates the next in its place.
+  | make_room(Letter)  // Inserts after a paragraph, and redesignates the next out of the way.
   | redesignate(Letter, Letter)
   | redesignate_run(Letter, Length, Letter)
   | trade(Letter, Letter)
@@ -110,6 +112,8 @@ type Intent =
   | trace(Number)
   | amend(Number, Instruction)
   | amend_twice(Number, Instruction, Number, Instruction)
+  | conform(Number, Instruction)
+  | conform_twice(Number, Instruction, Number, Instruction)
 
 // Returns the step for an intent, drafted against these revisions of sections 1 to 3. `tag` makes
 // the names of its new paragraphs unique.
@@ -118,8 +122,11 @@ fn draft(intent: Intent, start: Start, revisions: [Int], tag: Str) -> Step {
     :fetch_bill => return :fetch_bill
     :fetch_section(number) => return :fetch_section(number)
     :trace(number) => return :trace(number, revisions[number - 1])
-    :amend(number, instruction) => [(number, instruction)]
-    :amend_twice(first, one, second, other) => [(first, one), (second, other)]
+    :amend(number, instruction) | :conform(number, instruction) => [(number, instruction)]
+    :amend_twice(first, one, second, other) | :conform_twice(first, one, second, other) => [
+      (first, one),
+      (second, other),
+    ]
   }
 
   var clauses = Map<Int, Clause>()
@@ -137,6 +144,14 @@ fn draft(intent: Intent, start: Start, revisions: [Int], tag: Str) -> Step {
     match instruction {
       :strike(letter) => strike(edit clause, base + letter, 1)
       :strike_run(letter, count) => strike(edit clause, base + letter, count)
+      :close_up(letter) => {
+        strike(edit clause, base + letter, 1)
+        redesignate(edit clause, base + letter + 1, 1, base + letter)
+      }
+      :make_room(letter) => {
+        clause.inserts.push(Insert { after: base + letter, name: "{tag}.{index}", cites: [] })
+        redesignate(edit clause, base + letter + 1, 1, base + letter + 2)
+      }
       :redesignate(from, to) => redesignate(edit clause, base + from, 1, base + to)
       :redesignate_run(from, count, to) => redesignate(edit clause, base + from, count, base + to)
       :trade(one, other) => {
@@ -159,6 +174,7 @@ fn draft(intent: Intent, start: Start, revisions: [Int], tag: Str) -> Step {
     }
   }
 
+  if intent is :conform(_, _) | :conform_twice(_, _, _, _) { return :conform(clauses.values()) }
   :amend(clauses.values())
 }
 
@@ -173,18 +189,21 @@ fn redesignate(edit clause: Clause, first: Int, count: Int, to: Int) {
   if not clause.has_fate_in(from) { clause.shifts.push(Shift { from, to }) }
 }
 
+fn Session.perform_line(self, line: Str) -> Text {
+  :amend(amendment) = request.parse(line) else panic("not an amendment")
+
+  // With three sections, this limit has some amendments hold the whole bill and others not.
+  revisions = @amend(amendment, max_held: 2)
+  "applied {revisions.map(each => (each.section, each.revision))}"
+}
+
 fn Session.perform(self, step: Step) -> Text {
   match step {
     :fetch_bill => @fetch_bill()
     :fetch_section(number) => @fetch_section(Size(number))
     :trace(number, revision) => "{@trace_section(Size(number), Revision(revision))}"
-    :amend(clauses) => {
-      :amend(amendment) = request.parse(model.line_of(clauses)) else panic("not an amendment")
-
-      // With three sections, this limit has some amendments hold the whole bill and others not.
-      revisions = @amend(amendment, max_held: 2)
-      "applied {revisions.map(each => (each.section, each.revision))}"
-    }
+    :amend(clauses) => @perform_line(model.line_of(clauses))
+    :conform(clauses) => @perform_line("conform {model.line_of(clauses)}")
   } catch Refusal(refusal) {
     "{refusal}"
   }
@@ -233,13 +252,28 @@ test "runs and paragraphs with several references are applied as in the model" {
   expect answers.all(answer => answer.starts_with("applied"))
 }
 
+test "drafts against the first revision are conformed as in the model" {
+  start = Start { revisions: [0, 0, 0], padding: each(model.Padding.all) }
+  intents: List<Intent> = [
+    :conform(3, :make_room(0)),
+    :conform(2, :rotate(0, 2)),
+    :conform_twice(1, :close_up(0), 3, :insert(1, [(2, 0), (1, 0), (3, 2)])),
+    :conform(3, :strike_run(0, 3)),
+    :conform_twice(2, :strike_run(0, 2), 2, :insert(0, [(1, 2), (2, 2)])),
+  ]
+
+  answers = expect_like_model(start, intents.map(intent => (intent, Age(3))))
+  expect answers.all(answer => answer.starts_with("applied"))
+}
+
 // Generated bills are far too short to meet the limit.
 test "a section around 1,000 paragraphs grows and shrinks as in the model" {
   var expected = Model.new(Start {})
   expected.lengthen(3, each(998, 999, 1000, 1001, 1003))
   strikes = List.filled_by(each(0, 1), at => Span { first: at, count: 1 })
   inserts = List.filled_by(each(1, 2), at => Insert { after: none, name: "N{at}", cites: [] })
-  step = Step.amend([Clause { section: 3, revision: 0, strikes, shifts: [], inserts }])
+  clause = Clause { section: 3, revision: 0, strikes, shifts: [], inserts }
+  step = each(Step.amend([clause]), Step.conform([clause]))
 
   (session, sections) = open(bill.parse(expected.bill_text()))
   with Sections = take sections {
@@ -319,5 +353,13 @@ test "two amendments take the same sections in opposite orders" {
     [:amend_twice(1, :strike(2), 3, :insert(2, [(2, 1)]))],
     [:amend_twice(3, :trade(0, 1), 1, :strike(1))],
     [:amend(2, :strike(0)), :fetch_bill],
+  ])
+}
+
+test "committees conform to paragraphs that are being moved, while a reader traces them" {
+  expect_as_if_in_turn([
+    [:conform(3, :close_up(0)), :conform(1, :insert(1, [(3, 2)]))],
+    [:conform_twice(3, :insert(1, [(1, 2)]), 1, :strike(0)), :conform(3, :strike(2))],
+    [:trace(3), :fetch_section(3), :trace(3), :trace(1)],
   ])
 }
