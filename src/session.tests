@@ -1,5 +1,6 @@
 import concurrency_check { Call, Timing }
 import cores
+import random
 import sim
 import ./model { Cite, Clause, Insert, Model, Shift, Span, Start, Step }
 
@@ -212,14 +213,17 @@ fn Session.perform(self, step: Step) -> Text {
 // How many revisions old a draft is. At -1, it's against one that's still to come.
 type Age = Int where -1 <= it <= 3
 
+fn Model.revisions_at(self, age: Age) -> List<Int> {
+  List.filled_by(3, at => max(@revision(at + 1) - age, 0))
+}
+
 // Expects each answer, and the whole bill after it, to be the model's. Returns the answers.
 fn expect_like_model(start: Start, intents: [(Intent, Age)]) -> List<Text> {
   var expected = Model.new(start), answers = List<Text>()
   (session, sections) = open(bill.parse(expected.bill_text()))
   with Sections = take sections {
     for index, (intent, age) in intents {
-      revisions = List.filled_by(3, at => max(expected.revision(at + 1) - age, 0))
-      step = draft(intent, start, revisions, "N{index}")
+      step = draft(intent, start, expected.revisions_at(age), "N{index}")
       answer = session.perform(step)
       expect expected.step(step).has(answer)
       expect session.fetch_bill() == expected.bill_text()
@@ -362,4 +366,128 @@ test "committees conform to paragraphs that are being moved, while a reader trac
     [:conform_twice(3, :insert(1, [(1, 2)]), 1, :strike(0)), :conform(3, :strike(2))],
     [:trace(3), :fetch_section(3), :trace(3), :trace(1)],
   ])
+}
+
+// Returns the answers to these steps, and the bill that they leave.
+fn outcome_of(start: Start, steps: [Step]) -> (List<Text>, Text) {
+  (session, sections) = open(bill.parse(Model.new(start).bill_text()))
+  with Sections = take sections {
+    answers = steps.map(step => session.perform(step))
+    (answers, session.fetch_bill())
+  }
+}
+
+// Drafts each intent in turn, and returns the steps and the model that they leave.
+fn play(start: Start, intents: [(Intent, Age)]) -> (List<Step>, Model) {
+  var played = Model.new(start), steps = List<Step>()
+  for index, (intent, age) in intents {
+    step = draft(intent, start, played.revisions_at(age), "N{index}")
+    _ = played.step(step)
+    steps.push(step)
+  }
+
+  (steps, played)
+}
+
+test "whatever is applied without conform is applied the same way with it" (
+  start: Start,
+  intents: List<(Intent, Age)>,
+) {
+  (steps, _) = play(start, intents)
+  plain = outcome_of(start, steps)
+  conforming: List<Step> = List.filled_by(steps.size, at => match steps[at] {
+    :amend(clauses) if plain.0[at].starts_with("applied") => :conform(clauses)
+    else => steps[at]
+  })
+
+  expect outcome_of(start, conforming) == plain
+}
+
+// Says whether both strike, insert after or cite one paragraph, or both insert first in a section.
+fn meet(one: Clause, other: Clause) -> Bool {
+  one.relied_on().any(cite => other.relied_on().has(cite))
+    or (one.section == other.section
+      and [one, other].all(clause => clause.inserts.any(new => new.after is none)))
+}
+
+// A struck cross-reference shows its paragraph's last designation, which depends on the order.
+fn without_struck_references(text: Str) -> Text {
+  parts = text.split('[')
+    .map(part => if part.cut_text(", struck]").1 is some(rest) { rest } else { part })
+  parts.join("[")
+}
+
+test "conforming amendments that don't meet are all applied, and in any order leave the same bill" (
+  start: Start,
+  earlier: Intents,
+  age: Age,
+  drafts: List<(Number, Instruction, Number, Instruction)>,
+  seed: u64,
+) {
+  (history, played) = play(start, earlier.map(intent => (intent, Age(0))))
+  var chosen = List<Step>(), taken = List<Clause>()
+  for index, (first, one, second, other) in drafts {
+    for part, intent in [
+      Intent.conform_twice(first, one, second, other),
+      Intent.conform(first, one),
+    ] {
+      step = draft(intent, start, played.revisions_at(age), "C{index}.{part}")
+      :conform(clauses) = step else panic("not conforming")
+      var alone = copy played
+      if not alone.step(step)[0].starts_with("applied") { continue }
+      if clauses.any(new => played.reorders(new) or taken.any(old => meet(new, old))) { continue }
+      taken.extend(clauses)
+      chosen.push(step)
+    }
+  }
+
+  (answers, text) = outcome_of(start, history + chosen)
+  var rng = random.new(seed)
+  rng.shuffle(edit chosen)
+  (other_answers, other_text) = outcome_of(start, history + chosen)
+  expect (answers[history.size..] + other_answers[history.size..]).all(
+    answer => answer.starts_with("applied")
+  )
+  expect without_struck_references(text) == without_struck_references(other_text)
+}
+
+// Returns each of a fetched section's designations, with the name of its paragraph.
+fn designated_names(fetched: Str) -> List<(Text, Text)> {
+  fetched.lines()[1..].map(line => {
+    words = line.words().list()
+    (copy words[0], copy words[1])
+  })
+}
+
+test "a trace agrees with what fetches showed then and show now" (
+  start: Start,
+  intents: List<(Intent, Age)>,
+  number: Number,
+) {
+  (session, sections) = open(bill.parse(Model.new(start).bill_text()))
+  with Sections = take sections {
+    var seen: List<List<(Text, Text)>> = [designated_names(session.fetch_section(number))]
+    for step in play(start, intents).0 {
+      answer = session.perform(step)
+      if answer.starts_with("applied") and answer.contains("({number}, ") {
+        seen.push(designated_names(session.fetch_section(number)))
+      }
+    }
+
+    first = start.revisions[number - 1]
+    for age, then in seen {
+      expected = then.map(((label, name)) => {
+        match seen[age..].find_where(later => not later.any(each => each.1 == name)) {
+          some(steps) => "  {label} was struck in revision {first + age + steps}"
+          none => {
+            now = seen[seen.size - 1].first_where(each => each.1 == name) else panic("it's there")
+            "  {label} is now {now.0}"
+          }
+        }
+      })
+
+      expect "{session.trace_section(number, first + age)}".lines()[1..].map(line => copy line)
+        == expected
+    }
+  }
 }
