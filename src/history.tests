@@ -1,3 +1,5 @@
+import random
+
 fn History.follow_all(self, revision: Revision) -> List<Whereabouts> {
   List.filled_by(@size_in(revision), position => @follow(position, revision))
 }
@@ -21,4 +23,32 @@ test "a step takes room for each run that moves, and not for each paragraph" {
   var history = History.new(0, 1000)
   history.record(moved + List<Position?>.filled_by(996, offset => offset + 1), 998)
   expect history.steps[0].orders.size == 3
+}
+
+// Generated sessions are too short to leap.
+test "a long history agrees with a copy of every revision" {
+  first = each(0, 7)
+  var rng = random.new(1), history = History.new(first, 12), struck_in = Map<Int, Revision>()
+  var names = List.filled_by(12, name => name), copies: List<List<Int>> = [names]
+  for count in 1..=2 * leap_length + each(-1, 0, 1, 40) {
+    before = copy names
+    if rng.below(60) == 0 {
+      struck_in[names.remove(rng.below(names.size))] = first + count
+    }
+
+    if rng.below(40) == 0 { names.insert(rng.below(names.size + 1), 12 + count) }
+    names.swap(rng.below(names.size), rng.below(names.size))
+    history.record(before.map(name => names.find(name)), names.size)
+    copies.push(names)
+  }
+
+  for age, then in copies {
+    expected: List<Whereabouts> = then.map(name => if names.find(name) is some(now) {
+      :at(now)
+    } else {
+      :struck_in(struck_in[name])
+    })
+
+    expect history.follow_all(first + age) == expected
+  }
 }
