@@ -925,3 +925,50 @@ test "conforming and tracing carry on from a journal" with scenarios {
     expect_session("lamps - --journal j", second_lines, 1, second_output)
   })
 }
+
+test "a journal from before there was conforming has the whole history" with scenarios {
+  recorded = """
+    markup journal 1 6d4d356e738de4b4d6fa150eb10b43029f5a0596cdb544d108bf8e399c466f10
+    38 34fa1faf ["in section 2, strike (a)"]
+    60 5de1c2e0 ["in section 2 revision 1, insert first \\"Pier\\""]
+    49 7a30552b ["in section 2 revision 2, strike (c)"]
+
+    """
+
+  lines = """
+    conform in section 2, strike (e)
+    trace section 2
+    """
+
+  output = """
+    -:1: applied: section 2 revision 4
+    -:2: traced: section 2 from revision 0 to 4
+      (a) was struck in revision 1
+      (b) is now (b)
+      (c) was struck in revision 3
+      (d) is now (c)
+      (e) was struck in revision 4
+      (f) is now (d)
+    """
+
+  with_tool([("lamps", lamps), ("j", recorded)], () => {
+    expect_session("lamps - --journal j -o final", lines, 0, output)
+  })
+}
+
+test "a trace doesn't show a conformed strike that could still be lost" with scenarios {
+  files: List<(Str, [u8])> = [
+    ("one", "in section 2, strike (a)\nconform in section 2, strike (d)\n"),
+    ("reader", "trace section 2\n".repeat(6)),
+  ]
+
+  with_tool(files, () => {
+    ran = simulate(() => run_command("bill one reader --journal log"))
+    power_loss()
+    resumed = run_command("bill - --journal log", input: "trace section 2\n")
+    expect resumed.exit_code == 0
+    for line in ran.stdout.lines() {
+      expect not line.contains("was struck") or resumed.stdout.contains(line)
+    }
+  })
+}

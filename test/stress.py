@@ -10,6 +10,7 @@ import re
 import subprocess
 
 SECTIONS, PARAGRAPHS, COMMITTEES, AMENDMENTS, READERS, FETCHES = 200, 60, 12, 1000, 3, 25
+CONFORMING_COMMITTEES = 2
 rng = random.Random(1)
 
 
@@ -27,16 +28,22 @@ def write(name, lines):
         file.write("".join(line + "\n" for line in lines))
 
 
+# For each revision of a section that has been read, its paragraphs' designations by their names.
+seen = {}
+
+
 def check(lines):
     """Checks a bill's designations and references, and returns its paragraphs' names."""
     names, references = {}, []
     for line in filter(None, lines):
-        if heading := re.fullmatch(r"Section (\d+) \(revision \d+\)\. Heading", line):
+        if heading := re.fullmatch(r"Section (\d+) \(revision (\d+)\)\. Heading", line):
             section, position = heading[1], 0
+            labels = seen[section, heading[2]] = {}
             continue
         found = re.fullmatch(r"(\S+) (\S+) \[section (\d+\(\w+\))(, struck)?\] (\S+)", line)
         assert found and found[1] == label(position), line
         names[section + found[1]] = found[2]
+        labels[found[2]] = found[1]
         references.append(found.group(3, 4, 5))
         position += 1
 
@@ -57,8 +64,9 @@ write("bill", bill)
 
 # Committees work from the end of each section toward its start, so that many drafts stay good.
 streams, effects = [], {}
-for committee in range(COMMITTEES):
-    stream, lines = f"committee{committee}", []
+for committee in range(COMMITTEES + CONFORMING_COMMITTEES):
+    prefix = "conform " if committee >= COMMITTEES else ""
+    stream, lines = f"{'conforming' if prefix else 'committee'}{committee}", []
     for index in range(AMENDMENTS):
         section = rng.randrange(SECTIONS)
         position = (AMENDMENTS - 1 - index) * PARAGRAPHS // AMENDMENTS
@@ -67,13 +75,13 @@ for committee in range(COMMITTEES):
         else:
             name = f"N{committee}.{index}"
             instruction = f'insert after {label(position)} "{paragraph(name)}"'
-        lines.append(f"in section {section}, {instruction}")
+        lines.append(f"{prefix}in section {section}, {instruction}")
         effects[f"{stream}:{index + 1}"] = name
     write(stream, lines)
     streams.append(stream)
 
 for reader in range(READERS):
-    write(f"reader{reader}", ["fetch bill"] * FETCHES)
+    write(f"reader{reader}", ["fetch bill", *(f"trace section {n}" for n in range(20))] * FETCHES)
     streams.append(f"reader{reader}")
 
 run = subprocess.run(
@@ -82,7 +90,8 @@ run = subprocess.run(
 )
 assert (run.returncode, run.stderr) == (1, ""), run.stderr
 
-applied = fetched = 0
+applied = conformed = fetched = 0
+traces = []
 for answer in re.split(r"\n(?=\S)", run.stdout):
     first, *rest = answer.split("\n")
     source, verdict = first.split(": ", 1)
@@ -91,18 +100,36 @@ for answer in re.split(r"\n(?=\S)", run.stdout):
         fetched += 1
         continue
 
-    name = effects.pop(source)
+    if traced := re.fullmatch(r"traced: section (\d+) from revision 0 to (\d+)", verdict):
+        traces.append((traced[1], traced[2], rest))
+        continue
+
+    name, is_conforming = effects.pop(source), source.startswith("conforming")
     if verdict.startswith("applied"):
-        applied += 1
+        applied += not is_conforming
+        conformed += is_conforming
         if name.startswith("P"):
             expected.remove(name)  # This fails if a paragraph is struck twice.
         else:
             expected.add(name)
+    elif is_conforming:
+        assert re.fullmatch(r"refused: .* of revision 0 was struck in revision \d+", verdict), first
     else:
         assert verdict.startswith("refused: can't find section"), first
 
 assert not effects and fetched == READERS * FETCHES
-assert applied >= SECTIONS, applied
+assert applied >= SECTIONS and conformed >= SECTIONS, (applied, conformed)
 with open("final") as final:
     assert check(final.read().split("\n")) == expected
-print(f"{applied} amendments were applied, and {fetched} fetched bills were checked")
+
+# A trace has to agree with any fetch of the revision that it ends at.
+traces = [trace for trace in traces if trace[:2] in seen]
+assert traces
+for section, revision, lines in traces:
+    for position in range(PARAGRAPHS):
+        now = seen[section, revision].get(f"P{section}.{position}")
+        fate = f"is now {now}" if now else "was struck in revision "
+        assert lines[position].startswith(f"  {label(position)} {fate}"), lines[position]
+
+print(f"{applied} amendments were applied as drafted, and {conformed} were conformed")
+print(f"{fetched} fetched bills and {len(traces)} traces were checked")
