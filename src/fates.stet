@@ -28,8 +28,20 @@ pub fn Fates.new() -> Fates { Fates {} }
 // Returns the fates that send each paragraph to its destination, or strike it if it has none. They
 // take as few runs as they can, and leave out the paragraphs that stay where they are.
 pub fn Fates.leading_to(destinations: [Position?]) -> Fates {
+  claim every from, destination in destinations { result.sends(from, destination) }
+  claim every order in result.orders {
+    order.run.last < destinations.size and destinations[order.run.first] != order.run.first
+  }
+
   var orders = List<Order>(), first = 0
   while first < destinations.size {
+    invariant 0 <= first <= destinations.size
+    invariant every order in orders { order.run.last < first and order.agrees_with(destinations) }
+    invariant every from in 0..first {
+      destinations[from] == from
+        or any order in orders { order.run.first <= from <= order.run.last }
+    }
+
     last = end_of_run(destinations, first)
     if destinations[first] != first {
       to = destinations[first].map(start => Run { first: start, last: start + (last - first) })
@@ -44,12 +56,32 @@ pub fn Fates.leading_to(destinations: [Position?]) -> Fates {
 
 // Returns the last of the paragraphs that are struck, or stay together, with the one at `first`.
 fn end_of_run(destinations: [Position?], first: Position) -> Position {
+  require first < destinations.size
+  claim first <= result < destinations.size
+  claim every from in first..=result { keeps_up(destinations, first, from) }
+
   var last = first
   while last + 1 < destinations.size and go_together(destinations[last], destinations[last + 1]) {
     last += 1
   }
 
   last
+}
+
+spec fn keeps_up(destinations: [Position?], first: Int, from: Int) -> Bool {
+  require 0 <= first <= from < destinations.size
+
+  match destinations[first] {
+    some(start) => destinations[from] is some(to) and to - start == from - first
+    none => destinations[from] is none
+  }
+}
+
+spec fn Order.agrees_with(self, destinations: [Position?]) -> Bool {
+  @run.last < destinations.size
+    and destinations[@run.first] != @run.first
+    and destinations[@run.first] == @to?.first
+    and every from in @run.first..=@run.last { keeps_up(destinations, @run.first, from) }
 }
 
 fn go_together(one: Position?, next: Position?) -> Bool {
@@ -75,6 +107,15 @@ pub fn Fates.add(edit self, run: Run, to: Run?) {
 
 pub spec fn Fates.has(self, position: Int) -> Bool {
   any order in @orders { order.run.first <= position <= order.run.last }
+}
+
+// Says that the paragraph at `from` goes to `destination`, if those with no fate stay put.
+pub spec fn Fates.sends(self, from: Position, destination: Position?) -> Bool {
+  match @get(from) {
+    some(:struck) => destination is none
+    some(:redesignated(to)) => destination == to and to != from
+    none => destination == from
+  }
 }
 
 pub fn Fates.get(self, position: Position) -> Fate? {
