@@ -26,6 +26,17 @@ pub Trace is Shown {
 
 pub fn Section.traced(self, history: History, revision: Revision) -> Trace {
   require history.latest == @revision
+  claim succeeds == (history.first <= revision <= @revision)
+  claim if succeeds {
+    result.section == @number and result.from == revision and result.to == @revision
+  }
+
+  claim if succeeds {
+    result.paragraphs.size == history.size_in(revision)
+      and every position, now in result.paragraphs {
+        now == history.whereabouts(position, revision)
+      }
+  }
 
   if revision > @revision { fail Refusal.no_such_revision(@number, revision) }
   if revision < history.first { fail Refusal.before_history(@number, revision) }
@@ -36,6 +47,14 @@ pub fn Section.traced(self, history: History, revision: Revision) -> Trace {
 // Returns where the paragraph that was at `position` in `revision` is now.
 pub fn Section.locate(self, history: History, position: Position, revision: Revision) -> Position {
   require history.latest == @revision
+  claim succeeds == history.still_has(position, revision)
+  claim if succeeds { history.finds(position, revision, result) }
+  claim if fails and history.had(position, revision) {
+    fails Refusal.was_struck(named, then, later)
+      and named == Citation { section: @number, position }
+      and then == revision
+      and history.whereabouts(position, revision) == :struck_in(later)
+  }
 
   if revision > @revision { fail Refusal.no_such_revision(@number, revision) }
   named = Citation { section: @number, position }
@@ -46,10 +65,76 @@ pub fn Section.locate(self, history: History, position: Position, revision: Revi
   }
 }
 
+// Says that the change strikes the paragraph at `position`, or inserts after it.
+spec fn Change.relies_on(self, position: Position) -> Bool {
+  @strikes(position) or any insertion in @insertions { insertion.after == position }
+}
+
+// Says that a stated designation isn't the one that closing up or making room would give.
+pub spec fn Change.reorders(self) -> Bool {
+  any from: Position {
+    @fates.get(from) is some(:redesignated(to)) and to != @place_of_old(from)
+  }
+}
+
+// Says that the change was sound in its own revision, and that the paragraphs it needs are still
+// there. If it reorders, they have to be where they were.
+pub spec fn Section.can_conform(self, history: History, change: Change) -> Bool {
+  revision = change.drafted_against
+  revision <= @revision
+    and revision <= history.latest
+    and (every position: Position {
+      if change.names(position) { history.had(position, revision) }
+    })
+    and change.redesignations_fit(history.size_in(revision))
+    and change.leaves_anchors_in_order()
+    and every position: Position {
+      if change.reorders() {
+        not change.names(position) or @has_held(position, revision)
+      } else {
+        not change.relies_on(position) or history.still_has(position, revision)
+      }
+    }
+}
+
+// Says that these fates strike just the paragraphs that the change's drafter meant to, and
+// redesignate none.
+pub spec fn Change.is_struck_by(self, fates: Fates, history: History) -> Bool {
+  (every order in fates.orders { order.to is none }) and every now: Position {
+    fates.has(now) == any then: Position {
+      @strikes(then) and history.finds(then, @drafted_against, now)
+    }
+  }
+}
+
+// Says that these insertions have the change's text, after the paragraphs that its drafter meant.
+pub spec fn Change.is_inserted_by(self, insertions: [Insertion], history: History) -> Bool {
+  insertions.size == @insertions.size and every index, drafted in @insertions {
+    insertions[index].prose == drafted.prose and match drafted.after {
+      some(then) =>
+        insertions[index].after is some(now) and history.finds(then, @drafted_against, now)
+      none => insertions[index].after is none
+    }
+  }
+}
+
 // Redrafts a change against the present revision, as a clerk would. The cross-references in its new
 // text, which may be to other sections, are left for the caller.
 pub fn Section.conformed(self, history: History, change: Change) -> Change {
   require history.latest == @revision
+  claim succeeds == @can_conform(history, change)
+  claim if succeeds {
+    result.section == change.section and result.drafted_against == @revision
+  }
+
+  claim if succeeds {
+    if change.reorders() {
+      result.fates == change.fates and result.insertions == change.insertions
+    } else {
+      change.is_struck_by(result.fates, history)
+        and change.is_inserted_by(result.insertions, history)
+    }
+  }
 
   revision = change.drafted_against
   if revision > @revision { fail Refusal.no_such_revision(@number, revision) }
@@ -60,7 +145,7 @@ pub fn Section.conformed(self, history: History, change: Change) -> Change {
 
   layout = lay_out(size, change)
   layout.check_redesignations(@number, change)
-  if layout.reorders() {
+  if layout.reorders(change) {
     @find_named(change)
     return Change { ..change, drafted_against: @revision }
   }
@@ -75,6 +160,11 @@ pub fn Section.conformed(self, history: History, change: Change) -> Change {
 
 // Returns a designation that the change names, and that a section of this size doesn't have.
 fn Change.first_missing(self, size: Size) -> Position? {
+  claim match result {
+    some(missing) => @names(missing) and missing >= size
+    none => every position: Position { not @names(position) or position < size }
+  }
+
   for order in @fates.orders {
     if order.run.last >= size { return max(order.run.first, size) }
   }
@@ -89,6 +179,13 @@ fn Change.first_missing(self, size: Size) -> Position? {
 // Refuses a gap, a repeat or a misplaced insertion as `amended` would have. An earlier revision's
 // text isn't kept, so this places blank paragraphs.
 fn Layout.check_redesignations(self, number: SectionNumber, change: Change) {
+  proved require @is_for(change)
+  proved require every insertion in change.insertions { insertion.space() <= @destinations.size }
+
+  claim succeeds
+    == (change.redesignations_fit(@destinations.size) and change.leaves_anchors_in_order())
+
+  proof sound_if_it_fits(change, self)
   blank = Paragraph { prose: Prose { pieces: [] }, designated_in: 0 }
   var draft = Draft { number, revision: 0, places: List.filled(@size, none) }
   draft.keep(List.filled(@destinations.size, blank), @destinations)
@@ -97,8 +194,16 @@ fn Layout.check_redesignations(self, number: SectionNumber, change: Change) {
 }
 
 // Says whether any paragraph goes somewhere other than where closing up would put it.
-fn Layout.reorders(self) -> Bool {
+fn Layout.reorders(self, change: Change) -> Bool {
+  proved require @is_for(change)
+  proved require every position: Position {
+    not change.fates.has(position) or position < @destinations.size
+  }
+
+  claim result == change.reorders()
+
   for from, destination in @destinations {
+    proof one_more_space(change, from)
     if destination is some(to) and to + 1 != @starts[from + 1] { return true }
   }
 
@@ -107,11 +212,38 @@ fn Layout.reorders(self) -> Bool {
 
 // A run may have been split or reordered since, so each of its paragraphs is found by itself.
 fn Section.conformed_strikes(self, history: History, change: Change) -> Fates {
+  require change.drafted_against <= history.latest == @revision
+  proved require every then: Position {
+    not change.strikes(then) or history.had(then, change.drafted_against)
+  }
+
+  claim succeeds == every then: Position {
+    not change.strikes(then) or history.still_has(then, change.drafted_against)
+  }
+
+  claim if succeeds { change.is_struck_by(result, history) }
+
+  revision = change.drafted_against
   var destinations = List<Position?>.filled_by(@paragraphs.size, position => position)
-  for order in change.fates.orders {
-    if order.to is not none { continue }
-    for position in order.run.first..=order.run.last {
-      destinations[@locate(history, position, change.drafted_against)] = none
+  for position in 0..history.size_in(revision) {
+    invariant every now, destination in destinations {
+      if destination is some(to) {
+        to == now and every then in 0..position {
+          not (change.strikes(then) and history.finds(then, revision, now))
+        }
+      } else {
+        any then in 0..position { change.strikes(then) and history.finds(then, revision, now) }
+      }
+    }
+
+    invariant every then in 0..position {
+      if change.strikes(then) {
+        history.whereabouts(then, revision) is :at(now) and now < destinations.size
+      }
+    }
+
+    if change.fates.get(position) is some(:struck) {
+      destinations[@locate(history, position, revision)] = none
     }
   }
 
@@ -119,6 +251,13 @@ fn Section.conformed_strikes(self, history: History, change: Change) -> Fates {
 }
 
 fn Section.conformed_insertions(self, history: History, change: Change) -> List<Insertion> {
+  require history.latest == @revision
+  claim succeeds == every insertion in change.insertions {
+    insertion.after is not some(then) or history.still_has(then, change.drafted_against)
+  }
+
+  claim if succeeds { change.is_inserted_by(result, history) }
+
   var insertions = change.insertions
   for edit insertion in insertions {
     if insertion.after is some(position) {

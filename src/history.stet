@@ -182,3 +182,12 @@ pub spec fn History.whereabouts(self, position: Int, revision: Int) -> Whereabou
 
   @table.rows[revision - @first][position]
 }
+
+// Says that the paragraph which was at `position` in `revision` is at `now`.
+pub spec fn History.finds(self, position: Int, revision: Int, now: Int) -> Bool {
+  @had(position, revision) and @whereabouts(position, revision) is :at(found) and found == now
+}
+
+pub spec fn History.still_has(self, position: Int, revision: Int) -> Bool {
+  @had(position, revision) and @whereabouts(position, revision) is :at(_)
+}
