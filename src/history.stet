@@ -67,16 +67,7 @@ pub fn History.size_in(self, revision: Revision) -> Size {
 pub fn History.record(edit self, destinations: [Position?], size: Size) {
   require destinations.size == @size_in(@latest)
   require every destination in destinations { destination is not some(to) or to < size }
-  claim @first == old @first and @latest == old @latest + 1 and @size_in(@latest) == size
-  claim every position in 0..size { @whereabouts(position, @latest) == :at(position) }
-
-  // Each paragraph of each earlier revision goes where this amendment sends it.
-  claim every revision in @first..@latest {
-    @size_in(revision) == (old self).size_in(revision) and every position in 0..@size_in(revision) {
-      @whereabouts(position, revision)
-        == moved((old self).whereabouts(position, revision), destinations, @latest)
-    }
-  }
+  claim @is_one_after(old self, destinations, size)
 
   if @steps.size % leap_length == 0 {
     @leaps.push(List.filled_by(destinations.size, position => :at(position)))
@@ -164,11 +155,7 @@ spec fn leads_to(then: Whereabouts, row: [Whereabouts], now: Whereabouts) -> Boo
 }
 
 // The rule: what an amendment that makes `revision` does to a paragraph.
-pub spec fn moved(
-  before: Whereabouts,
-  destinations: [Position?],
-  revision: Revision,
-) -> Whereabouts {
+spec fn moved(before: Whereabouts, destinations: [Position?], revision: Revision) -> Whereabouts {
   :at(position) = before else return before
   if destinations.get(position) is some(some(to)) { :at(to) } else { :struck_in(revision) }
 }
@@ -190,4 +177,24 @@ pub spec fn History.finds(self, position: Int, revision: Int, now: Int) -> Bool 
 
 pub spec fn History.still_has(self, position: Int, revision: Int) -> Bool {
   @had(position, revision) and @whereabouts(position, revision) is :at(_)
+}
+
+// Says that this has one more revision than `before`, and that each paragraph of each earlier one
+// has gone where that revision's amendment sent it.
+pub spec fn History.is_one_after(
+  self,
+  before: History,
+  destinations: [Position?],
+  size: Size,
+) -> Bool {
+  @first == before.first
+    and @latest == before.latest + 1
+    and @size_in(@latest) == size
+    and (every position in 0..size { @finds(position, @latest, position) })
+    and every revision in @first..@latest {
+      @size_in(revision) == before.size_in(revision) and every position in 0..@size_in(revision) {
+        @whereabouts(position, revision)
+          == moved(before.whereabouts(position, revision), destinations, @latest)
+      }
+    }
 }

@@ -173,8 +173,23 @@ pub spec fn Prose.refers_to(self, number: Int) -> Bool {
   any piece in @pieces { piece is :reference(cited) and cited.section == number }
 }
 
+// Says that this is `before`, with just its cross-references' designations taken from `positions`.
+pub spec fn Prose.is_redirected(self, before: Prose, positions: Map<Citation, Position>) -> Bool {
+  @pieces.size == before.pieces.size and every at, piece in before.pieces {
+    if piece is :reference(cited) {
+      @pieces[at] is :reference(now)
+        and now.section == cited.section
+        and positions.get(cited) == now.position
+    } else {
+      @pieces[at] == piece
+    }
+  }
+}
+
 // Gives each cross-reference the designation that `positions` has for it.
 pub fn Prose.redirect(edit self, positions: Map<Citation, Position>) {
+  claim @is_redirected(old self, positions)
+
   for edit piece in @pieces {
     if piece is :reference(cited) {
       piece = :reference(Citation { ..cited, position: positions[cited] })

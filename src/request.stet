@@ -42,6 +42,7 @@ pub fn Amendment.redrafted(
 ) -> Amendment {
   require changes.size == @changes.size
   require every index, change in changes { change.section == @changes[index].section }
+  claim result.changes == old changes
 
   var revisions = cited
   for change in changes { revisions[change.section] = change.drafted_against }

@@ -52,6 +52,24 @@ pub fn Change.citations(self) -> List<Citation> {
   @insertions.flat_map(insertion => insertion.prose.citations())
 }
 
+// Says that this differs from `before` only in the designations that its new text cites.
+pub spec fn Change.is_redirected(self, before: Change, positions: Map<Citation, Position>) -> Bool {
+  @section == before.section
+    and @drafted_against == before.drafted_against
+    and @fates == before.fates
+    and @insertions.size == before.insertions.size
+    and every index, insertion in @insertions {
+      insertion.after == before.insertions[index].after
+        and insertion.prose.is_redirected(before.insertions[index].prose, positions)
+    }
+}
+
+pub fn Change.redirect(edit self, positions: Map<Citation, Position>) {
+  claim @is_redirected(old self, positions)
+
+  for edit insertion in @insertions { insertion.prose.redirect(positions) }
+}
+
 pub type Refusal =
   | no_such_section(SectionNumber)
   | no_such_revision(SectionNumber, Revision)

@@ -44,7 +44,11 @@ pub LockedSection is Sections {
     @section.printed()
   }
 
-  fn traced(self, _slot: Slot, revision: Revision) -> Trace { @section.traced(@history, revision) }
+  fn traced(self, _slot: Slot, revision: Revision) -> Trace {
+    claim if succeeds { result == @section.traced(@history, revision) }
+
+    @section.traced(@history, revision)
+  }
 
   fn revision(self, _slot: Slot) -> Revision { @section.revision }
 
@@ -62,10 +66,18 @@ pub LockedSection is Sections {
   }
 
   fn locate(self, _slot: Slot, position: Position, revision: Revision) -> Position {
+    claim succeeds == @history.still_has(position, revision)
+    claim if succeeds { @history.finds(position, revision, result) }
+
     @section.locate(@history, position, revision)
   }
 
-  fn conformed(self, _slot: Slot, change: Change) -> Change { @section.conformed(@history, change) }
+  fn conformed(self, _slot: Slot, change: Change) -> Change {
+    claim succeeds == @section.can_conform(@history, change)
+    claim if succeeds { result == @section.conformed(@history, change) }
+
+    @section.conformed(@history, change)
+  }
 
   fn amended(self, _slot: Slot, change: Change) -> Amended {
     claim succeeds == @section.can_take(change)
@@ -76,6 +88,7 @@ pub LockedSection is Sections {
 
   fn replace(edit self, _slot: Slot, take section: Section, moves: Moves) {
     claim @section == old section
+    claim @history.is_one_after(old @history, moves.destinations, @section.paragraphs.size)
 
     @history.record(moves.destinations, section.paragraphs.size)
     @section = section
@@ -181,6 +194,12 @@ pub fn Session.fetch_bill(self) -> Text {
 }
 
 pub fn Session.trace_section(self, number: SectionNumber, revision: Revision) -> Trace {
+  claim if succeeds {
+    any Sections.traced(slot, from) returned trace {
+      @slots.get(number) == slot and from == revision and trace == result
+    }
+  }
+
   Sections.traced(@slot_of(number), revision)
 }
 
@@ -356,6 +375,17 @@ fn tell_citers(slot: Slot, moves: Moves) {
 
 // Returns where each paragraph that the amendment's new text cites is now.
 fn Session.locate_citations(self, amendment: Amendment) -> Map<Citation, Position> {
+  claim if succeeds {
+    every cited, now in result {
+      any Sections.locate(slot, position, revision) returned found {
+        @slots.get(cited.section) == slot
+          and position == cited.position
+          and revision == amendment.drafted_against(cited.section)
+          and found == now
+      }
+    }
+  }
+
   var positions = Map<Citation, Position>()
   for cited in amendment.changes.flat_map(change => change.citations()) {
     revision = amendment.drafted_against(cited.section)
@@ -367,15 +397,36 @@ fn Session.locate_citations(self, amendment: Amendment) -> Map<Citation, Positio
 
 // Redrafts an amendment against the bill as it stands.
 fn Session.conformed(self, amendment: Amendment) -> Amendment {
+  claim before Sections.conformed(slot, change) {
+    index = Sections.conformed.calls.size
+    index < amendment.changes.size
+      and change == amendment.changes[index]
+      and @slots.get(change.section) == slot
+  }
+
+  // Each change is as its section conformed it, and cites its paragraphs where they were located.
+  claim if succeeds {
+    any Session.locate_citations(_, drafted) returned positions {
+      drafted == amendment
+        and result.changes.size == amendment.changes.size
+        and every index, change in result.changes {
+          index < Sections.conformed.calls.size
+            and Sections.conformed.calls[index].result is some(conformed)
+            and change.is_redirected(conformed, positions)
+        }
+    }
+  }
+
   var changes = List<Change>()
-  for change in amendment.changes {
+  for index, change in amendment.changes {
+    invariant changes.size == index and Sections.conformed.calls.size == index
+    invariant every at, conformed in changes { Sections.conformed.calls[at].result == conformed }
+
     changes.push(Sections.conformed(@slot_of(change.section), change))
   }
 
   positions = @locate_citations(amendment)
-  for edit change in changes {
-    for edit insertion in change.insertions { insertion.prose.redirect(positions) }
-  }
+  for edit change in changes { change.redirect(positions) }
 
   var revisions = Map<SectionNumber, Revision>()
   for cited, _ in positions {
