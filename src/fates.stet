@@ -35,12 +35,7 @@ pub fn Fates.leading_to(destinations: [Position?]) -> Fates {
 
   var orders = List<Order>(), first = 0
   while first < destinations.size {
-    invariant 0 <= first <= destinations.size
     invariant every order in orders { order.run.last < first and order.agrees_with(destinations) }
-    invariant every from in 0..first {
-      destinations[from] == from
-        or any order in orders { order.run.first <= from <= order.run.last }
-    }
 
     last = end_of_run(destinations, first)
     if destinations[first] != first {

@@ -284,6 +284,7 @@ proof fn sound_if_it_fits(change: Change, layout: Layout) {
       if not change.strikes(earlier) { change.place_of_old(earlier) < change.place_of_old(later) }
     }
   } by {
+    // The prover can do without this step, but it's the reason.
     old_keep_their_order(change, earlier, later)
   }
 
