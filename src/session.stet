@@ -90,6 +90,7 @@ pub LockedSection is Sections {
     claim @section == old section
     claim @history.is_one_after(old @history, moves.destinations, @section.paragraphs.size)
 
+    // allow(slow-guard): recording the destinations goes through them anyway.
     @history.record(moves.destinations, section.paragraphs.size)
     @section = section
   }

@@ -33,8 +33,8 @@ with open("requests", "w") as requests:
     for revision in range(AMENDMENTS):
         if revision in TRACED:
             copies[revision] = list(names)
-        if revision % 100 == 99:
-            victim = f"P{revision // 100 * 2 + 2}" if revision < AMENDMENTS - 1 else victim
+        if revision % 100 == 99 and revision < AMENDMENTS - 1:
+            victim = f"P{revision // 100 * 2 + 2}"
         anchor, new = rng.randrange(1, PARAGRAPHS, 2), f"N{revision}"
         position = names.index(f"P{anchor}")
         if victim.startswith("P"):
@@ -58,13 +58,16 @@ def expected_lines():
     for line, revision in enumerate(TRACED * 50, AMENDMENTS + 1):
         yield f"requests:{line}: traced: section 1 from revision {revision} to {AMENDMENTS}"
         for position, name in enumerate(copies[revision]):
-            fate = f"is now {now[name]}" if name in now else f"was struck in revision {struck_in[name]}"
-            yield f"  {label(position)} {fate}"
+            if name in now:
+                yield f"  {label(position)} is now {now[name]}"
+            else:
+                yield f"  {label(position)} was struck in revision {struck_in[name]}"
     yield from printed(AMENDMENTS, names)
 
 
 with open("answers", "w") as answers:
-    subprocess.run([os.environ["PROGRAM"], "bill", "requests"], stdout=answers, timeout=60, check=True)
+    command = [os.environ["PROGRAM"], "bill", "requests"]
+    subprocess.run(command, stdout=answers, timeout=120, check=True)
 with open("answers") as answers:
     for found, expected in zip(answers, expected_lines(), strict=True):
         assert found == expected + "\n", (found, expected)

@@ -10,3 +10,10 @@ for _ in $(seq 100); do echo "in section 1, strike (a) through ($last)"; done |
   timeout 60 "$PROGRAM" bill - --out final > answers || code=$?
 [ "$code" = 1 ]
 [ "$(grep -cF "refused: can't find section 1(c) of revision 0" answers)" = 100 ]
+
+# Conforming finds a run's paragraphs one by one, but not before it has checked the run's end.
+code=0
+for _ in $(seq 100); do echo "conform in section 1, strike (a) through ($last)"; done |
+  timeout 60 "$PROGRAM" bill - --out final > answers || code=$?
+[ "$code" = 1 ]
+[ "$(grep -cF "refused: can't find section 1(c) of revision 0" answers)" = 100 ]
