@@ -64,10 +64,12 @@ They're accepted, and can go out of date.
 ## Requests
     fetch bill
     fetch section 2
+    trace section 2 revision 1
     in section 2, strike (c) and redesignate (d) through (f) as (c) through (e)
     in section 2 revision 1, insert after (b) "A ""pier"" is part of a harbor."
     in section 1, strike (b); in section 2 revision 2, strike (e) through (f)
     in section 1, insert first "See [section 2(c)]."; citing section 2 revision 3
+    conform in section 2, strike (d)
 
 An amendment is one line, and is applied whole or not at all. Paragraphs close up or make room by
 themselves, so `redesignate` is optional, unless it's to reorder them. An amendment can't insert
@@ -79,7 +81,37 @@ In a pipe, a request has to end with a newline, since otherwise its writer may h
 Each amendment to a section gives it a new *revision*, which is printed in its heading. Give the
 revision that you drafted against, for each section that you amend or cite. If you don't, it's 0,
 the bill as introduced. If a paragraph that you name has been struck or redesignated since then,
-the amendment is refused with that designation. Fetch the section, and draft it again.
+the amendment is refused with that designation. Fetch the section and draft it again, or conform it.
+
+### Conforming
+Begin an amendment with `conform`, and each designation that it strikes, inserts after or cites
+means the paragraph that had it in the revision given, wherever that paragraph is now:
+
+    conform in section 2, strike (d); in section 1 revision 2, insert after (a) "See [section 2(e)]."
+
+That covers the whole line. New cross-references get today's designations, and a run means just the
+paragraphs that were in it then. If one of the paragraphs has been struck, the amendment is refused:
+
+    -:4: refused: section 2(d) of revision 0 was struck in revision 3
+
+Redesignations are judged against the revision given. If they only closed up or made room there,
+they're dropped, and the section closes up as it now stands. A clause that reorders is refused with
+`can't find` if any paragraph that it strikes, redesignates or inserts after has moved. The limit of
+1,000 paragraphs applies to the section as it now stands.
+
+### Tracing
+`trace section 2`, or `trace section 2 revision 1`, says what became of each paragraph of that
+revision, which is 0 unless it's given. It changes nothing, and doesn't list later paragraphs.
+
+    -:3: traced: section 2 from revision 0 to 2
+      (a) is now (a)
+      (b) was struck in revision 1
+      (c) is now (b)
+
+Conforming and tracing can use any revision since the bill started, and with a journal that holds
+across restarts. **A saved bill has no history,** so a revision from before it was saved gets
+`can't find`. History stays in memory, where 50,000 small amendments to a section of 1,000
+paragraphs take well under 100 MB.
 
 ## What's proved, and what's tested
 The proofs are about calls that return. Those about the bill start from a bill or an amendment that
@@ -90,7 +122,7 @@ Proved of designations:
 - A printed section is its heading and then one line for each paragraph, designated in order from
   (a) with no gap and no repeat. Each cross-reference is printed with the designation that it holds.
 
-Proved of a change to one section:
+Proved of a change to one section, as drafted or once it's conformed:
 - It's refused if it strikes, redesignates or inserts after a designation that's gone, and a "can't
   find" refusal gives one such designation.
 - Otherwise it's accepted, unless it's against a revision that's still to come, its redesignations
@@ -117,6 +149,22 @@ Those four are proved one by one, of the calls that an amendment makes and of wh
 with each call. That they add up to right references in the whole bill, after any series of
 amendments, is only tested.
 
+Proved of conforming and tracing:
+- A section's history is told of each amendment's moves as the section is replaced. It then has each
+  paragraph of each earlier revision where those moves sent it, or has the revision that struck it.
+- A trace lists every paragraph of its revision, in order, with just what the history has for it.
+- A conformed clause that doesn't reorder strikes and inserts after exactly the paragraphs that the
+  history finds for its designations, with the same new text, and redesignates none. One that
+  reorders keeps its instructions, and is refused if a paragraph that they name has moved.
+- Otherwise a clause can be conformed unless its revision is still to come, it names a paragraph
+  that its revision didn't have, its redesignations would have been refused then, or a paragraph
+  that it strikes or inserts after has been struck.
+- Each new cross-reference gets the designation that the history finds for it, and the redrafted
+  amendment is the one that's applied.
+
+Those are also proved one by one. That they add up to the paragraphs that the drafter saw, and to a
+trace that agrees with a fetch, is only tested.
+
 Proved of the journal, one step at a time:
 - An answer is worked out before the journal is saved, and isn't printed unless that succeeds.
 - A refused amendment is never queued for the journal, and an applied one is queued once.
@@ -129,6 +177,8 @@ That those add up to a journal which keeps every answer true through a crash is 
 Checked at run time, where only a bug could fail the check, and would end the session:
 - An amendment touches only the sections whose locks it holds.
 - A cross-reference that follows its paragraph names one that the section had.
+- A section's history is at the section's revision whenever it's used, and the moves that it's told
+  of fit the section.
 - A heading or a paragraph has no line break, which the proof about printing relies on.
 - Only one stream writes to the journal at a time.
 
@@ -139,6 +189,10 @@ Only tested:
 - Which revision a new cross-reference is checked against, if it's into a section that the amendment
   doesn't amend.
 - Joining sections into a whole bill, the wording and indenting of answers, and the command itself.
+- That conforming amendments which don't meet leave the same paragraphs in any order, and that
+  whatever is applied without `conform` is applied the same way with it.
+- Which reason a conforming amendment is refused with, the memory that history takes, and that it
+  carries on from a journal.
 - That a whole amendment is accepted if each of its changes and new cross-references is sound.
 - That amendments are recorded in the order they were applied, that a journal reads back as it was
   written, and which journals are refused. A simulation kills sessions, cuts their power and fails
