@@ -1,7 +1,16 @@
 # Notes
 
 ## Open questions about the spec
-None.
+The ticket for `replace` doesn't mention cross-references. These are built as rules 3, 4 and 10
+need, and the owner may want to confirm them.
+- Should words inside a cross-reference count as a match? They don't, so "2" isn't in
+  `[section 2(c)]`, and is just once in `Pay 2 dollars under [section 2(c)]`. Otherwise a
+  replacement could break a reference, or be refused because a paragraph elsewhere had moved.
+- Is a cross-reference in the old words read as it's printed now, or in the revision given? It's in
+  the revision given, like one in inserted text. Otherwise a late draft could replace a reference to
+  some other paragraph that has since taken that designation.
+- Should two struck cross-references that are printed alike be told apart? They aren't, which makes
+  the one exception to rule 10.
 
 ## Rules that must always hold
 1. In every section that I read, designations run from (a) with no gap and no repeat.
@@ -17,20 +26,25 @@ None.
    and no revision number that I've seen ever means another text. A journal that loses its end in
    some other way isn't covered.
 8. A refused amendment changes nothing, now or after a restart.
-9. My conforming amendment strikes, inserts after and cites exactly the paragraphs that I saw,
-   however they've moved since, or is refused whole.
+9. My conforming amendment strikes, replaces words in, inserts after and cites exactly the
+   paragraphs that I saw, however they've moved since, or is refused whole.
 10. Take conforming amendments against one revision that reorder nothing, where no two strike,
-    insert after or cite the same paragraph, or both insert first in a section. If each would be
-    applied alone, then short of the size limit all are applied, and leave the same paragraphs in
-    the same order, whichever comes first.
+    replace words in, insert after or cite the same paragraph, or both insert first in a section.
+    If each would be applied alone, then short of the size limit all are applied, and leave the same
+    paragraphs in the same order, whichever comes first. The exception is old words with a struck
+    cross-reference, which another's strike can leave in their paragraph more than once.
 11. Whatever would be applied without `conform` is applied the same way with it.
 12. A trace agrees with what a fetch at that moment would show.
+13. A replacement changes only the words that I quoted, in the paragraph that I meant, or my
+    amendment is refused whole.
+14. After a replacement it's still the same paragraph, to whatever cites it, conforms to it or
+    traces it.
 
 ## Other rules
 - A draft that names a paragraph which has since been redesignated is refused, even if the paragraph
   has gone back to that designation. With `conform`, that only goes for a clause that reorders.
 - A conforming clause that reorders gets `can't find`, and not `was struck`, for a struck paragraph
-  that it strikes, redesignates or inserts after.
+  that it strikes, redesignates, replaces words in or inserts after.
 - A conforming clause's redesignations have to name paragraphs that its revision had, even if
   they're then dropped. A clause that's left with nothing to do still makes a new revision.
 - A conformed insertion goes directly after its paragraph, ahead of any inserted there since.
@@ -38,9 +52,14 @@ None.
 - A strike goes ahead even if its paragraph is cited. The references are marked in the same step.
 - An amendment that inserts after a paragraph may still redesignate it, if that only closes up or
   makes room.
-- Every designation in an amendment, including those in the text that it inserts, means the
+- Every designation in an amendment, including those in the text that it quotes, means the
   paragraph that had it before the amendment. So new text can't cite a paragraph that the same
   amendment inserts. Only what follows `as` is a new designation.
+- To a replacement, letters and digits are those of any script, and an accent or other combining
+  mark counts as a letter. Punctuation doesn't, so "300" is in "1,300".
+- Matches that overlap each count, so "that that" is more than once in "that that that".
+- Replacing words with the same words is applied, and makes a new revision.
+- Brackets are checked once all of an amendment's replacements are made, and not after each.
 - A stated redesignation moves just the paragraphs that it names. The others go where closing up
   puts them, and if that makes a gap or a repeat, the amendment is refused. To swap two paragraphs,
   redesignate both.
