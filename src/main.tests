@@ -88,7 +88,7 @@ test "of two committees that strike (c), just one succeeds" with scenarios {
 test "a bad line is answered, and the stream goes on" with scenarios {
   lines = concat(["strike it\n", [u8(0xff)], "\nfetch section 9\nfetch section 1"])
   expected = """
-    rules:1: not understood: expected "in" or "fetch"
+    rules:1: not understood: expected "in", "conform", "fetch" or "trace"
     rules:2: not understood: the line isn't UTF-8
     rules:3: refused: can't find section 9
     rules:4: fetched

@@ -196,7 +196,10 @@ fn read_request(edit scanner: Scanner) -> Request {
     return :trace(number, read_revision(edit scanner))
   }
 
-  if not eat(edit scanner, "fetch") { fail Malformed { message: "expected \"in\" or \"fetch\"" } }
+  if not eat(edit scanner, "fetch") {
+    fail Malformed { message: "expected \"in\", \"conform\", \"fetch\" or \"trace\"" }
+  }
+
   if eat(edit scanner, "bill") {
     :fetch_bill
   } else {

@@ -53,7 +53,7 @@ fn complaint(line: Str) -> Text {
 
 test "a line that's malformed or contradicts itself is explained" {
   (line, expected) = each(
-    ("strike (a)", `expected "in" or "fetch"`),
+    ("strike (a)", `expected "in", "conform", "fetch" or "trace"`),
     ("fetch section", "expected a section number"),
     ("conform fetch bill", `expected "in"`),
     ("in section 1, strike (a); conform in section 2, strike (a)", `expected "in" or "citing"`),
