@@ -1,4 +1,6 @@
 // A paragraph's text, and the cross-references in it.
+part replacing
+
 import scan { Scanner }
 import unicode
 import ./designation { Position }
@@ -149,16 +151,20 @@ pub spec fn Prose.spelled(self) -> [u8] {
   @pieces.flat_map(piece => piece.spelled())
 }
 
+fn Piece.print_to(self, edit output: Text) {
+  claim output.bytes == (old output).bytes + @spelled()
+
+  match self {
+    :words(words) => output.add(words)
+    :reference(citation) => output.add("[{citation}]")
+    :struck(citation) => output.add("[{citation}, struck]")
+  }
+}
+
 pub fn Prose.print_to(self, edit output: Text) {
   claim output.bytes == (old output).bytes + @spelled()
 
-  for piece in @pieces {
-    match piece {
-      :words(words) => output.add(words)
-      :reference(citation) => output.add("[{citation}]")
-      :struck(citation) => output.add("[{citation}, struck]")
-    }
-  }
+  for piece in @pieces { piece.print_to(edit output) }
 }
 
 // Returns the paragraphs that this text refers to, apart from struck ones.

@@ -73,3 +73,112 @@ test "any text that's accepted reads back the same once it's printed" (text: Tex
   prose = parse(text) catch Malformed(_) { return }
   expect parse(prose.printed()) == prose
 }
+
+// Returns the text after the replacement, or why there was none.
+fn replaced(text: Str, sought: Str, new: Str) -> Text {
+  var prose = parse(text)
+  prose.replace(parse(sought), parse(new)) catch Mismatch(mismatch) { return mismatch.name }
+  if prose.has_false_reference() { return "false reference" }
+  expect parse(prose.printed()) == prose
+  prose.printed()
+}
+
+test "words are replaced if they're there just once, as whole words" {
+  (text, sought, expected) = each(
+    ("Pay 30 of 300.", "30", "Pay X of 300."),
+    ("Pay 130 or 300.", "30", "absent"),
+    ("Pay 1,300.", "300", "Pay 1,X."),
+    ("The fee", "The", "X fee"),
+    ("The fee", "fee", "The X"),
+    ("The fee", "The fee", "X"),
+    ("The fee", "the", "absent"),
+    ("The fee", "The  fee", "absent"),
+    ("At dusk.", ".", "At duskX"),
+    ("A fee, a fee", "fee", "repeated"),
+    ("that that that", "that that", "repeated"),
+    ("§§§", "§§", "repeated"),
+    ("ba a a", "a a", "ba X"),
+    ("café or caf", "caf", "café or X"),
+    ("cafe\u{301}", "cafe", "absent"),
+    ("٣٠٠", "٣٠", "absent"),
+    ("“fee”—due", "fee", "“X”—due"),
+  )
+
+  expect replaced(text, sought, "X") == expected
+}
+
+test "a cross-reference is matched whole or not at all" {
+  text = "Pay 2 as in[section 2(a)], not [section 2(b), struck]."
+  expect replaced(text, each("section", "(a)", "2(a)", "a", "struck", "in[", "], not"), "X")
+    == "absent"
+  expect replaced(text, each("[section 2(b)]", "[section 2(a), struck]"), "X") == "absent"
+  expect replaced(text, "2", "3") == "Pay 3 as in[section 2(a)], not [section 2(b), struck]."
+  expect replaced(text, "in[section 2(a)], not", "X") == "Pay 2 as X [section 2(b), struck]."
+  expect replaced(text, "[section 2(b), struck]", "[section 1(aa)]")
+    == "Pay 2 as in[section 2(a)], not [section 1(aa)]."
+}
+
+test "a replacement can splice together words that pass for a cross-reference" {
+  (text, sought, new) = each(
+    ("Lamps [sic]", "sic", "see (c)"),
+    ("Lamps [sic]", "sic", "section 2(c)"),
+    ("Lamps [Part 2]", "Part", "Sec."),
+    ("Lamps (see (c)]", "(see", "[see"),
+    ("[see (c) and [section 2(d)]]", "[section 2(d)]", "below"),
+  )
+
+  expect replaced(text, sought, new) == "false reference"
+}
+
+// Each of these is a character or a cross-reference, and so is never cut in two.
+table Atom | text: Str                | is_letter_or_digit: Bool {
+  letter   | "a"                      | true
+  accented | "é"                      | true
+  digit    | "2"                      | true
+  space    | " "                      | false
+  dash     | "—"                      | false
+  open     | "["                      | false
+  close    | "]"                      | false
+  left     | "("                      | false
+  right    | ")"                      | false
+  cited    | "[section 2(a)]"         | false
+  struck   | "[section 2(a), struck]" | false
+}
+
+type Atoms = List<Atom> where it.size <= 12
+
+fn text_of(atoms: [Atom]) -> Text { atoms.map(atom => atom.text).join("") }
+
+fn is_prose(text: Str) -> Bool {
+  _ = parse(text) catch Malformed(_) { return false }
+  text == text.trim()
+}
+
+test "a replacement does what trying every place in turn would" (
+  before: Atoms,
+  sought: Atoms,
+  after: Atoms,
+  new: Atoms,
+) {
+  part = sought.first_items(each(1, 2, 12))
+  atoms = before + part + after
+  if not [text_of(atoms), text_of(part), text_of(new)].all(text => is_prose(text)) { return }
+
+  is_edge = List.filled_by(
+    atoms.size + 1,
+    at => at == 0 or at == atoms.size or not atoms[at - 1..at + 1].all(a => a.is_letter_or_digit),
+  )
+
+  places = List
+    .filled_by(atoms.size - part.size + 1, at => at)
+    .filter(at => atoms[at..at + part.size] == part and is_edge[at] and is_edge[at + part.size])
+
+  expect replaced(text_of(atoms), text_of(part), text_of(new)) == match places {
+    [] => "absent"
+    [at] => {
+      spliced = text_of(atoms[..at]) + text_of(new) + text_of(atoms[at + part.size..])
+      if is_prose(spliced) { spliced } else { "false reference" }
+    }
+    else => "repeated"
+  }
+}
