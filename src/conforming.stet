@@ -155,6 +155,7 @@ pub fn Section.conformed(self, history: History, change: Change) -> Change {
     drafted_against: @revision,
     fates: @conformed_strikes(history, change),
     insertions: @conformed_insertions(history, change),
+    replacements: @conformed_replacements(history, change),
   }
 }
 
@@ -171,6 +172,10 @@ fn Change.first_missing(self, size: Size) -> Position? {
 
   for insertion in @insertions {
     if insertion.after is some(position) and position >= size { return position }
+  }
+
+  for each in @replacements {
+    if each.position >= size { return each.position }
   }
 
   none
@@ -266,4 +271,15 @@ fn Section.conformed_insertions(self, history: History, change: Change) -> List<
   }
 
   insertions
+}
+
+fn Section.conformed_replacements(self, history: History, change: Change) -> List<Replacement> {
+  require history.latest == @revision
+
+  var replacements = change.replacements
+  for edit each in replacements {
+    each.position = @locate(history, each.position, change.drafted_against)
+  }
+
+  replacements
 }

@@ -157,6 +157,7 @@ fn Amendment.read_change(edit self, edit scanner: Scanner) {
     drafted_against: @drafted_against(number),
     fates: Fates(),
     insertions: [],
+    replacements: [],
   }
 
   read_instruction(edit scanner, edit change)

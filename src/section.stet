@@ -2,12 +2,12 @@
 //
 // A paragraph doesn't store its designation. That's worked out from its position, so a section has
 // no way to hold a gap or a repeat.
-part conforming, layout, printing
+part conforming, layout, printing, rewording
 
 import ./designation { Position }
 import ./fates { Fate, Fates, Run }
 import ./history { History, Whereabouts }
-import ./prose { Citation, Moves, OneLine, Prose, SectionNumber }
+import ./prose { Citation, Mismatch, Moves, OneLine, Prose, SectionNumber }
 
 // Goes up by one with each amendment to a section.
 pub type Revision = Int where it >= 0
@@ -37,19 +37,28 @@ pub data Change {
   drafted_against: Revision,
   fates: Fates,
   insertions: List<Insertion>,
+  replacements: List<Replacement>,
 }
 
 pub spec fn Change.names(self, position: Position) -> Bool {
-  @fates.has(position) or any insertion in @insertions { insertion.after == position }
+  @fates.has(position)
+    or @rewords(position)
+    or any insertion in @insertions { insertion.after == position }
 }
 
-// Returns the paragraphs that the new text refers to.
+pub spec fn Change.rewords(self, position: Int) -> Bool {
+  any each in @replacements { each.position == position }
+}
+
+// Returns the paragraphs that its quoted text refers to. That includes the words to be replaced,
+// which could otherwise match a reference to a paragraph that has since taken the designation.
 pub fn Change.citations(self) -> List<Citation> {
   claim every insertion in @insertions {
     every piece in insertion.prose.pieces { piece is not :reference(cited) or result.has(cited) }
   }
 
   @insertions.flat_map(insertion => insertion.prose.citations())
+    + @replacements.flat_map(each => each.sought.citations() + each.new.citations())
 }
 
 // Says that this differs from `before` only in the designations that its new text cites.
@@ -68,6 +77,10 @@ pub fn Change.redirect(edit self, positions: Map<Citation, Position>) {
   claim @is_redirected(old self, positions)
 
   for edit insertion in @insertions { insertion.prose.redirect(positions) }
+  for edit replacement in @replacements {
+    replacement.sought.redirect(positions)
+    replacement.new.redirect(positions)
+  }
 }
 
 pub type Refusal =
@@ -76,6 +89,7 @@ pub type Refusal =
   | before_history(SectionNumber, Revision)
   | not_found(Citation, Revision)
   | was_struck(Citation, Revision, struck_in: Revision)
+  | cant_replace(Quotation, WordingFault)
   | would_repeat(Citation)
   | would_leave_gap(before: Citation)
   | would_misplace(after: Citation)
@@ -91,6 +105,7 @@ pub Refusal is Shown {
       :not_found(citation, revision) => "can't find {citation} of revision {revision}"
       :was_struck(citation, revision, later) =>
         "{citation} of revision {revision} was struck in revision {later}"
+      :cant_replace(quotation, fault) => quotation.complaint(fault)
       :would_repeat(citation) => "two paragraphs would be {citation}"
       :would_leave_gap(citation) => "there would be a gap before {citation}"
       :would_misplace(citation) => "can't insert after {citation} while reordering it"
@@ -179,6 +194,8 @@ fn Section.find_named(self, change: Change) {
   for insertion in change.insertions {
     if insertion.after is some(position) { @find(position, change.drafted_against) }
   }
+
+  for each in change.replacements { @find(each.position, change.drafted_against) }
 }
 
 // The section's next revision, while its paragraphs are being put in their places.
@@ -191,7 +208,7 @@ fn Draft.place(edit self, position: Position, take paragraph: Paragraph) {
   @places[position] = paragraph
 }
 
-fn Draft.keep(edit self, paragraphs: [Paragraph], destinations: [Position?]) {
+fn Draft.keep(edit self, take paragraphs: List<Paragraph>, destinations: [Position?]) {
   require destinations.size == paragraphs.size
   proved require every filled in @places { filled is none }
 
@@ -205,10 +222,10 @@ fn Draft.keep(edit self, paragraphs: [Paragraph], destinations: [Position?]) {
   }
 
   claim if succeeds { @filled_count() == destinations.count(to => to is not none) }
-  claim if succeeds { @has_each_kept(paragraphs, destinations) }
-  claim if succeeds { @has_nothing_stale(paragraphs, destinations) }
+  claim if succeeds { @has_each_kept(old paragraphs, destinations) }
+  claim if succeeds { @has_nothing_stale(old paragraphs, destinations) }
 
-  for from, paragraph in paragraphs {
+  for from, paragraph in take paragraphs {
     to = destinations[from] else continue
     designated_in = if to == from { paragraph.designated_in } else { @revision }
     @place(to, Paragraph { prose: paragraph.prose, designated_in })
@@ -443,7 +460,7 @@ pub fn Section.amended(self, change: Change) -> Amended {
 
   proof sound_if_it_fits(change, layout)
   var draft = Draft { number: @number, revision, places: List.filled(layout.size, none) }
-  draft.keep(@paragraphs, layout.destinations)
+  draft.keep(@reworded(change.replacements), layout.destinations)
   draft.insert(change.insertions, layout.arrivals)
   layout.check_anchors(@number, change)
 

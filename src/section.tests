@@ -19,13 +19,21 @@ fn change(
   strike: Str = "",
   redesignate: [(Str, Str)] = [],
   insert: [(Position?, Str)] = [],
+  reword: [(Str, Str, Str)] = [],
   revision: Revision = 0,
 ) -> Change {
   var fates = Fates()
   for letters in strike.words() { fates.add(only(letters), none) }
   for (from, to) in redesignate { fates.add(only(from), only(to)) }
   insertions = insert.map(((after, text)) => Insertion { after, prose: prose.parse(text) })
-  Change { section: 2, drafted_against: revision, fates, insertions }
+  replacements = reword.map(((letters, sought, new)) => Replacement {
+    position: at(letters),
+    sought: prose.parse(sought),
+    new: prose.parse(new),
+    drafted: Quotation { words: sought, paragraph: cite(letters), revision },
+  })
+
+  Change { section: 2, drafted_against: revision, fates, insertions, replacements }
 }
 
 test "strike (c) and redesignate (d) through (f) as (c) through (e)" {
@@ -83,6 +91,7 @@ test "a designation that was struck, was moved or never existed is refused" {
     change(strike: gone),
     change(redesignate: [(gone, "a")]),
     change(insert: [(at(gone), "X")]),
+    change(reword: [(gone, "C", "X")]),
   )
 
   expect now.amended(stale) fails Refusal.not_found(cite(gone), 0)
@@ -148,13 +157,16 @@ test "a conformed insertion goes directly after its paragraph" {
 test "a paragraph that was struck isn't mistaken for its replacement, or one that never existed" {
   start = section_of("A B C")
   earlier = [change(insert: [(at("c"), "D")]), change(strike: "b", insert: [(at("b"), "X")])]
-  late = each(strike_run("a", "c"), change(insert: [(at("b"), "Y")]))
+  late =
+    each(strike_run("a", "c"), change(insert: [(at("b"), "Y")]), change(reword: [("b", "X", "Y")]))
+
   expect conform_after(start, earlier, late) fails Refusal.was_struck(cite("b"), 0, 2)
 
   unseen = each(
     strike_run("c", "zzz"),
     change(redesignate: [("d", "d")]),
     change(insert: [(at("d"), "Y")]),
+    change(reword: [("d", "D", "Y")]),
   )
 
   expect conform_after(start, earlier, unseen) fails Refusal.not_found(cite("d"), 0)
@@ -188,6 +200,7 @@ test "a change that reorders needs all that it names to have stayed in place" {
   late = each(
     change(strike: gone, redesignate: trade),
     change(redesignate: trade, insert: [(at(gone), "X")]),
+    change(redesignate: trade, reword: [(gone, "D", "X")]),
   )
 
   expect conform_after(start, [change(strike: "c")], late) fails Refusal.not_found(cite(gone), 0)
@@ -216,4 +229,39 @@ test "only a change that names no paragraph conforms from before the bill's firs
     [],
     change(insert: [(none, "X")], revision: 3),
   ) fails Refusal.no_such_revision(2, 3)
+}
+
+test "replacements are made in the order given, and move nothing" {
+  rewords = change(reword: [("b", "B", "X-Y"), ("a", "A", "X"), ("b", "X", "Z")])
+  amended = section_of("A B C").amended(rewords)
+  expect amended.section.words() == "X Z-Y C" and amended.moves.destinations == [0, 1, 2]
+  expect amended.section.amended(change(strike: "b")).section.words() == "X C"
+}
+
+test "a paragraph whose words are replaced can be redesignated, or have one inserted after it" {
+  start = section_of("A B C")
+  traded = change(redesignate: [("a", "c"), ("c", "a")], reword: [("a", "A", "X")])
+  expect start.amended(traded).section.words() == "C B X"
+
+  inserted = change(strike: "a", insert: [(at("b"), "B")], reword: [("b", "B", "X")])
+  expect start.amended(inserted).section.words() == "X B C"
+}
+
+test "brackets are judged once all the replacements are made" {
+  start = section_of("[A]")
+  opened = ("a", "A", "(c)")
+  expect start.amended(change(reword: [opened])) fails Refusal.cant_replace(_, :false_reference)
+  expect start.amended(change(reword: [opened, ("a", "[", "<")])).section.words() == "<(c)]"
+}
+
+test "a conformed replacement follows its paragraph, and is refused as it was drafted" {
+  start = section_of("A A-B A")
+  earlier = [change(insert: [(none, "A")])]
+  expect conform_after(start, earlier, change(reword: [("b", "A", "X")])) == "A A X-B A"
+  expect conform_after(start, earlier, change(reword: [
+    ("c", "B", "X"),
+  ])) fails Refusal.cant_replace(
+    Quotation { words: "B", paragraph: cite("c"), revision: 0 },
+    :mismatch(:absent),
+  )
 }
