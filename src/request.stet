@@ -5,12 +5,13 @@
 //     trace section 2 revision 1
 //     in section 2, strike (c) and redesignate (d) through (f) as (c) through (e)
 //     in section 2 revision 1, insert after (b) "See [section 4(a)]."; citing section 4 revision 3
+//     in section 2, replace "30 days" with "60 days" in (e)
 //     conform in section 2, strike (d)
 import scan { Scanner }
-import ./designation
+import ./designation { Position }
 import ./fates { Fates, Run }
-import ./prose { Malformed, Prose, SectionNumber }
-import ./section { Change, Insertion, Revision }
+import ./prose { Citation, Malformed, SectionNumber }
+import ./section { Change, Insertion, Quotation, Replacement, Revision }
 
 // `read_amendment` gives at least one change.
 pub type Amendment {
@@ -88,17 +89,15 @@ fn read_run(edit scanner: Scanner) -> Run {
   Run { first, last }
 }
 
-// Reads text in quotes, where "" stands for one quote.
-fn read_quoted(edit scanner: Scanner) -> Prose {
-  if not scanner.eat_token("\"") {
-    fail Malformed { message: "expected the new paragraph's text, in quotes" }
-  }
+// Reads text in quotes, where "" stands for one quote. `what` names it for the error.
+fn read_quoted(edit scanner: Scanner, what: Str) -> Text {
+  if not scanner.eat_token("\"") { fail Malformed { message: "expected {what}, in quotes" } }
 
   var text = ""
   loop {
     text.add(scanner.eat_until('"'))
     if not scanner.eat("\"") { fail Malformed { message: "the text has no closing quote" } }
-    if not scanner.eat("\"") { return prose.parse(text) }
+    if not scanner.eat("\"") { return text }
     text.push('"')
   }
 }
@@ -116,13 +115,31 @@ fn read_redesignation(edit scanner: Scanner, edit change: Change) {
 }
 
 fn read_insertion(edit scanner: Scanner) -> Insertion {
-  if eat(edit scanner, "first") {
-    return Insertion { after: none, prose: read_quoted(edit scanner) }
+  var after: Position? = none
+  if not eat(edit scanner, "first") {
+    expect_word(edit scanner, "after")
+    after = prose.read_designation(edit scanner)
   }
 
-  expect_word(edit scanner, "after")
-  after = prose.read_designation(edit scanner)
-  Insertion { after, prose: read_quoted(edit scanner) }
+  Insertion { after, prose: prose.parse(read_quoted(edit scanner, "the new paragraph's text")) }
+}
+
+fn read_words(edit scanner: Scanner, what: Str) -> Text {
+  words = read_quoted(edit scanner, what)
+  if words.is_blank() { fail Malformed { message: "{what} are blank" } }
+  words.trim()
+}
+
+fn read_replacement(edit scanner: Scanner, edit change: Change) {
+  words = read_words(edit scanner, "the old words")
+  sought = prose.parse(words)
+  expect_word(edit scanner, "with")
+  new = prose.parse(read_words(edit scanner, "the new words"))
+  expect_word(edit scanner, "in")
+  position = prose.read_designation(edit scanner)
+  paragraph = Citation { section: change.section, position }
+  drafted = Quotation { words, paragraph, revision: change.drafted_against }
+  change.replacements.push(Replacement { position, sought, new, drafted })
 }
 
 fn read_instruction(edit scanner: Scanner, edit change: Change) {
@@ -132,8 +149,10 @@ fn read_instruction(edit scanner: Scanner, edit change: Change) {
     read_redesignation(edit scanner, edit change)
   } else if eat(edit scanner, "insert") {
     change.insertions.push(read_insertion(edit scanner))
+  } else if eat(edit scanner, "replace") {
+    read_replacement(edit scanner, edit change)
   } else {
-    fail Malformed { message: "expected \"strike\", \"redesignate\" or \"insert\"" }
+    fail Malformed { message: "expected \"strike\", \"redesignate\", \"insert\" or \"replace\"" }
   }
 }
 
@@ -162,6 +181,13 @@ fn Amendment.read_change(edit self, edit scanner: Scanner) {
 
   read_instruction(edit scanner, edit change)
   while eat(edit scanner, "and") { read_instruction(edit scanner, edit change) }
+  for each in change.replacements {
+    if change.fates.get(each.position) is some(:struck) {
+      label = designation.label(each.position)
+      fail Malformed { message: "can't replace words in {label} and strike it too" }
+    }
+  }
+
   @changes.push(change)
 }
 

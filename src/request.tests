@@ -29,6 +29,22 @@ test "inserted text can have quotes, semicolons and keywords" {
   ]
 }
 
+test "a replacement's texts are quoted like inserted text, and lose the spaces at their ends" {
+  line = `in section 2 revision 3, replace " ""a"" with b " with " c; in [section 1(a)] " in (e)`
+  expect amendment_of(line).changes[0].replacements == [
+    Replacement {
+      position: 4,
+      sought: prose.parse(`"a" with b`),
+      new: prose.parse("c; in [section 1(a)]"),
+      drafted: Quotation {
+        words: `"a" with b`,
+        paragraph: Citation { section: 2, position: 4 },
+        revision: 3,
+      },
+    },
+  ]
+}
+
 test "each section is read in its own revision, which is 0 unless it's given" {
   amendment = amendment_of(
     "in section 1 revision 4, strike (a); citing section 3 revision 7; in section 2, strike (a)"
@@ -59,7 +75,7 @@ test "a line that's malformed or contradicts itself is explained" {
     ("in section 1, strike (a); conform in section 2, strike (a)", `expected "in" or "citing"`),
     ("trace bill", `expected "section"`),
     ("trace section 1 revision", "expected a revision number"),
-    ("in section 1", `expected "strike", "redesignate" or "insert"`),
+    ("in section 1", `expected "strike", "redesignate", "insert" or "replace"`),
     ("in section 1, strike (ab)", "expected a designation, such as (c) or (bb)"),
     ("in section 1, strike (a) (b)", "unexpected text at column 26"),
     ("in section 1, strike (c) through (a)", "(a) is before (c)"),
@@ -79,6 +95,26 @@ test "a line that's malformed or contradicts itself is explained" {
       `in section 1, insert first "[Section 2(d)] applies."`,
       "a cross-reference has to be written like [section 2(d)]",
     ),
+    ("in section 1, insert first A", "expected the new paragraph's text, in quotes"),
+    (`in section 1, replace A with "B" in (a)`, "expected the old words, in quotes"),
+    (`in section 1, replace " " with "B" in (a)`, "the old words are blank"),
+    (`in section 1, replace "A" with "" in (a)`, "the new words are blank"),
+    (`in section 1, replace "A" by "B" in (a)`, `expected "with"`),
+    (`in section 1, replace "A" with "B" (a)`, `expected "in"`),
+    (`in section 1, replace "A" with "B" in (a) through (b)`, "unexpected text at column 43"),
+    ("in section 1, replace \"A\" with \"B\r(b) C\" in (a)", "the text has a control character"),
+    (
+      `in section 1, replace "A" with "[see (c)]" in (a)`,
+      "a cross-reference has to be written like [section 2(d)]",
+    ),
+    (
+      `in section 1, replace "A" with "B" in (b) and strike (a) through (c)`,
+      "can't replace words in (b) and strike it too",
+    ),
+    (
+      `conform in section 1, strike (b) and replace "A" with "B" in (b)`,
+      "can't replace words in (b) and strike it too",
+    ),
     ("in section 1, strike (a); in section 1, strike (b)", "section 1 has two clauses"),
     ("in section 1, strike (a);", `expected "in" or "citing"`),
   )
@@ -88,6 +124,7 @@ test "a line that's malformed or contradicts itself is explained" {
 
 test "a damaged line doesn't crash the parser" (at: u16, new_byte: u8?) {
   sample = `in section 2 revision 1, strike (a) through (b) and redesignate (c) as (a) and `
+    + `replace "A" with "[section 4(b)]" in (c) and `
     + `insert after (c) "A ""b"" [section 4(a)]"; citing section 4 revision 3`
   var damaged = copy sample.bytes
   index = Int(at) % damaged.size
