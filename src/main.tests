@@ -1198,3 +1198,23 @@ test "an unknown request or instruction is told what was expected" with scenario
 
   with_tool([("fees", fees)], () => expect_session("fees -", lines, 1, output))
 }
+
+test "a replacement can't make or break a cross-reference, so the saved bill opens" with scenarios {
+  lines = """
+    in section 1, replace "(c)" with "(d)" in (a)
+    in section 1, replace "says" with "says [sic]" in (a)
+    in section 1, replace "sic" with "{each("see (b)", "section 2(b)", "Sec. 2")}" in (a)
+    """
+
+  output = """
+    -:1: refused: section 1(a) of revision 0 doesn't now say "(c)"
+    -:2: applied: section 1 revision 1
+    -:3: refused: section 1(a) of revision 0 would have bracketed text that could be taken for a cross-reference
+    """
+
+  final = fees.replace("0). Duties", "1). Duties").replace("(c)] says", "(c)] says [sic]")
+  with_tool([("fees", fees)], () => {
+    expect_session("fees - -o final", lines, 1, output)
+    expect run_command("final") == CommandResult { stdout: final }
+  })
+}

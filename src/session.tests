@@ -59,6 +59,63 @@ test "an inserted reference is refused if its designation is gone" {
   }
 }
 
+test "a reference in a replacement's new words follows its own amendment, and later ones" {
+  (session, sections) = open(bill.parse(introduced))
+  with Sections = take sections {
+    line = `in section 30, replace "D" with "As [section 20(c)]" in (a)`
+    session.submit("{line}; in section 20, strike (a)")
+    expect session.paragraphs(30) == "(a) As [section 20(b)]"
+    session.submit("in section 20 revision 1, strike (a)")
+    expect session.paragraphs(30) == "(a) As [section 20(a)]"
+  }
+}
+
+test "old words don't match a reference to a paragraph that has taken their designation" {
+  (session, sections) = open(bill.parse(introduced))
+  with Sections = take sections {
+    session.submit("in section 20, strike (a)")
+    expect session.paragraphs(10).starts_with("(a) See [section 20(a)] and [section 20(b)].")
+
+    line = `in section 10, replace "[section 20(b)]" with "X" in (a)`
+    expect session.submit(line) fails Refusal.not_found(Citation { section: 20, position: 1 }, 0)
+
+    (sent, expected) = each(
+      ("conform {line}", "(a) See X and [section 20(b)]."),
+      ("{line}; citing section 20 revision 1", "(a) See [section 20(a)] and X."),
+    )
+
+    session.submit(sent)
+    expect session.paragraphs(10).starts_with(expected)
+  }
+}
+
+test "a refusal gives the old words' references as they were drafted" {
+  (session, sections) = open(bill.parse(introduced))
+  with Sections = take sections {
+    session.submit(`in section 20, strike (a); in section 10, insert first "N"`)
+    line = `conform in section 10, replace " or [section 20(c)]" with "X" in (a)`
+    expect (session.perform_line(line) catch Refusal(refusal) { "{refusal}" })
+      == `section 10(a) of revision 0 doesn't now say "or [section 20(c)]"`
+  }
+}
+
+test "a struck reference can be replaced, unless another is printed alike" {
+  (session, sections) = open(bill.parse(introduced))
+  with Sections = take sections {
+    session.submit("in section 20, strike (b)")
+    session.submit("in section 20 revision 1, strike (b)")
+    conform = each("", "conform ")
+    line = `in section 10, replace "[section 20(b), struck]" with "X" in (a)`
+    expect session.submit(conform + line) fails Refusal.cant_replace(_, :mismatch(:repeated))
+    session.submit(
+      conform + `in section 10, replace "[section 20(b), struck]." with "[section 20(a)]." in (a)`
+    )
+
+    expect session.paragraphs(10)
+      .starts_with("(a) See [section 20(b), struck] and [section 20(a)].")
+  }
+}
+
 test "an amendment that's refused in its last part changes nothing" {
   (session, sections) = open(bill.parse(introduced))
   last_part = each(
@@ -68,6 +125,9 @@ test "an amendment that's refused in its last part changes nothing" {
     `in section 30, insert first "[section 10(c)]"`,
     `in section 30, insert first "[section 40(a)]"`,
     `in section 30, insert first "[section 10(a)]"; citing section 10 revision 1`,
+    `in section 30, replace "D" with "E" in (a) and replace "D" with "F" in (a)`,
+    `in section 30, replace "D" with "[section 10(c)]" in (a)`,
+    `in section 30, replace "D" with "[sic]" in (a) and replace "sic" with "(a)" in (a)`,
   )
 
   with Sections = take sections {
