@@ -4,6 +4,19 @@
 pub data Cite { section: Int, revision: Int, position: Int }
 pub data Insert { after: Int?, name: Text, cites: List<Cite> }
 
+pub type Quoted = plain(Text) | cite(Cite)
+pub data Replace { position: Int, sought: List<Quoted>, new: List<Quoted> }
+
+// A paragraph's text is its name and then words, each after a space.
+type Word = plain(Text) | target(section: Int, name: Text)
+
+// Every paragraph begins with these. The first is also in many cross-references.
+const first_words: List<Word> = [:plain("a"), :plain("fee")]
+
+fn citing(targets: [(Int, Text)]) -> List<Word> {
+  first_words + targets.map(((section, name)) => Word.target(section, name))
+}
+
 pub data Span { first: Int, count: Int }
 pub data Shift { from: Span, to: Int }
 
@@ -15,9 +28,10 @@ pub data Clause {
   strikes: List<Span>,
   shifts: List<Shift>,
   inserts: List<Insert>,
+  replaces: List<Replace> = [],
 }
 
-fn Clause.struck(self) -> List<Int> { @strikes.flat_map(span => span.positions()) }
+pub fn Clause.struck(self) -> List<Int> { @strikes.flat_map(span => span.positions()) }
 
 // Returns each redesignated paragraph's old position and its new one.
 fn Clause.redesignations(self) -> List<(Int, Int)> {
@@ -45,8 +59,8 @@ pub type Model {
   // The revisions that sections 1 to 3 started with.
   first_revisions: [StartRevision; 3],
 
-  // For a paragraph that cites others, the section and name of each.
-  targets: Map<Text, List<(Int, Text)>>,
+  // Each paragraph's words, unless it has just the first ones.
+  wordings: Map<Text, List<Word>>,
 }
 
 // How the bill begins: the revisions of sections 1 to 3, and how many paragraphs come before each
@@ -69,7 +83,7 @@ pub fn label(position: Int) -> Text {
 // Sections 1 and 2 cite themselves and each other, and section 3 starts out with no ties to them.
 // Section 2's only reference to section 1 is neither the first nor the last in its paragraph.
 pub fn Model.new(start: Start) -> Model {
-  var model = Model { history: Map(), first_revisions: start.revisions, targets: Map() }
+  var model = Model { history: Map(), first_revisions: start.revisions, wordings: Map() }
   for index, named in ["A B C", "D E F", "G H I"] {
     padding = List.filled_by(start.padding.size, position => "P{index}.{position}")
     var revisions = List.filled(start.revisions[index], List<Text>())
@@ -77,10 +91,10 @@ pub fn Model.new(start: Start) -> Model {
     model.history[index + 1] = revisions
   }
 
-  model.targets["A"] = [(2, "E")]
-  model.targets["B"] = [(1, "C")]
-  model.targets["C"] = [(2, "F")]
-  model.targets["F"] = [(2, "D"), (1, "A"), (2, "E")]
+  model.wordings["A"] = citing([(2, "E")])
+  model.wordings["B"] = citing([(1, "C")])
+  model.wordings["C"] = citing([(2, "F")])
+  model.wordings["F"] = citing([(2, "D"), (1, "A"), (2, "E")])
   model
 }
 
@@ -95,6 +109,8 @@ pub fn Model.revision(self, section: Int) -> Int { @history[section].size - 1 }
 
 fn Model.names(self, section: Int) -> List<Text> { @history[section][@revision(section)] }
 
+fn Model.words_of(self, name: Text) -> List<Word> { @wordings.get(name) else first_words }
+
 fn Model.reference(self, section: Int, name: Text) -> Text {
   for revision, names in reverse @history[section] {
     position = names.find(name) else continue
@@ -108,8 +124,12 @@ fn Model.reference(self, section: Int, name: Text) -> Text {
 fn Model.section_text(self, section: Int) -> Text {
   var text = "Section {section} (revision {@revision(section)}). Heading\n"
   for position, name in @names(section) {
-    references = (@targets.get(name) else []).map(((at, cited)) => @reference(at, cited))
-    text.add("{label(position)} {name}{references.join("")}\n")
+    words = @words_of(name).map(word => match word {
+      :plain(letters) => " {letters}"
+      :target(at, cited) => @reference(at, cited)
+    })
+
+    text.add("{label(position)} {name}{words.join("")}\n")
   }
 
   text
@@ -186,16 +206,22 @@ fn Clause.cite(self, position: Int) -> Cite {
 }
 
 fn Clause.named(self) -> List<Cite> {
-  positions = @struck() + @redesignations().map(pair => pair.0) + @anchors()
+  positions = @struck() + @redesignations().map(pair => pair.0) + @anchors() + @reworded()
   positions.map(position => @cite(position))
 }
 
 fn Clause.anchors(self) -> List<Int> { @inserts.filter_map(new => new.after) }
-fn Clause.cites(self) -> List<Cite> { @inserts.flat_map(new => new.cites) }
+pub fn Clause.reworded(self) -> List<Int> { @replaces.map(each => each.position) }
 
-// Returns the paragraphs that it strikes, inserts after or cites.
+fn Clause.cites(self) -> List<Cite> {
+  quoted = @replaces.flat_map(each => each.sought + each.new)
+  @inserts.flat_map(new => new.cites)
+    + quoted.filter_map(word => if word is :cite(cite) { cite } else { none })
+}
+
+// Returns the paragraphs that it strikes, replaces words in, inserts after or cites.
 pub fn Clause.relied_on(self) -> List<Cite> {
-  (@struck() + @anchors()).map(position => @cite(position)) + @cites()
+  (@struck() + @reworded() + @anchors()).map(position => @cite(position)) + @cites()
 }
 
 // Returns the gaps, repeats and misplaced insertions that the clause would make of these.
@@ -230,6 +256,41 @@ fn Model.size_objections(self, clause: Clause) -> List<Text> {
   ["section {clause.section} would have more than 1000 paragraphs"]
 }
 
+// Without `conform`, a designation that's gone is compared with the text as it now reads. The
+// amendment is refused either way, so that only decides which reasons it may be given.
+fn Model.word_for(self, quoted: Quoted, is_conforming: Bool) -> Word {
+  match quoted {
+    :plain(letters) => :plain(letters)
+    :cite(cite) if is_conforming => :target(cite.section, @name_of(cite))
+    :cite(cite) => :target(cite.section, @names(cite.section).get(cite.position) else "{cite}")
+  }
+}
+
+// Makes the clause's replacements in order, and returns the objection to the first that fails.
+fn Model.reword(edit self, clause: Clause, is_conforming: Bool) -> List<Text> {
+  for each in clause.replaces {
+    name = @name_of(clause.cite(each.position))
+    words = @words_of(name)
+    sought = each.sought.map(quoted => @word_for(quoted, is_conforming))
+    new = each.new.map(quoted => @word_for(quoted, is_conforming))
+    named = "section {clause.section}{label(each.position)} of revision {clause.revision}"
+    match List
+        .filled_by(words.size, at => at)
+        .filter(at => words[at..].first_items(sought.size) == sought) {
+      [] => return ["{named} doesn't now say {in_quotes(each.sought)}"]
+      [at] => @wordings[name] = words[..at] + new + words[at + sought.size..]
+      else => return ["{named} says {in_quotes(each.sought)} more than once"]
+    }
+  }
+
+  []
+}
+
+fn Model.wording_objections(self, clause: Clause, is_conforming: Bool) -> List<Text> {
+  var trial = copy self
+  trial.reword(clause, is_conforming)
+}
+
 fn Model.objections(self, clause: Clause) -> List<Text> {
   section = clause.section
   if clause.revision > @revision(section) {
@@ -241,6 +302,7 @@ fn Model.objections(self, clause: Clause) -> List<Text> {
 
   clause.misfits(@names(section))
     + @size_objections(clause)
+    + @wording_objections(clause, is_conforming: false)
     + clause.cites().flat_map(cite => @objections_to(cite))
 }
 
@@ -254,9 +316,11 @@ fn Model.name_of(self, cite: Cite) -> Text { @history[cite.section][cite.revisio
 fn Model.enact(edit self, clauses: [Clause], names: [List<Text>]) -> List<Text> {
   for index, clause in clauses {
     for new in clause.inserts {
-      @targets[new.name] = new.cites.map(cite => (cite.section, @name_of(cite)))
+      @wordings[new.name] = citing(new.cites.map(cite => (cite.section, @name_of(cite))))
     }
 
+    // Each designation is good by now, and so means the paragraph that had it in its revision.
+    _ = @reword(clause, is_conforming: true)
     @history[clause.section].push(names[index])
   }
 
@@ -301,7 +365,8 @@ fn Model.conforming_objections(self, clause: Clause) -> List<Text> {
 
   gone = clause.relied_on().flat_map(cite => @conforming_objections_to(cite))
   moved = if @reorders(clause) { clause.named().flat_map(cite => @objections_to(cite)) } else { [] }
-  gone + moved + @size_objections(clause)
+  wording = if gone.is_empty() { @wording_objections(clause, is_conforming: true) } else { [] }
+  gone + moved + @size_objections(clause) + wording
 }
 
 fn Model.conformed_names_after(self, clause: Clause) -> List<Text> {
@@ -341,7 +406,20 @@ pub fn Model.step(edit self, step: Step) -> List<Text> {
 fn Insert.instruction(self) -> Text {
   place = if @after is some(position) { "after {label(position)}" } else { "first" }
   references = @cites.map(cite => " [section {cite.section}{label(cite.position)}]")
-  "insert {place} \"{@name}{references.join("")}\""
+  "insert {place} \"{@name} a fee{references.join("")}\""
+}
+
+fn in_quotes(words: [Quoted]) -> Text {
+  texts: List<Text> = words.map(word => match word {
+    :plain(letters) => letters
+    :cite(cite) => "[section {cite.section}{label(cite.position)}]"
+  })
+
+  "\"{texts.join(" ")}\""
+}
+
+fn Replace.instruction(self) -> Text {
+  "replace {in_quotes(@sought)} with {in_quotes(@new)} in {label(@position)}"
 }
 
 fn Span.words(self) -> Text {
@@ -359,10 +437,11 @@ pub fn line_of(clauses: [Clause]) -> Text {
     instructions = clause.strikes.map(span => "strike {span.words()}")
       + clause.shifts.map(shift => shift.instruction())
       + clause.inserts.map(new => new.instruction())
+      + clause.replaces.map(each => each.instruction())
     parts.push(
       "in section {clause.section} revision {clause.revision}, {instructions.join(" and ")}"
     )
-    for cite in clause.inserts.flat_map(new => new.cites) {
+    for cite in clause.cites() {
       if sections.has(cite.section) { continue }
       sections.push(cite.section)
       parts.push("citing section {cite.section} revision {cite.revision}")

@@ -2,7 +2,7 @@ import concurrency_check { Call, Timing }
 import cores
 import random
 import sim
-import ./model { Cite, Clause, Insert, Model, Shift, Span, Start, Step }
+import ./model { Cite, Clause, Insert, Model, Quoted, Replace, Shift, Span, Start, Step }
 
 const introduced = """
   Section 10 (revision 0). Duties
@@ -156,6 +156,23 @@ type Letter = Int where 0 <= it <= 3
 type Length = Int where 2 <= it <= 3
 type Citations = List<(Number, Letter)> where it.size <= 3
 
+// Every paragraph starts out saying "a fee".
+type Phrase = a | fee | a_fee | fee_fee | reference(Number, Letter) | fee_under(Number, Letter)
+
+fn Phrase.quoted(self, base: Int, revisions: [Int]) -> List<Quoted> {
+  match self {
+    :a => [:plain("a")]
+    :fee => [:plain("fee")]
+    :a_fee => [:plain("a"), :plain("fee")]
+    :fee_fee => [:plain("fee"), :plain("fee")]
+    :reference(at, letter) => [
+      :cite(Cite { section: at, revision: revisions[at - 1], position: base + letter }),
+    ]
+    :fee_under(at, letter) =>
+      Phrase.fee.quoted(base, revisions) + Phrase.reference(at, letter).quoted(base, revisions)
+  }
+}
+
 type Instruction =
   | strike(Letter)
   | strike_run(Letter, Length)
@@ -166,6 +183,7 @@ type Instruction =
   | trade(Letter, Letter)
   | rotate(Letter, Length)  // Moves a paragraph to the end of the run that follows it.
   | insert(Letter?, Citations)
+  | replace(Letter, sought: Phrase, new: Phrase)
 
 type Intent =
   | fetch_bill
@@ -232,6 +250,13 @@ fn draft(intent: Intent, start: Start, revisions: [Int], tag: Str) -> Step {
           position: base + letter,
         }),
       })
+      :replace(letter, sought, new) => if not clause.struck().has(base + letter) {
+        clause.replaces.push(Replace {
+          position: base + letter,
+          sought: sought.quoted(base, revisions),
+          new: new.quoted(base, revisions),
+        })
+      }
     }
   }
 
@@ -239,10 +264,12 @@ fn draft(intent: Intent, start: Start, revisions: [Int], tag: Str) -> Step {
   :amend(clauses.values())
 }
 
-// The parser refuses a line that gives one paragraph two fates, so none reaches a session.
+// The parser refuses a line that gives one paragraph two fates, or strikes one whose words it
+// replaces, so none reaches a session.
 fn strike(edit clause: Clause, first: Int, count: Int) {
   span = Span { first, count }
-  if not clause.has_fate_in(span) { clause.strikes.push(span) }
+  is_reworded = clause.reworded().any(position => first <= position < first + count)
+  if not clause.has_fate_in(span) and not is_reworded { clause.strikes.push(span) }
 }
 
 fn redesignate(edit clause: Clause, first: Int, count: Int, to: Int) {
@@ -324,6 +351,20 @@ test "drafts against the first revision are conformed as in the model" {
     :conform_twice(1, :close_up(0), 3, :insert(1, [(2, 0), (1, 0), (3, 2)])),
     :conform(3, :strike_run(0, 3)),
     :conform_twice(2, :strike_run(0, 2), 2, :insert(0, [(1, 2), (2, 2)])),
+  ]
+
+  answers = expect_like_model(start, intents.map(intent => (intent, Age(3))))
+  expect answers.all(answer => answer.starts_with("applied"))
+}
+
+test "replacements of words and references are applied and conformed as in the model" {
+  start = Start { revisions: [0, 0, 0], padding: each(model.Padding.all) }
+  intents: List<Intent> = [
+    :amend_twice(2, :replace(2, :fee_under(2, 0), :reference(3, 1)), 2, :trade(0, 2)),
+    :amend_twice(3, :replace(0, :a, :fee_fee), 3, :make_room(0)),
+    :conform_twice(2, :replace(2, :reference(3, 1), :fee_under(2, 2)), 1, :strike(1)),
+    :conform_twice(1, :replace(2, :reference(2, 2), :a_fee), 3, :replace(2, :a_fee, :fee)),
+    :conform(2, :replace(2, :a, :reference(1, 2))),
   ]
 
   answers = expect_like_model(start, intents.map(intent => (intent, Age(3))))
@@ -428,6 +469,14 @@ test "committees conform to paragraphs that are being moved, while a reader trac
   ])
 }
 
+test "committees replace the same words, and a reference whose paragraph is being moved" {
+  expect_as_if_in_turn([
+    [:amend(1, :replace(0, :fee, :reference(3, 2))), :fetch_section(1)],
+    [:conform(1, :replace(0, :fee_under(2, 1), :a)), :fetch_section(1)],
+    [:amend_twice(2, :strike(0), 3, :strike(0)), :conform(1, :insert(none, [])), :fetch_bill],
+  ])
+}
+
 // Returns the answers to these steps, and the bill that they leave.
 fn outcome_of(start: Start, steps: [Step]) -> (List<Text>, Text) {
   (session, sections) = open(bill.parse(Model.new(start).bill_text()))
@@ -463,7 +512,8 @@ test "whatever is applied without conform is applied the same way with it" (
   expect outcome_of(start, conforming) == plain
 }
 
-// Says whether both strike, insert after or cite one paragraph, or both insert first in a section.
+// Says whether both strike, replace words in, insert after or cite one paragraph, or both insert
+// first in a section.
 fn meet(one: Clause, other: Clause) -> Bool {
   one.relied_on().any(cite => other.relied_on().has(cite))
     or (one.section == other.section
