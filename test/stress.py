@@ -10,7 +10,7 @@ import re
 import subprocess
 
 SECTIONS, PARAGRAPHS, COMMITTEES, AMENDMENTS, READERS, FETCHES = 200, 60, 12, 1000, 3, 25
-CONFORMING_COMMITTEES = 2
+CONFORMING_COMMITTEES = REPLACING_COMMITTEES = 2
 rng = random.Random(1)
 
 
@@ -80,6 +80,20 @@ for committee in range(COMMITTEES + CONFORMING_COMMITTEES):
     write(stream, lines)
     streams.append(stream)
 
+# These go for the same references in the same order, so only one of them can replace each.
+introduced = [re.fullmatch(r"(\S+) (P(\d+)\S+) (.+)", line) for line in bill]
+targets, rewordings = rng.sample(list(filter(None, introduced)), AMENDMENTS), {}
+for committee in range(REPLACING_COMMITTEES):
+    stream, lines = f"replacing{committee}", []
+    for index, target in enumerate(targets):
+        designation, name, section, old = target.groups()
+        new = paragraph(name)
+        instruction = f'replace "{name} {old}" with "{new}" in {designation}'
+        lines.append(f"conform in section {section}, {instruction}")
+        rewordings[f"{stream}:{index + 1}"] = name, new.split()[-1]
+    write(stream, lines)
+    streams.append(stream)
+
 for reader in range(READERS):
     write(f"reader{reader}", ["fetch bill", *(f"trace section {n}" for n in range(20))] * FETCHES)
     streams.append(f"reader{reader}")
@@ -91,7 +105,7 @@ run = subprocess.run(
 assert (run.returncode, run.stderr) == (1, ""), run.stderr
 
 applied = conformed = fetched = 0
-traces = []
+traces, replaced = [], {}
 for answer in re.split(r"\n(?=\S)", run.stdout):
     first, *rest = answer.split("\n")
     source, verdict = first.split(": ", 1)
@@ -102,6 +116,15 @@ for answer in re.split(r"\n(?=\S)", run.stdout):
 
     if traced := re.fullmatch(r"traced: section (\d+) from revision 0 to (\d+)", verdict):
         traces.append((traced[1], traced[2], rest))
+        continue
+
+    if source.startswith("replacing"):
+        name, meant = rewordings.pop(source)
+        if verdict.startswith("applied"):
+            assert name not in replaced, first
+            replaced[name] = meant
+        else:
+            assert re.match(r"refused: \S+ \S+ of revision 0 (was struck|doesn't now say)", verdict)
         continue
 
     name, is_conforming = effects.pop(source), source.startswith("conforming")
@@ -117,10 +140,14 @@ for answer in re.split(r"\n(?=\S)", run.stdout):
     else:
         assert verdict.startswith("refused: can't find section"), first
 
-assert not effects and fetched == READERS * FETCHES
+assert not effects and not rewordings and fetched == READERS * FETCHES
 assert applied >= SECTIONS and conformed >= SECTIONS, (applied, conformed)
 with open("final") as final:
-    assert check(final.read().split("\n")) == expected
+    final_lines = final.read().split("\n")
+assert check(final_lines) == expected
+
+cited = {words[1]: words[-1] for words in map(str.split, filter(None, final_lines))}
+assert replaced and all(cited[name] == replaced[name] for name in expected & replaced.keys())
 
 # A trace has to agree with any fetch of the revision that it ends at.
 traces = [trace for trace in traces if trace[:2] in seen]
@@ -132,4 +159,5 @@ for section, revision, lines in traces:
         assert lines[position].startswith(f"  {label(position)} {fate}"), lines[position]
 
 print(f"{applied} amendments were applied as drafted, and {conformed} were conformed")
+print(f"{len(replaced)} references were replaced")
 print(f"{fetched} fetched bills and {len(traces)} traces were checked")
