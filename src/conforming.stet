@@ -65,9 +65,12 @@ pub fn Section.locate(self, history: History, position: Position, revision: Revi
   }
 }
 
-// Says that the change strikes the paragraph at `position`, or inserts after it.
+// Says that the change strikes the paragraph at `position`, replaces words in it or inserts after
+// it.
 spec fn Change.relies_on(self, position: Position) -> Bool {
-  @strikes(position) or any insertion in @insertions { insertion.after == position }
+  @strikes(position)
+    or @rewords(position)
+    or any insertion in @insertions { insertion.after == position }
 }
 
 // Says that a stated designation isn't the one that closing up or making room would give.
@@ -118,8 +121,17 @@ pub spec fn Change.is_inserted_by(self, insertions: [Insertion], history: Histor
   }
 }
 
-// Redrafts a change against the present revision, as a clerk would. The cross-references in its new
-// text, which may be to other sections, are left for the caller.
+// Says that these replacements have the change's words, in the paragraphs that its drafter meant.
+pub spec fn Change.is_replaced_by(self, replacements: [Replacement], history: History) -> Bool {
+  replacements.size == @replacements.size and every index, drafted in @replacements {
+    now = replacements[index].position
+    replacements[index] == Replacement { ..drafted, position: now }
+      and history.finds(drafted.position, @drafted_against, now)
+  }
+}
+
+// Redrafts a change against the present revision, as a clerk would. The cross-references in its
+// quoted text, which may be to other sections, are left for the caller.
 pub fn Section.conformed(self, history: History, change: Change) -> Change {
   require history.latest == @revision
   claim succeeds == @can_conform(history, change)
@@ -129,10 +141,13 @@ pub fn Section.conformed(self, history: History, change: Change) -> Change {
 
   claim if succeeds {
     if change.reorders() {
-      result.fates == change.fates and result.insertions == change.insertions
+      result.fates == change.fates
+        and result.insertions == change.insertions
+        and result.replacements == change.replacements
     } else {
       change.is_struck_by(result.fates, history)
         and change.is_inserted_by(result.insertions, history)
+        and change.is_replaced_by(result.replacements, history)
     }
   }
 
@@ -275,6 +290,11 @@ fn Section.conformed_insertions(self, history: History, change: Change) -> List<
 
 fn Section.conformed_replacements(self, history: History, change: Change) -> List<Replacement> {
   require history.latest == @revision
+  claim succeeds == every each in change.replacements {
+    history.still_has(each.position, change.drafted_against)
+  }
+
+  claim if succeeds { change.is_replaced_by(result, history) }
 
   var replacements = change.replacements
   for edit each in replacements {

@@ -6,19 +6,53 @@ pub type Mismatch = absent | repeated
 // Replaces `sought`, which has to be in the text just once. A match can't begin or end between two
 // letters or digits, or inside a cross-reference.
 pub fn Prose.replace(edit self, sought: Prose, new: Prose) {
+  claim if fails { self == old self }
+
+  // The new words stand where the old ones did, and all that's before and after them is unchanged.
+  claim if succeeds {
+    any at in 0..=@spelled().size {
+      is_at(new.spelled(), @spelled(), at)
+        and (old self).spelled() == spliced(@spelled(), at, new.spelled().size, sought.spelled())
+    }
+  }
+
+  claim every piece in @pieces {
+    piece is :words(_) or (old @pieces).has(piece) or new.pieces.has(piece)
+  }
+
   (start, end) = @find_once(sought)
-  var spliced = Prose { pieces: [] }
-  spliced.add_part(self, 0, start)
-  for piece in new.pieces { spliced.add(piece) }
-  spliced.add_part(self, end, Int.max_value())
-  self = spliced
+  var joined = Prose { pieces: [] }
+  joined.add_part(self, 0, start)
+  joined.add_part(new, 0, new.printed_size())
+  joined.add_part(self, end, @printed_size())
+  self = joined
+}
+
+pub spec fn is_at(part: [u8], text: [u8], at: Int) -> Bool {
+  0 <= at and at + part.size <= text.size and text[at..at + part.size] == part
+}
+
+// The text, with `part` in place of the `size` bytes at `at`.
+pub spec fn spliced(text: [u8], at: Int, size: Int, part: [u8]) -> [u8] {
+  require 0 <= at <= at + size <= text.size
+
+  text[..at] + part + text[at + size..]
 }
 
 // Returns the offsets in the printed text at which the match begins and ends.
 fn Prose.find_once(self, sought: Prose) -> (Int, Int) {
+  claim if succeeds {
+    is_at(sought.spelled(), @spelled(), result.0) and result.1 == result.0 + sought.spelled().size
+  }
+
   (text, pattern) = (@marked(), sought.marked())
   at = text.bytes.find_bytes(pattern) else fail Mismatch.absent
   if text.bytes[at + 1..].contains(pattern) { fail Mismatch.repeated }
+  spec (before, after) = (text.bytes[..at], text.bytes[at + pattern.size..])
+  prove text.bytes == before + pattern.bytes + after
+  prove unmarked(before + pattern.bytes + after)
+    == unmarked(before) + unmarked(pattern.bytes) + unmarked(after)
+  prove @spelled() == unmarked(before) + sought.spelled() + unmarked(after)
   start = unmarked_size(text.bytes[..at])
   (start, start + unmarked_size(pattern))
 }
@@ -29,8 +63,12 @@ const mark = '\n'
 // Prints the text with a mark wherever a match may begin or end. A plain search of that finds only
 // whole matches, and so takes linear time however many near misses there are.
 fn Prose.marked(self) -> Text {
+  claim unmarked(result.bytes) == @spelled()
+
   var text = ""
-  for piece in @pieces {
+  for index, piece in @pieces {
+    invariant unmarked(text.bytes) == @pieces[..index].flat_map(each => each.spelled())
+
     if piece is :words(words) {
       add_marked(edit text, words)
     } else {
@@ -44,8 +82,13 @@ fn Prose.marked(self) -> Text {
 }
 
 fn add_marked(edit text: Text, words: Str) {
+  claim unmarked(text.bytes) == unmarked((old text).bytes) + unmarked(words.bytes)
+
   var was_in_word = false
   for char in words.chars {
+    invariant unmarked(text.bytes) + unmarked(_rest.bytes)
+      == unmarked((old text).bytes) + unmarked(words.bytes)
+
     is_in_word = is_letter_or_digit(char)
     if not (was_in_word and is_in_word) { text.push(mark) }
     text.push_char(char)
@@ -60,10 +103,21 @@ fn is_letter_or_digit(char: Char) -> Bool {
     or unicode.category(char) is :nonspacing_mark | :spacing_mark | :enclosing_mark
 }
 
-fn unmarked_size(marked: [u8]) -> Int { marked.count(byte => byte != mark) }
+spec fn unmarked(marked: [u8]) -> [u8] { marked.filter(byte => byte != mark) }
+
+fn unmarked_size(marked: [u8]) -> Int {
+  claim result == unmarked(marked).size
+
+  marked.count(byte => byte != mark)
+}
 
 // Joins words to any just before them, as they'd be if the text were read again.
 fn Prose.add(edit self, piece: Piece) {
+  claim @spelled() == (old self).spelled() + piece.spelled()
+  claim every each in @pieces {
+    each is :words(_) or (old @pieces).has(each) or each == piece
+  }
+
   if piece is :words(more) and @pieces.last() is some(:words(words)) {
     @pieces[@pieces.size - 1] = :words("{words}{more}")
   } else {
@@ -73,8 +127,18 @@ fn Prose.add(edit self, piece: Piece) {
 
 // Adds what `source` prints between two offsets.
 fn Prose.add_part(edit self, source: Prose, start: Int, end: Int) {
+  proved require 0 <= start <= end <= source.spelled().size
+
+  claim @spelled() == (old self).spelled() + source.spelled()[start..end]
+  claim every piece in @pieces {
+    piece is :words(_) or (old @pieces).has(piece) or source.pieces.has(piece)
+  }
+
   var at = 0
-  for piece in source.pieces {
+  for index, piece in source.pieces {
+    invariant at == source.pieces[..index].flat_map(each => each.spelled()).size
+    invariant @spelled() == (old self).spelled() + source.spelled()[min(start, at)..min(end, at)]
+
     size = piece.printed_size()
     (from, to) = (max(start - at, 0), min(end - at, size))
     if from < to { @add(piece.part(from, to)) }
@@ -82,13 +146,28 @@ fn Prose.add_part(edit self, source: Prose, start: Int, end: Int) {
   }
 }
 
+fn Prose.printed_size(self) -> Int {
+  claim result == @spelled().size
+
+  var text = ""
+  @print_to(edit text)
+  text.size
+}
+
 fn Piece.printed_size(self) -> Int {
+  claim result == @spelled().size
+
   var text = ""
   @print_to(edit text)
   text.size
 }
 
 fn Piece.part(self, from: Int, to: Int) -> Piece {
+  proved require 0 <= from <= to <= @spelled().size
+
+  claim result.spelled() == @spelled()[from..to]
+  claim result is :words(_) or result == self
+
   if self is :words(words) { return :words(words[from..to]) }
   if to - from != @printed_size() { panic("a match doesn't cut into a cross-reference") }
   self

@@ -35,7 +35,7 @@ pub fn Amendment.drafted_against(self, number: SectionNumber) -> Revision {
 }
 
 // Returns an ordinary amendment that makes these changes in place of this one's. `cited` has the
-// revision of each section that their new text cites.
+// revision of each section that their quoted text cites.
 pub fn Amendment.redrafted(
   self,
   take changes: List<Change>,

@@ -57,19 +57,30 @@ pub fn Change.citations(self) -> List<Citation> {
     every piece in insertion.prose.pieces { piece is not :reference(cited) or result.has(cited) }
   }
 
+  claim every each in @replacements {
+    every cited: Citation { not each.cites(cited) or result.has(cited) }
+  }
+
   @insertions.flat_map(insertion => insertion.prose.citations())
     + @replacements.flat_map(each => each.sought.citations() + each.new.citations())
 }
 
-// Says that this differs from `before` only in the designations that its new text cites.
+// Says that this differs from `before` only in the designations that its quoted text cites.
 pub spec fn Change.is_redirected(self, before: Change, positions: Map<Citation, Position>) -> Bool {
   @section == before.section
     and @drafted_against == before.drafted_against
     and @fates == before.fates
     and @insertions.size == before.insertions.size
-    and every index, insertion in @insertions {
+    and (every index, insertion in @insertions {
       insertion.after == before.insertions[index].after
         and insertion.prose.is_redirected(before.insertions[index].prose, positions)
+    })
+    and @replacements.size == before.replacements.size
+    and every index, each in @replacements {
+      each.position == before.replacements[index].position
+        and each.drafted == before.replacements[index].drafted
+        and each.sought.is_redirected(before.replacements[index].sought, positions)
+        and each.new.is_redirected(before.replacements[index].new, positions)
     }
 }
 
@@ -334,12 +345,21 @@ pub spec fn Section.can_take(self, change: Change) -> Bool {
     and change.size_after(@paragraphs.size) <= max(1000, @paragraphs.size)
 }
 
+// Says that the paragraph at `position` is just as it was, apart from its replacements.
+spec fn Change.leaves_in_place(self, position: Int, before: Paragraph, after: Paragraph) -> Bool {
+  after.designated_in == before.designated_in and @leaves_text(position, before.prose, after.prose)
+}
+
 pub data Amended { section: Section, moves: Moves }
 
 // Returns the section's next revision. Its cross-references, like any others into this section,
 // have still to follow the moves.
 pub fn Section.amended(self, change: Change) -> Amended {
-  claim succeeds == @can_take(change)
+  // A change that it can take is only refused for the words of one of its replacements.
+  claim if succeeds { @can_take(change) }
+  claim if fails and @can_take(change) {
+    fails Refusal.cant_replace(drafted, _) and change.quotes(drafted)
+  }
 
   // It's refused if it names a designation that's gone, and the refusal gives such a designation.
   claim every position: Position {
@@ -354,8 +374,8 @@ pub fn Section.amended(self, change: Change) -> Amended {
       and not @has_held(cited.position, change.drafted_against)
   }
 
-  // Just the struck paragraphs go. Each of the others has its text at its destination, which is
-  // the one stated for it, if any, and which it shares with no other.
+  // Just the struck paragraphs go. Each of the others has its text, with its replacements made, at
+  // its destination, which is the one stated for it, if any, and which it shares with no other.
   claim if succeeds {
     result.moves.section == @number and result.moves.destinations.size == @paragraphs.size
   }
@@ -370,7 +390,7 @@ pub fn Section.amended(self, change: Change) -> Amended {
     every from, destination in result.moves.destinations {
       if destination is some(to) {
         to < result.section.paragraphs.size
-          and result.section.paragraphs[to].prose == @paragraphs[from].prose
+          and change.leaves_text(from, @paragraphs[from].prose, result.section.paragraphs[to].prose)
       }
     }
   }
@@ -415,12 +435,22 @@ pub fn Section.amended(self, change: Change) -> Amended {
     result.section.number == @number and result.section.heading == @heading
   }
 
-  // It refers to no further section, except in the text that's inserted.
+  // It refers to no further section, except in its new text.
   claim if succeeds {
     every number: SectionNumber {
       if result.section.refers_to(number) {
         @refers_to(number)
-          or any insertion in change.insertions { insertion.prose.refers_to(number) }
+          or (any insertion in change.insertions { insertion.prose.refers_to(number) })
+          or any each in change.replacements { each.new.refers_to(number) }
+      }
+    }
+  }
+
+  // The harm: a replacement never leaves words that pass for a cross-reference and would go stale.
+  claim if succeeds {
+    every from, destination in result.moves.destinations {
+      if change.rewords(from) and destination is some(to) {
+        not result.section.paragraphs[to].prose.has_false_reference()
       }
     }
   }
@@ -436,7 +466,7 @@ pub fn Section.amended(self, change: Change) -> Amended {
     every position, paragraph in result.section.paragraphs {
       if paragraph.designated_in <= @revision {
         position < @paragraphs.size
-          and paragraph == @paragraphs[position]
+          and change.leaves_in_place(position, @paragraphs[position], paragraph)
           and result.moves.destinations[position] == position
       }
     }
@@ -445,7 +475,9 @@ pub fn Section.amended(self, change: Change) -> Amended {
   // Nor is an earlier draft shut out from a paragraph that hasn't moved.
   claim if succeeds {
     every from, destination in result.moves.destinations {
-      if destination == from { result.section.paragraphs[from] == @paragraphs[from] }
+      if destination == from {
+        change.leaves_in_place(from, @paragraphs[from], result.section.paragraphs[from])
+      }
     }
   }
 
@@ -460,7 +492,7 @@ pub fn Section.amended(self, change: Change) -> Amended {
 
   proof sound_if_it_fits(change, layout)
   var draft = Draft { number: @number, revision, places: List.filled(layout.size, none) }
-  draft.keep(@reworded(change.replacements), layout.destinations)
+  draft.keep(@reworded(change), layout.destinations)
   draft.insert(change.insertions, layout.arrivals)
   layout.check_anchors(@number, change)
 

@@ -80,7 +80,11 @@ pub LockedSection is Sections {
   }
 
   fn amended(self, _slot: Slot, change: Change) -> Amended {
-    claim succeeds == @section.can_take(change)
+    claim if succeeds { @section.can_take(change) }
+    claim if fails and @section.can_take(change) {
+      fails Refusal.cant_replace(drafted, _) and change.quotes(drafted)
+    }
+
     claim if succeeds { result == @section.amended(change) }
 
     @section.amended(change)
@@ -204,21 +208,26 @@ pub fn Session.trace_section(self, number: SectionNumber, revision: Revision) ->
   Sections.traced(@slot_of(number), revision)
 }
 
-// A cross-reference in the text that an amendment inserts.
+// A cross-reference in the text that an amendment quotes.
 type NewReference { citer: Slot, cited: Slot, position: Position, revision: Revision }
 
-// Says that each of the change's new cross-references is in the list.
+// Says that each cross-reference that the change quotes is in the list.
 spec fn Session.lists(
   self,
   references: [NewReference],
   amendment: Amendment,
   change: Change,
 ) -> Bool {
-  every insertion in change.insertions {
+  (every insertion in change.insertions {
     every piece in insertion.prose.pieces {
       piece is not :reference(cited) or @lists_one(references, amendment, change, cited)
     }
-  }
+  })
+    and every each in change.replacements {
+      every cited: Citation {
+        not each.cites(cited) or @lists_one(references, amendment, change, cited)
+      }
+    }
 }
 
 spec fn Session.lists_one(
@@ -374,7 +383,7 @@ fn tell_citers(slot: Slot, moves: Moves) {
   }
 }
 
-// Returns where each paragraph that the amendment's new text cites is now.
+// Returns where each paragraph that the amendment's quoted text cites is now.
 fn Session.locate_citations(self, amendment: Amendment) -> Map<Citation, Position> {
   claim if succeeds {
     every cited, now in result {
