@@ -50,9 +50,6 @@ fn Prose.find_once(self, sought: Prose) -> (Int, Int) {
   if text.bytes[at + 1..].contains(pattern) { fail Mismatch.repeated }
   spec (before, after) = (text.bytes[..at], text.bytes[at + pattern.size..])
   prove text.bytes == before + pattern.bytes + after
-  prove unmarked(before + pattern.bytes + after)
-    == unmarked(before) + unmarked(pattern.bytes) + unmarked(after)
-  prove @spelled() == unmarked(before) + sought.spelled() + unmarked(after)
   start = unmarked_size(text.bytes[..at])
   (start, start + unmarked_size(pattern))
 }
