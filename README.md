@@ -69,6 +69,7 @@ They're accepted, and can go out of date.
     in section 2 revision 1, insert after (b) "A ""pier"" is part of a harbor."
     in section 1, strike (b); in section 2 revision 2, strike (e) through (f)
     in section 1, insert first "See [section 2(c)]."; citing section 2 revision 3
+    in section 2, replace "half an hour" with "an hour" in (e)
     conform in section 2, strike (d)
 
 An amendment is one line, and is applied whole or not at all. Paragraphs close up or make room by
@@ -83,9 +84,34 @@ revision that you drafted against, for each section that you amend or cite. If y
 the bill as introduced. If a paragraph that you name has been struck or redesignated since then,
 the amendment is refused with that designation. Fetch the section and draft it again, or conform it.
 
+### Replacing words
+`replace` changes a few words, and leaves the paragraph in its place. It's still the same paragraph
+to whatever cites it, conforms to it or traces it, and earlier drafts that name it still apply.
+
+    in section 2, replace "30 days" with "60 days" in (e) and insert after (e) "Sundays don't count."
+
+Both texts are quoted like inserted text, lose the spaces at their ends, and can't be blank. The old
+words are sought in the paragraph as it now reads, with exact case and spacing. A match can't begin
+or end between two letters or digits, so "30" isn't in "300". They have to be there just once:
+
+    -:1: refused: section 2(e) of revision 0 doesn't now say "30 days"
+    -:2: refused: section 2(e) of revision 0 says "days" more than once
+
+Several replacements in one paragraph are made in the order given. The amendment may also
+redesignate that paragraph or insert after it, but can't strike it.
+
+**A cross-reference is matched whole or not at all,** so "(c)" isn't in `[section 2(c)]`. To change
+one, quote all of it. In the old words as in the new, it's read in the revision that you give for
+its section, and is refused or conformed like one in inserted text:
+
+    in section 1, replace "[section 2(c)]" with "[section 2(e)]" in (a); citing section 2 revision 1
+
+An amendment is also refused if its replacements would leave bracketed text that a bill can't have,
+as replacing "sic" with "see (c)" would in `[sic]`.
+
 ### Conforming
-Begin an amendment with `conform`, and each designation that it strikes, inserts after or cites
-means the paragraph that had it in the revision given, wherever that paragraph is now:
+Begin an amendment with `conform`, and each designation that it strikes, replaces words in, inserts
+after or cites means the paragraph that had it in the revision given, wherever that is now:
 
     conform in section 2, strike (d); in section 1 revision 2, insert after (a) "See [section 2(e)]."
 
@@ -96,8 +122,8 @@ paragraphs that were in it then. If one of the paragraphs has been struck, the a
 
 Redesignations are judged against the revision given. If they only closed up or made room there,
 they're dropped, and the section closes up as it now stands. A clause that reorders is refused with
-`can't find` if any paragraph that it strikes, redesignates or inserts after has moved. The limit of
-1,000 paragraphs applies to the section as it now stands.
+`can't find` if any paragraph that it strikes, redesignates, replaces words in or inserts after has
+moved. The limit of 1,000 paragraphs applies to the section as it now stands.
 
 ### Tracing
 `trace section 2`, or `trace section 2 revision 1`, says what became of each paragraph of that
@@ -123,24 +149,27 @@ Proved of designations:
   (a) with no gap and no repeat. Each cross-reference is printed with the designation that it holds.
 
 Proved of a change to one section, as drafted or once it's conformed:
-- It's refused if it strikes, redesignates or inserts after a designation that's gone, and a "can't
-  find" refusal gives one such designation.
+- It's refused if it strikes, redesignates, replaces words in or inserts after a designation that's
+  gone, and a "can't find" refusal gives one such designation.
 - Otherwise it's accepted, unless it's against a revision that's still to come, its redesignations
   would make a gap or a repeat, it inserts after a paragraph that it reorders, it would grow the
-  section past 1,000 paragraphs, or the revision number can't go any higher.
+  section past 1,000 paragraphs, the revision number can't go any higher, or one of its replacements
+  is refused. When a replacement is refused is only tested.
 - It never leaves the section with more than 1,000 paragraphs and more than it had.
 - It never lets an earlier revision's designation pass to a different paragraph, and a paragraph
   that it doesn't move stays open to earlier drafts.
-- It keeps the text of each paragraph that it doesn't strike, in a place of its own, and obeys each
+- It keeps each paragraph that it doesn't strike, in a place of its own, and obeys each
   redesignation that it states. The paragraphs that it doesn't redesignate keep their order.
+- A kept paragraph's text changes only by the replacements that name it. Each in turn puts its new
+  words where its old words stood, and leaves all that's before and after them as it was.
 - Each new paragraph arrives once, in the order given, and nothing else is added. It comes just
   after the paragraph that it names, or in that one's place if that's struck.
 
 Proved of an amendment across sections:
 - A refused amendment writes to no section. An accepted one replaces each section that it amends,
-  once, and has first checked each cross-reference in its new text that isn't marked as struck.
+  once, and has first checked each cross-reference that it quotes, unless it's marked as struck.
 - Each section has a list of those that refer to it. The list starts complete, never shrinks, and
-  gains each section that inserts a reference to it. No section comes to refer to it another way.
+  gains each section whose new text refers to it. No section comes to refer to it another way.
 - Once the new text is in, each section on an amended section's list is told of its moves, once.
 - When a section is told how another's paragraphs moved, each of its references to them follows its
   paragraph or is marked as struck, and its other text stays as it was.
@@ -153,13 +182,14 @@ Proved of conforming and tracing:
 - A section's history is told of each amendment's moves as the section is replaced. It then has each
   paragraph of each earlier revision where those moves sent it, or has the revision that struck it.
 - A trace lists every paragraph of its revision, in order, with just what the history has for it.
-- A conformed clause that doesn't reorder strikes and inserts after exactly the paragraphs that the
-  history finds for its designations, with the same new text, and redesignates none. One that
-  reorders keeps its instructions, and is refused if a paragraph that they name has moved.
+- A conformed clause that doesn't reorder strikes, replaces words in and inserts after exactly the
+  paragraphs that the history finds for its designations, with the same quoted text, and
+  redesignates none. One that reorders keeps its instructions, and is refused if a paragraph that
+  they name has moved.
 - Otherwise a clause can be conformed unless its revision is still to come, it names a paragraph
   that its revision didn't have, its redesignations would have been refused then, or a paragraph
-  that it strikes or inserts after has been struck.
-- Each new cross-reference gets the designation that the history finds for it, and the redrafted
+  that it strikes, replaces words in or inserts after has been struck.
+- Each quoted cross-reference gets the designation that the history finds for it, and the redrafted
   amendment is the one that's applied.
 
 Those are also proved one by one. That they add up to the paragraphs that the drafter saw, and to a
@@ -179,6 +209,7 @@ Checked at run time, where only a bug could fail the check, and would end the se
 - A cross-reference that follows its paragraph names one that the section had.
 - A section's history is at the section's revision whenever it's used, and the moves that it's told
   of fit the section.
+- A replacement doesn't cut a cross-reference in two.
 - A heading or a paragraph has no line break, which the proof about printing relies on.
 - Only one stream writes to the journal at a time.
 
@@ -186,14 +217,16 @@ Only tested:
 - Reading bills and requests. That includes telling a cross-reference from other text, rejecting its
   near misses and other designations in brackets, refusing a line that was cut short, and refusing a
   very long run without using up memory.
-- Which revision a new cross-reference is checked against, if it's into a section that the amendment
-  doesn't amend.
+- That a replacement is made just when its old words are there once, as whole words, and it leaves
+  no bracketed text that a bill can't have.
+- Which revision a quoted cross-reference is checked against, if it's into a section that the
+  amendment doesn't amend.
 - Joining sections into a whole bill, the wording and indenting of answers, and the command itself.
 - That conforming amendments which don't meet leave the same paragraphs in any order, and that
   whatever is applied without `conform` is applied the same way with it.
 - Which reason a conforming amendment is refused with, the memory that history takes, and that it
   carries on from a journal.
-- That a whole amendment is accepted if each of its changes and new cross-references is sound.
+- That a whole amendment is accepted if each of its changes and quoted cross-references is sound.
 - That amendments are recorded in the order they were applied, that a journal reads back as it was
   written, and which journals are refused. A simulation kills sessions, cuts their power and fails
   their disks, and test/journal.py kills real ones. No real power cut was tried.
