@@ -80,7 +80,7 @@ for committee in range(COMMITTEES + CONFORMING_COMMITTEES):
     write(stream, lines)
     streams.append(stream)
 
-# These go for the same references in the same order, so only one of them can replace each.
+# These go for the same references in the same order, so only one of them can change each.
 introduced = [re.fullmatch(r"(\S+) (P(\d+)\S+) (.+)", line) for line in bill]
 targets, rewordings = rng.sample(list(filter(None, introduced)), AMENDMENTS), {}
 for committee in range(REPLACING_COMMITTEES):
@@ -90,7 +90,7 @@ for committee in range(REPLACING_COMMITTEES):
         new = paragraph(name)
         instruction = f'replace "{name} {old}" with "{new}" in {designation}'
         lines.append(f"conform in section {section}, {instruction}")
-        rewordings[f"{stream}:{index + 1}"] = name, new.split()[-1]
+        rewordings[f"{stream}:{index + 1}"] = name, old.split()[-1], new.split()[-1]
     write(stream, lines)
     streams.append(stream)
 
@@ -119,10 +119,12 @@ for answer in re.split(r"\n(?=\S)", run.stdout):
         continue
 
     if source.startswith("replacing"):
-        name, meant = rewordings.pop(source)
+        name, old, new = rewordings.pop(source)
         if verdict.startswith("applied"):
-            assert name not in replaced, first
-            replaced[name] = meant
+            # Words that are replaced with themselves are still there for the other committee.
+            if new != old:
+                assert name not in replaced, first
+                replaced[name] = new
         else:
             assert re.match(r"refused: \S+ \S+ of revision 0 (was struck|doesn't now say)", verdict)
         continue
