@@ -143,6 +143,10 @@ paragraphs take well under 100 MB.
 The proofs are about calls that return. Those about the bill start from a bill or an amendment that
 has been read, and end with a section's printed text.
 
+Each step below is proved by itself. **That the steps add up is only tested:** that the whole bill's
+cross-references are right after any series of amendments, that conforming finds the paragraphs that
+the drafter saw, that a trace agrees with a fetch, and that every answer stays true through a crash.
+
 Proved of designations:
 - A position's letters convert back to that position, and no position has a second spelling.
 - A printed section is its heading and then one line for each paragraph, designated in order from
@@ -154,33 +158,30 @@ Proved of a change to one section, as drafted or once it's conformed:
 - Otherwise it's accepted, unless it's against a revision that's still to come, its redesignations
   would make a gap or a repeat, it inserts after a paragraph that it reorders, it would grow the
   section past 1,000 paragraphs, the revision number can't go any higher, or one of its replacements
-  is refused. When a replacement is refused is only tested.
+  is refused.
 - It never leaves the section with more than 1,000 paragraphs and more than it had.
 - It never lets an earlier revision's designation pass to a different paragraph, and a paragraph
   that it doesn't move stays open to earlier drafts.
 - It keeps each paragraph that it doesn't strike, in a place of its own, and obeys each
   redesignation that it states. The paragraphs that it doesn't redesignate keep their order.
 - A kept paragraph's text changes only by the replacements that name it. Each in turn puts its new
-  words where its old words stood, and leaves all that's before and after them as it was.
-- Each new paragraph arrives once, in the order given, and nothing else is added. It comes just
-  after the paragraph that it names, or in that one's place if that's struck.
+  words at one place where its old words stood, and leaves the rest of the text as it was. That it
+  picks a whole-word match, and is refused unless there's just one, is only tested.
+- Each new paragraph arrives once, and nothing else is added. It comes just after the paragraph that
+  it names, or in that one's place if that's struck. Several there go in the order given.
 
 Proved of an amendment across sections:
-- A refused amendment writes to no section. An accepted one replaces each section that it amends,
+- A refused amendment changes no section. An accepted one updates each section that it amends,
   once, and has first checked each cross-reference that it quotes, unless it's marked as struck.
 - Each section has a list of those that refer to it. The list starts complete, never shrinks, and
   gains each section whose new text refers to it. No section comes to refer to it another way.
-- Once the new text is in, each section on an amended section's list is told of its moves, once.
+- Once the new text is in, each section on that list is told, once, how the paragraphs moved.
 - When a section is told how another's paragraphs moved, each of its references to them follows its
   paragraph or is marked as struck, and its other text stays as it was.
 
-Those four are proved one by one, of the calls that an amendment makes and of what a section does
-with each call. That they add up to right references in the whole bill, after any series of
-amendments, is only tested.
-
 Proved of conforming and tracing:
-- A section's history is told of each amendment's moves as the section is replaced. It then has each
-  paragraph of each earlier revision where those moves sent it, or has the revision that struck it.
+- Each amendment's moves go into its section's history. For each paragraph of each earlier revision,
+  the history then says where those moves sent it, or which revision struck it.
 - A trace lists every paragraph of its revision, in order, with just what the history has for it.
 - A conformed clause that doesn't reorder strikes, replaces words in and inserts after exactly the
   paragraphs that the history finds for its designations, with the same quoted text, and
@@ -189,20 +190,16 @@ Proved of conforming and tracing:
 - Otherwise a clause can be conformed unless its revision is still to come, it names a paragraph
   that its revision didn't have, its redesignations would have been refused then, or a paragraph
   that it strikes, replaces words in or inserts after has been struck.
-- Each quoted cross-reference gets the designation that the history finds for it, and the redrafted
-  amendment is the one that's applied.
+- Each quoted cross-reference that isn't marked as struck gets the designation that the history
+  finds for it, and the conformed amendment is the one that's applied.
 
-Those are also proved one by one. That they add up to the paragraphs that the drafter saw, and to a
-trace that agrees with a fetch, is only tested.
-
-Proved of the journal, one step at a time:
+Proved of the journal:
 - An answer is worked out before the journal is saved, and isn't printed unless that succeeds.
 - A refused amendment is never queued for the journal, and an applied one is queued once.
 - A save takes all that's queued, and only succeeds once that has been written and synced.
-- A session doesn't rewrite a journal until it has read and applied it, and doesn't start until the
-  rewritten copy is saved.
-
-That those add up to a journal which keeps every answer true through a crash is only tested.
+- A resumed session doesn't rewrite a journal before reading it, or after finding it unusable, and
+  doesn't start until the fresh copy is saved. That it applies every amendment in the journal, and
+  that the fresh copy keeps them all, is only tested.
 
 Checked at run time, where only a bug could fail the check, and would end the session:
 - An amendment touches only the sections whose locks it holds.
@@ -217,10 +214,10 @@ Only tested:
 - Reading bills and requests. That includes telling a cross-reference from other text, rejecting its
   near misses and other designations in brackets, refusing a line that was cut short, and refusing a
   very long run without using up memory.
-- That a replacement is made just when its old words are there once, as whole words, and it leaves
-  no bracketed text that a bill can't have.
-- Which revision a quoted cross-reference is checked against, if it's into a section that the
-  amendment doesn't amend.
+- That a replacement is refused if it would leave bracketed text that a bill can't have, and isn't
+  refused without cause.
+- Which revision a quoted cross-reference is checked against or conformed from, if it's into a
+  section that the amendment doesn't amend.
 - Joining sections into a whole bill, the wording and indenting of answers, and the command itself.
 - That conforming amendments which don't meet leave the same paragraphs in any order, and that
   whatever is applied without `conform` is applied the same way with it.
