@@ -3,6 +3,7 @@ import server/scenarios {
   CommandResult, becomes_true, check_all_or_nothing, main_host, power_loss, read_file,
   read_file_bytes, run_command, set_disk_fault, write_file, start_command,
 }
+import sim
 import tasks
 import ./journal_format
 import ./model
@@ -127,6 +128,68 @@ test "wherever a pipe is cut, just the lines that arrived whole take effect" wit
     // A byte-order mark alone isn't a request.
     is_cut = arrived.size > whole_lines.size and arrived != "\u{feff}".bytes
     expect ran.exit_code == if is_cut { 1 } else { 0 }
+  })
+}
+
+// What another program may do to a file that's in use.
+type Edit = add_first_line | add_comment | reorder | shorten | append | remove | rename_over
+
+// Makes the edit, and returns the file's new text. Its lines are all of one length.
+fn make_edit(kind: Edit, name: Str, lines: [Text], new_line: Text) -> Text {
+  last = lines.size - 1
+  text = match kind {
+    :add_first_line | :rename_over => new_line + lines.join("")
+    :add_comment => lines[..last].join("") + "# Approved.\n" + lines[last]
+    :reorder => lines.reversed().join("")
+    :shorten => lines[1..].join("")
+    :append => lines.join("") + new_line
+    :remove => ""
+  }
+
+  main_host().run_function(() => match kind {
+    :remove => io.remove("./{name}")
+    :rename_over => io.save("./{name}", text)
+    else => {
+      file = io.open_to_write("./{name}")
+      file.write_at(0, text)
+      file.resize(text.size)
+    }
+  })
+
+  text
+}
+
+test "whenever a file of requests is changed, one version is served whole, or it's reported"
+    with scenarios {
+  // Any part of a line that has its first instruction is a different amendment.
+  lines = List.filled_by(
+    5,
+    at => "in section 1, insert first \"A{at}\"{" ".repeat(3000)}and insert first \"B{at}\"\n",
+  )
+
+  with_tool([("drafts", lines[1..].join(""))], () => {
+    before = run_command("bill drafts -o before")
+    (kind, operation) = (each(Edit.all), each(1..=60))
+    (ran, edited) = sim.pause_at_file_operation(
+      operation,
+      1m,
+      () => run_command("bill drafts -o final"),
+      _ => make_edit(kind, "drafts", lines[1..], lines[0]),
+    )
+
+    if operation == 60 { expect edited is none }  // So no operation was left out.
+    if ran == before and read_file("final") == read_file("before") { return }
+
+    if ran.exit_code == 2 {
+      expect ran.stderr.contains("\"drafts\": ") and read_file("final") is none
+      expect before.stdout.starts_with(ran.stdout.cut_text("Section 1").0)
+      expect kind is not :append | :rename_over
+      expect kind is not :remove or ran.stderr.contains("no such file")
+    } else {
+      // The edit came before the session had the file.
+      expect ran == run_command("bill drafts -o after")
+      expect read_file("final") == read_file("after")
+    }
   })
 }
 
