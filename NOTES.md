@@ -39,6 +39,8 @@ need, and the owner may want to confirm them.
     amendment is refused whole.
 14. After a replacement it's still the same paragraph, to whatever cites it, conforms to it or
     traces it.
+15. Every amendment that's applied is a whole line that I wrote, and is applied once for each time
+    that I sent it.
 
 ## Other rules
 - A draft that names a paragraph which has since been redesignated is refused, even if the paragraph
@@ -86,8 +88,10 @@ need, and the owner may want to confirm them.
 - A bill that starts with a gap, a repeat or a broken cross-reference is rejected. So is a
   cross-reference in a title or a heading, a line of the title that begins with a designation, and
   any control character but a tab.
-- A named pipe's stream ends when its writers close it. A file is read only as far as it went when
-  the session opened it, so a committee that's still writing has to use a pipe.
+- A named pipe's stream ends when its writers close it.
+- A file that changes in the moment that it's being read counts as one that can't be read, unless
+  it only gains whole lines, which are then served too. Standard input that's a partly read file, or
+  is open for writing, can't even gain lines in that moment.
 - If a stream can't be read, the others carry on, and the final bill is printed and not saved. It's
   also printed if saving it fails. `--out` can't be one of the inputs.
 - A pipe can only be given once, by whatever name. A file that's given twice is served twice.

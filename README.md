@@ -79,6 +79,10 @@ it had. Blank lines, and lines that begin with `#`, are skipped.
 
 In a pipe, a request has to end with a newline, since otherwise its writer may have died partway.
 
+A file of requests is read into memory when the session opens it, and that version is served. Saving
+over it, appending to it or removing it later changes nothing, so a committee that's still writing
+has to use a pipe. Don't start a session during a save, since a half-written file looks finished.
+
 Each amendment to a section gives it a new *revision*, which is printed in its heading. Give the
 revision that you drafted against, for each section that you amend or cite. If you don't, it's 0,
 the bill as introduced. If a paragraph that you name has been struck or redesignated since then,
@@ -214,6 +218,7 @@ Only tested:
 - Reading bills and requests. That includes telling a cross-reference from other text, rejecting its
   near misses and other designations in brackets, refusing a line that was cut short, and refusing a
   very long run without using up memory.
+- That one version of a file of requests is served, whenever and however the file is changed.
 - That a replacement is refused if it would leave bracketed text that a bill can't have, and isn't
   refused without cause.
 - Which revision a quoted cross-reference is checked against or conformed from, if it's into a

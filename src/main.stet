@@ -5,6 +5,7 @@ import io
 import semaphore { Semaphore }
 import system
 import ./bill { Bill }
+import ./input { standard_input }
 import ./journal { Backlog, Turn, Unsaved }
 import ./session { Sections, Session }
 import ./worker
@@ -28,8 +29,6 @@ Options is cli.Cli {
 }
 
 type Failure = bad_input(Text) | output_lost(Text)
-
-const standard_input: Path = "/dev/stdin"
 
 const exit_refused: u8 = 1
 const exit_bad_input: u8 = 2

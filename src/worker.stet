@@ -3,13 +3,12 @@ import cli
 import cores
 import io
 import tasks
+import ./input { Line }
 import ./journal
 import ./prose { Malformed }
 import ./request
 import ./section { Refusal }
 import ./session { Session }
-
-const byte_order_mark = "\u{feff}"
 
 // How a session went. Later cases are worse.
 pub type Outcome = all_done | some_refused | unreadable_stream
@@ -35,20 +34,6 @@ fn fetched(text: Str) -> Text {
   }
 
   answer
-}
-
-type Line { bytes: List<u8>, may_be_cut: Bool }
-
-// A pipe ends the same way whether its writer finished or died, so only a line ending shows that
-// all of a request has arrived. A file's last line needs none.
-fn read_line(edit reader: io.Reader) -> Line? {
-  start = reader.position()
-  bytes = try reader.read_until('\n')
-  has_ending = reader.position() - start > bytes.size
-  Line {
-    bytes: bytes.strip_prefix(byte_order_mark) else bytes,
-    may_be_cut: not has_ending and reader.size() is none,
-  }
 }
 
 fn carry_out(bill: Session, line: Line) -> Text {
@@ -97,10 +82,10 @@ fn respond(bill: Session, line: Line, source: Str) {
 
 // Answers a stream's lines in order, each as soon as it arrives.
 fn serve_stream(bill: Session, stream: cli.FileOrDash) {
-  var reader = io.reader_or_stdin(stream.path()), line_number = 0
+  var requests = input.open(stream.path()), line_number = 0
 
   // Yielding stops a long file from holding up the other streams on this core.
-  while tasks.yield_now() and read_line(edit reader) is some(line) {
+  while tasks.yield_now() and requests.read_line() is some(line) {
     line_number += 1
     if line.bytes.trim().is_empty() or line.bytes.trim().starts_with("#") { continue }
     respond(bill, line, "{stream.text()}:{line_number}") catch tasks.CancelReason(_) { return }
