@@ -1281,3 +1281,110 @@ test "a replacement can't make or break a cross-reference, so the saved bill ope
     expect run_command("final") == CommandResult { stdout: final }
   })
 }
+
+const figures = """
+  Section 1 (revision 0). Fees
+  (a) The fee is $30.
+  (b) The rate is 2.5 percent.
+  (c) The depth is 30½ feet.
+  (d) Pay $30, or $30,000 for a ship.
+  (e) The har\u{ad}bor opens at 8:30 on 1/2 of the days, for a 30-day term.
+  (f) The fund is $30 million.
+
+  """
+
+test "part of a figure isn't replaced" with scenarios {
+  lines = """
+    in section 1, replace "$30" with "$30,000" in (a)
+    in section 1, replace "$30" with "$45" in (a)
+    in section 1, replace "000" with "500" in (a)
+    in section 1, replace "5 percent" with "7 percent" in (b)
+    in section 1, replace "2." with "3." in (b)
+    in section 1, replace "30" with "60" in (c)
+    in section 1, replace "2" with "3" in (e)
+    in section 1, replace "bor" with "bour" in (e)
+    """
+
+  output = """
+    -:1: applied: section 1 revision 1
+    -:2: refused: section 1(a) of revision 0 doesn't now say "$30"
+    -:3: refused: section 1(a) of revision 0 doesn't now say "000"
+    -:4: refused: section 1(b) of revision 0 doesn't now say "5 percent"
+    -:5: refused: section 1(b) of revision 0 doesn't now say "2."
+    -:6: refused: section 1(c) of revision 0 doesn't now say "30"
+    -:7: refused: section 1(e) of revision 0 doesn't now say "2"
+    -:8: refused: section 1(e) of revision 0 doesn't now say "bor"
+    Section 1 (revision 1). Fees
+    (a) The fee is $30,000.
+    (b) The rate is 2.5 percent.
+    (c) The depth is 30½ feet.
+    (d) Pay $30, or $30,000 for a ship.
+    (e) The har\u{ad}bor opens at 8:30 on 1/2 of the days, for a 30-day term.
+    (f) The fund is $30 million.
+    """
+
+  with_tool([("figures", figures)], () => expect_session("figures -", lines, 1, output))
+}
+
+test "a whole figure is replaced, and so is punctuation that isn't inside one" with scenarios {
+  lines = """
+    in section 1, replace "." with ", at most." in (b)
+    in section 1, replace "2.5" with "7" in (b)
+    in section 1, replace "30½" with "60" in (c)
+    in section 1, replace "$30" with "$45" in (d)
+    in section 1, replace "$30,000" with "$45,000" in (d)
+    in section 1, replace "30" with "60" in (e)
+    in section 1, replace "$30" with "$45" in (f)
+    """
+
+  output = """
+    -:1: applied: section 1 revision 1
+    -:2: applied: section 1 revision 2
+    -:3: applied: section 1 revision 3
+    -:4: applied: section 1 revision 4
+    -:5: applied: section 1 revision 5
+    -:6: applied: section 1 revision 6
+    -:7: applied: section 1 revision 7
+    Section 1 (revision 7). Fees
+    (a) The fee is $30.
+    (b) The rate is 7 percent, at most.
+    (c) The depth is 60 feet.
+    (d) Pay $45, or $45,000 for a ship.
+    (e) The har\u{ad}bor opens at 8:30 on 1/2 of the days, for a 60-day term.
+    (f) The fund is $45 million.
+    """
+
+  with_tool([("figures", figures)], () => expect_session("figures -", lines, 0, output))
+}
+
+test "an older journal resumes, unless it replaced part of a figure" with scenarios {
+  recorded = """
+    markup journal 1 8224aab41decc8295720ddafc6269f698b6b48986130fb87787c756e29108fa7
+    67 c50349bd ["in section 1, replace \\"$30\\" with \\"$30,000\\" in (a)"]
+
+    """
+
+  lines = """
+    in section 1, replace "$30" with "$45" in (a)
+    in section 1, replace "$30,000" with "$45" in (a)
+    """
+
+  answers = """
+    -:1: refused: section 1(a) of revision 0 doesn't now say "$30"
+    -:2: applied: section 1 revision 2
+
+    """
+
+  final = figures.replace("revision 0", "revision 2").replace("fee is $30", "fee is $45")
+  var chain = journal_format.read(recorded, figures).chain
+  partial = recorded + chain.record([`in section 1, replace "$30" with "$45" in (a)`])
+  with_tool([("figures", figures), ("day1", recorded), ("partial", partial)], () => {
+    expect run_command("figures - --journal day1", input: "{lines}\n")
+      == CommandResult { exit_code: 1, stdout: answers + final }
+    expect_journal_refused(
+      "figures - --journal partial",
+      "partial has an amendment that can't be applied",
+      ["partial"],
+    )
+  })
+}
