@@ -87,7 +87,11 @@ test "words are replaced if they're there just once, as whole words" {
   (text, sought, expected) = each(
     ("Pay 30 of 300.", "30", "Pay X of 300."),
     ("Pay 130 or 300.", "30", "absent"),
-    ("Pay 1,300.", "300", "Pay 1,X."),
+    ("Pay 1,300.", "300", "absent"),
+    ("Pay 1, 300 or 2.", "300", "Pay 1, X or 2."),
+    ("Pay 1,,300.", "300", "Pay 1,,X."),
+    ("See No.5.", "5", "See No.X."),
+    ("A fee¹ is due", "fee", "A X¹ is due"),
     ("The fee", "The", "X fee"),
     ("The fee", "fee", "The X"),
     ("The fee", "The fee", "X"),
@@ -131,18 +135,34 @@ test "a replacement can splice together words that pass for a cross-reference" {
 }
 
 // Each of these is a character or a cross-reference, and so is never cut in two.
-table Atom | text: Str                | is_letter_or_digit: Bool {
-  letter   | "a"                      | true
-  accented | "é"                      | true
-  digit    | "2"                      | true
-  space    | " "                      | false
-  dash     | "—"                      | false
-  open     | "["                      | false
-  close    | "]"                      | false
-  left     | "("                      | false
-  right    | ")"                      | false
-  cited    | "[section 2(a)]"         | false
-  struck   | "[section 2(a), struck]" | false
+table Atom    | text: Str                | kind: Kind {
+  letter      | "a"                      | :letter
+  accented    | "é"                      | :letter
+  soft_hyphen | "\u{ad}"                 | :letter
+  digit       | "2"                      | :digit
+  half        | "½"                      | :digit
+  comma       | ","                      | :separator
+  period      | "."                      | :separator
+  colon       | ":"                      | :separator
+  slash       | "/"                      | :separator
+  space       | " "                      | :other
+  dash        | "—"                      | :other
+  open        | "["                      | :other
+  close       | "]"                      | :other
+  left        | "("                      | :other
+  right       | ")"                      | :other
+  cited       | "[section 2(a)]"         | :other
+  struck      | "[section 2(a), struck]" | :other
+}
+
+type Kind = letter | digit | separator | other
+
+fn counts_as_letter_or_digit(atoms: [Atom], at: Int) -> Bool {
+  match atoms.get(at)?.kind {
+    some(:letter | :digit) => true
+    some(:separator) => [at - 1, at + 1].all(beside => atoms.get(beside)?.kind is some(:digit))
+    else => false
+  }
 }
 
 type Atoms = List<Atom> where it.size <= 12
@@ -166,7 +186,7 @@ test "a replacement does what trying every place in turn would" (
 
   is_edge = List.filled_by(
     atoms.size + 1,
-    at => at == 0 or at == atoms.size or not atoms[at - 1..at + 1].all(a => a.is_letter_or_digit),
+    at => not (counts_as_letter_or_digit(atoms, at - 1) and counts_as_letter_or_digit(atoms, at)),
   )
 
   places = List
@@ -180,5 +200,37 @@ test "a replacement does what trying every place in turn would" (
       if is_prose(spliced) { spliced } else { "false reference" }
     }
     else => "repeated"
+  }
+}
+
+table Numeral         | text: Str {
+  five                | "5"
+  thirty              | "30"
+  thousands           | "000"
+  arabic              | "٣٠"
+  half                | "½"
+  mixed               | "2⅞"
+  with_fraction_slash | "3\u{2044}16"
+  malayalam           | "൩൴"
+}
+
+type Separator = Atom where it.kind is :separator
+type MoreNumerals = List<(Separator, Numeral)> where it.size <= 3
+
+// The harm: whatever is quoted, a figure is replaced whole or left as it was.
+test "a figure can be replaced, but no part of it can" (first: Numeral, more: MoreNumerals) {
+  figure = first.text + more.map(((between, numeral)) => between.text + numeral.text).join("")
+  text = "Pay ${figure} now"
+  expect replaced("Pay ${figure}, now.", figure, "X") == "Pay $X, now."
+
+  offsets =
+    List.filled_by(text.size + 1, at => at).filter(at => text.bytes[..at].utf8() is not none)
+  for index, start in offsets {
+    for end in offsets[index + 1..] {
+      if text[start..end].is_blank() { continue }
+      result = replaced(text, text[start..end], "X")
+      is_gone = result.bytes.all(byte => "Pay $Xnow".has(byte))
+      expect result is "absent" | "repeated" or result.contains(figure) or is_gone
+    }
   }
 }
