@@ -35,8 +35,8 @@ need, and the owner may want to confirm them.
     cross-reference, which another's strike can leave in their paragraph more than once.
 11. Whatever would be applied without `conform` is applied the same way with it.
 12. A trace agrees with what a fetch at that moment would show.
-13. A replacement changes only the words that I quoted, in the paragraph that I meant, or my
-    amendment is refused whole.
+13. A replacement changes only the words that I quoted, never part of a figure, in the paragraph
+    that I meant, or my amendment is refused whole.
 14. After a replacement it's still the same paragraph, to whatever cites it, conforms to it or
     traces it.
 15. Every amendment that's applied is a whole line that I wrote, and is applied once for each time
@@ -57,8 +57,8 @@ need, and the owner may want to confirm them.
 - Every designation in an amendment, including those in the text that it quotes, means the
   paragraph that had it before the amendment. So new text can't cite a paragraph that the same
   amendment inserts. Only what follows `as` is a new designation.
-- To a replacement, letters and digits are those of any script, and an accent or other combining
-  mark counts as a letter. Punctuation doesn't, so "300" is in "1,300".
+- To a replacement, letters, digits and fractions are those of any script. An accent or other
+  combining mark counts as a letter, and the fraction slash (U+2044) as a digit.
 - Matches that overlap each count, so "that that" is more than once in "that that that".
 - Replacing words with the same words is applied, and makes a new revision.
 - Brackets are checked once all of an amendment's replacements are made, and not after each.

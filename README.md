@@ -39,6 +39,9 @@ A journal is refused, with exit code 2 and no file changed, if it was started fr
 isn't a journal, is damaged, is in use, or is also an input or `--out`. To start from a saved bill,
 use a new journal.
 
+A journal from an older version resumes to the same text, or is refused in the same way if it has an
+amendment that would now be refused, such as one that replaced part of a figure.
+
 **A journal that has lost its end isn't refused,** since it can't be told from one that a crash cut
 off. A partial copy, an older backup, or one whose last record has disk sectors that read as zeros
 opens with the amendments that are left. The lost revision numbers are then given to other texts.
@@ -100,6 +103,10 @@ or end between two letters or digits, so "30" isn't in "300". They have to be th
 
     -:1: refused: section 2(e) of revision 0 doesn't now say "30 days"
     -:2: refused: section 2(e) of revision 0 says "days" more than once
+
+**Part of a figure doesn't match,** so "$30" isn't in `$30,000`, nor "30" in `30½`. A fraction
+counts as a digit, and so does a `,` `.` `:` or `/` with a digit directly on each side. A soft
+hyphen counts as a letter. **A space ends a figure, so "$30" is still in `$30 million`.**
 
 Several replacements in one paragraph are made in the order given. The amendment may also
 redesignate that paragraph or insert after it, but can't strike it.
@@ -170,7 +177,8 @@ Proved of a change to one section, as drafted or once it's conformed:
   redesignation that it states. The paragraphs that it doesn't redesignate keep their order.
 - A kept paragraph's text changes only by the replacements that name it. Each in turn puts its new
   words at one place where its old words stood, and leaves the rest of the text as it was. That it
-  picks a whole-word match, and is refused unless there's just one, is only tested.
+  matches only whole words and figures, and is refused unless there's just one match, is only
+  tested.
 - Each new paragraph arrives once, and nothing else is added. It comes just after the paragraph that
   it names, or in that one's place if that's struck. Several there go in the order given.
 

@@ -4,7 +4,7 @@ part of prose
 pub type Mismatch = absent | repeated
 
 // Replaces `sought`, which has to be in the text just once. A match can't begin or end between two
-// letters or digits, or inside a cross-reference.
+// letters or digits, inside a figure such as 30,000 or inside a cross-reference.
 pub fn Prose.replace(edit self, sought: Prose, new: Prose) {
   claim if fails { self == old self }
 
@@ -81,23 +81,60 @@ fn Prose.marked(self) -> Text {
 fn add_marked(edit text: Text, words: Str) {
   claim unmarked(text.bytes) == unmarked((old text).bytes) + unmarked(words.bytes)
 
-  var was_in_word = false
+  var was_in_word = false, was_digit = false, end = 0
   for char in words.chars {
     invariant unmarked(text.bytes) + unmarked(_rest.bytes)
       == unmarked((old text).bytes) + unmarked(words.bytes)
 
-    is_in_word = is_letter_or_digit(char)
+    end += char.utf8_size()
+    joins_digits = was_digit and char is ',' | '.' | ':' | '/' and starts_with_digit(words[end..])
+    was_digit = is_digit(char)
+    is_in_word = was_digit or joins_digits or is_letter(char)
     if not (was_in_word and is_in_word) { text.push(mark) }
     text.push_char(char)
     was_in_word = is_in_word
   }
 }
 
+const soft_hyphen = '\u{ad}'
+
 // An accent may be a character of its own, and belongs to the letter before it.
-fn is_letter_or_digit(char: Char) -> Bool {
+fn is_letter(char: Char) -> Bool {
   unicode.is_letter(char)
-    or unicode.is_digit(char)
+    or char == soft_hyphen
     or unicode.category(char) is :nonspacing_mark | :spacing_mark | :enclosing_mark
+}
+
+fn starts_with_digit(text: Str) -> Bool {
+  text.bytes.decode_char(0) is some((first, _)) and is_digit(first)
+}
+
+fn is_digit(char: Char) -> Bool { unicode.is_digit(char) or is_fraction(char) }
+
+// Unicode's category for these also has footnote marks and circled numbers, so they're listed.
+table is_fraction(char: Char) -> Bool {
+  '¼'..='¾' or '⅐'..='⅟' or '↉'            => true
+  '\u{2044}'                               => true  // The fraction slash
+  '\u{9f4}'..='\u{9f9}'                    => true  // Bengali
+  '\u{b72}'..='\u{b77}'                    => true  // Oriya
+  '\u{c78}'..='\u{c7e}'                    => true  // Telugu
+  '\u{d58}'..='\u{d5e}'                    => true  // Malayalam
+  '\u{d73}'..='\u{d78}'                    => true  // Malayalam
+  '\u{f2a}'..='\u{f33}'                    => true  // Tibetan
+  '\u{2cfd}'                               => true  // Coptic
+  '\u{a830}'..='\u{a835}'                  => true  // North Indic
+  '\u{10140}'..='\u{10141}'                => true  // Attic
+  '\u{10175}'..='\u{10178}' or '\u{1018b}' => true  // Greek
+  '\u{109bc}'..='\u{109bd}'                => true  // Meroitic
+  '\u{109f6}'..='\u{109ff}'                => true  // Meroitic
+  '\u{10a48}'                              => true  // Kharoshthi
+  '\u{10e7b}'..='\u{10e7e}'                => true  // Rumi
+  '\u{10f26}'                              => true  // Old Sogdian
+  '\u{11fc0}'..='\u{11fd4}'                => true  // Tamil
+  '\u{1245a}'..='\u{12466}'                => true  // Cuneiform
+  '\u{1ecad}'..='\u{1ecaf}'                => true  // Indic Siyaq
+  '\u{1ed3c}'..='\u{1ed3d}'                => true  // Ottoman Siyaq
+  else                                     => false
 }
 
 spec fn unmarked(marked: [u8]) -> [u8] { marked.filter(byte => byte != mark) }
