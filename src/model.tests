@@ -29,6 +29,7 @@ pub data Clause {
   shifts: List<Shift>,
   inserts: List<Insert>,
   replaces: List<Replace> = [],
+  has_citing: Bool = true,  // Without `citing`, what it cites of other sections is of revision 0.
 }
 
 pub fn Clause.struck(self) -> List<Int> { @strikes.flat_map(span => span.positions()) }
@@ -385,8 +386,28 @@ fn Model.conformed_names_after(self, clause: Clause) -> List<Text> {
   names
 }
 
+// Old words can only cite a paragraph that has moved if the line names its section.
+fn Model.ambiguities(self, clauses: [Clause]) -> List<Text> {
+  named = clauses.map(clause => clause.section)
+    + clauses.filter(clause => clause.has_citing).flat_map(clause => clause.cites().map(cite => cite.section))
+
+  var objections = List<Text>()
+  for word in clauses.flat_map(clause => clause.replaces.flat_map(each => copy each.sought)) {
+    :cite(cite) = word else continue
+    is_there = @conforming_objections_to(cite).is_empty()
+    if is_there and not named.has(cite.section) and not @objections_to(cite).is_empty() {
+      objections.push(
+        "section {cite.section}{label(cite.position)} has moved, "
+          + "so say which revision of section {cite.section} you're citing"
+      )
+    }
+  }
+
+  objections
+}
+
 fn Model.conform(edit self, clauses: [Clause]) -> List<Text> {
-  objections = clauses.flat_map(clause => @conforming_objections(clause))
+  objections = clauses.flat_map(clause => @conforming_objections(clause)) + @ambiguities(clauses)
   if not objections.is_empty() { return objections }
   @enact(clauses, clauses.map(clause => @conformed_names_after(clause)))
 }
@@ -442,7 +463,7 @@ pub fn line_of(clauses: [Clause]) -> Text {
       "in section {clause.section} revision {clause.revision}, {instructions.join(" and ")}"
     )
     for cite in clause.cites() {
-      if sections.has(cite.section) { continue }
+      if sections.has(cite.section) or not clause.has_citing { continue }
       sections.push(cite.section)
       parts.push("citing section {cite.section} revision {cite.revision}")
     }

@@ -34,6 +34,9 @@ pub fn Amendment.drafted_against(self, number: SectionNumber) -> Revision {
   @revisions.get(number) else 0
 }
 
+// Says whether the line names the section, by `in` or `citing`.
+pub fn Amendment.names(self, number: SectionNumber) -> Bool { @revisions.has(number) }
+
 // Returns an ordinary amendment that makes these changes in place of this one's. `cited` has the
 // revision of each section that their quoted text cites.
 pub fn Amendment.redrafted(

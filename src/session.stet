@@ -405,6 +405,11 @@ fn Session.locate_citations(self, amendment: Amendment) -> Map<Citation, Positio
   positions
 }
 
+// Says that the paragraph was found to have had this designation ever since revision 0.
+spec fn Session.has_never_moved(self, cited: Citation) -> Bool {
+  @slots.get(cited.section) is some(slot) and Sections.find(slot, cited.position, 0) returned _
+}
+
 // Redrafts an amendment against the bill as it stands.
 fn Session.conformed(self, amendment: Amendment) -> Amendment {
   claim before Sections.conformed(slot, change) {
@@ -424,6 +429,19 @@ fn Session.conformed(self, amendment: Amendment) -> Amendment {
             and Sections.conformed.calls[index].result is some(conformed)
             and change.is_redirected(conformed, positions)
         }
+    }
+  }
+
+  // The harm: old words whose revision isn't known mean the same paragraphs in every revision.
+  claim if succeeds {
+    every change in amendment.changes {
+      every each in change.replacements {
+        every piece in each.sought.pieces {
+          if piece is :reference(cited) and not amendment.names(cited.section) {
+            @has_never_moved(cited)
+          }
+        }
+      }
     }
   }
 

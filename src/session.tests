@@ -193,6 +193,7 @@ type Intent =
   | amend_twice(Number, Instruction, Number, Instruction)
   | conform(Number, Instruction)
   | conform_twice(Number, Instruction, Number, Instruction)
+  | conform_without_citing(Number, Instruction)
 
 // Returns the step for an intent, drafted against these revisions of sections 1 to 3. `tag` makes
 // the names of its new paragraphs unique.
@@ -201,6 +202,12 @@ fn draft(intent: Intent, start: Start, revisions: [Int], tag: Str) -> Step {
     :fetch_bill => return :fetch_bill
     :fetch_section(number) => return :fetch_section(number)
     :trace(number) => return :trace(number, revisions[number - 1])
+    :conform_without_citing(number, instruction) => {
+      implied = List.filled_by(3, at => if at + 1 == number { revisions[at] } else { 0 })
+      :conform(clauses) =
+        draft(:conform(number, instruction), start, implied, tag) else panic("not conforming")
+      return :conform(clauses.map(clause => Clause { ..clause, has_citing: false }))
+    }
     :amend(number, instruction) | :conform(number, instruction) => [(number, instruction)]
     :amend_twice(first, one, second, other) | :conform_twice(first, one, second, other) => [
       (first, one),
@@ -369,6 +376,28 @@ test "replacements of words and references are applied and conformed as in the m
 
   answers = expect_like_model(start, intents.map(intent => (intent, Age(3))))
   expect answers.all(answer => answer.starts_with("applied"))
+}
+
+test "old words with no revision for their section are refused or applied as in the model" {
+  intents: List<Intent> = [
+    :amend(
+      2,
+      each(
+        Instruction.strike(0),
+        Instruction.strike(1),
+        Instruction.trade(1, 2),
+        Instruction.insert(2, []),
+      ),
+    ),
+    :amend(
+      2,
+      each(Instruction.trade(1, 2), Instruction.insert(none, []), Instruction.replace(1, :a, :fee)),
+    ),
+    :conform_without_citing(1, :replace(0, :reference(2, 1), :reference(2, 0))),
+    :conform_without_citing(1, :replace(2, :fee, :fee_under(2, 2))),
+  ]
+
+  _ = expect_like_model(Start {}, intents.map(intent => (intent, Age(0))))
 }
 
 // Generated bills are far too short to meet the limit.
@@ -559,6 +588,37 @@ test "conforming amendments that don't meet are all applied, and in any order le
     answer => answer.starts_with("applied")
   )
   expect without_struck_references(text) == without_struck_references(other_text)
+}
+
+// The harm: the line doesn't show when the clerk fetched the words, so it has to be safe for any.
+test "a cross-reference that's copied from any fetch is the one replaced, or the line is refused" (
+  moves: List<Instruction>,
+  quoted: Letter,
+) {
+  text = "Section 1. Duties\n(a) [section 2(a)] [section 2(b)] [section 2(c)] [section 2(d)]\n"
+    + "Section 2. Terms\n(a) a fee\n(b) a fee\n(c) a fee\n(d) a fee\nSection 3. Dates\n"
+  (session, sections) = open(bill.parse(text))
+  with Sections = take sections {
+    var copies: List<Text> = [session.references()[quoted]]
+    for index, instruction in moves {
+      revisions = [0, Sections.revision(1), 0]
+      _ = session.perform(draft(:amend(2, instruction), Start {}, revisions, "N{index}"))
+      copies.push(session.references()[quoted])
+    }
+
+    var expected = session.references()
+    expected[quoted] = "[X]"
+    for copied in copies.filter(each => not each.contains("struck")) {
+      line = "conform in section 1, replace \"{copied}\" with \"[X]\" in (a)"
+      session.submit(line) catch Refusal(_) { continue }
+      expect session.references() == expected
+    }
+  }
+}
+
+// Returns each piece of bracketed text in section 1.
+fn Session.references(self) -> List<Text> {
+  @paragraphs(1).split('[').list()[1..].map(rest => "[{rest.trim()}")
 }
 
 // Returns each of a fetched section's designations, with the name of its paragraph.
