@@ -1,16 +1,9 @@
 # Notes
 
 ## Open questions about the spec
-The ticket for `replace` doesn't mention cross-references. These are built as rules 3, 4 and 10
-need, and the owner may want to confirm them.
-- Should words inside a cross-reference count as a match? They don't, so "2" isn't in
-  `[section 2(c)]`, and is just once in `Pay 2 dollars under [section 2(c)]`. Otherwise a
-  replacement could break a reference, or be refused because a paragraph elsewhere had moved.
-- Is a cross-reference in the old words read as it's printed now, or in the revision given? It's in
-  the revision given, like one in inserted text. Otherwise a late draft could replace a reference to
-  some other paragraph that has since taken that designation.
-- Should two struck cross-references that are printed alike be told apart? They aren't, which makes
-  the one exception to rule 10.
+- Should a figure take in more than the ticket lists? It doesn't, so "5 percent" is still in
+  `.5 percent`, "10" in `10²`, and "30" in `30 000`, `30 1/2` and `30-40`. A superscript may be a
+  footnote's mark, and a hyphen may join a word, as in `30-day`.
 
 ## Rules that must always hold
 1. In every section that I read, designations run from (a) with no gap and no repeat.
@@ -31,8 +24,9 @@ need, and the owner may want to confirm them.
 10. Take conforming amendments against one revision that reorder nothing, where no two strike,
     replace words in, insert after or cite the same paragraph, or both insert first in a section.
     If each would be applied alone, then short of the size limit all are applied, and leave the same
-    paragraphs in the same order, whichever comes first. The exception is old words with a struck
-    cross-reference, which another's strike can leave in their paragraph more than once.
+    paragraphs in the same order, whichever comes first. There are two exceptions. Old words with a
+    struck cross-reference may be left in their paragraph more than once by another's strike. Old
+    words that cite a section which their line doesn't name are refused once that paragraph moves.
 11. Whatever would be applied without `conform` is applied the same way with it.
 12. A trace agrees with what a fetch at that moment would show.
 13. A replacement changes only the words that I quoted, never part of a figure, in the paragraph
@@ -59,6 +53,7 @@ need, and the owner may want to confirm them.
   amendment inserts. Only what follows `as` is a new designation.
 - To a replacement, letters, digits and fractions are those of any script. An accent or other
   combining mark counts as a letter, and the fraction slash (U+2044) as a digit.
+- Two struck cross-references that are printed alike aren't told apart by a replacement.
 - Matches that overlap each count, so "that that" is more than once in "that that that".
 - Replacing words with the same words is applied, and makes a new revision.
 - Brackets are checked once all of an amendment's replacements are made, and not after each.

@@ -113,9 +113,22 @@ redesignate that paragraph or insert after it, but can't strike it.
 
 **A cross-reference is matched whole or not at all,** so "(c)" isn't in `[section 2(c)]`. To change
 one, quote all of it. In the old words as in the new, it's read in the revision that you give for
-its section, and is refused or conformed like one in inserted text:
+its section, and is refused like one in inserted text if its paragraph has moved since:
 
     in section 1, replace "[section 2(c)]" with "[section 2(e)]" in (a); citing section 2 revision 1
+
+`conform` follows a cross-reference in the old words only if the line names its section, by `in` or
+`citing`, with or without a revision. Otherwise you may have copied it from any fetch, so it's
+refused if its paragraph has been redesignated since revision 0, even back again, and isn't struck:
+
+    -:3: refused: section 2(b) has moved, so say which revision of section 2 you're citing
+
+That has two limits:
+- **Such an amendment depends on the order,** unlike other conforming ones. It's applied if it comes
+  before the one that moves the paragraph, and refused after it. Name the section to avoid that.
+- **A cross-reference that you copy from a fetch can still be misread.** New words and inserted text
+  are always conformed, and so are old words whose section is named. With no revision they're read
+  in revision 0, and may mean another paragraph. So fetch the bill, and give the cited section's.
 
 An amendment is also refused if its replacements would leave bracketed text that a bill can't have,
 as replacing "sic" with "see (c)" would in `[sic]`.
@@ -204,6 +217,9 @@ Proved of conforming and tracing:
   that it strikes, replaces words in or inserts after has been struck.
 - Each quoted cross-reference that isn't marked as struck gets the designation that the history
   finds for it, and the conformed amendment is the one that's applied.
+- An amendment is refused if its old words cite a section that it doesn't name, unless that
+  paragraph has had its designation ever since revision 0. Which sections a line names is only
+  tested, and so is that this refuses nothing else.
 
 Proved of the journal:
 - An answer is worked out before the journal is saved, and isn't printed unless that succeeds.

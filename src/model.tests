@@ -389,7 +389,9 @@ fn Model.conformed_names_after(self, clause: Clause) -> List<Text> {
 // Old words can only cite a paragraph that has moved if the line names its section.
 fn Model.ambiguities(self, clauses: [Clause]) -> List<Text> {
   named = clauses.map(clause => clause.section)
-    + clauses.filter(clause => clause.has_citing).flat_map(clause => clause.cites().map(cite => cite.section))
+    + clauses
+      .filter(clause => clause.has_citing)
+      .flat_map(clause => clause.cites().map(cite => cite.section))
 
   var objections = List<Text>()
   for word in clauses.flat_map(clause => clause.replaces.flat_map(each => copy each.sought)) {

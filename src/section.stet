@@ -100,6 +100,7 @@ pub type Refusal =
   | before_history(SectionNumber, Revision)
   | not_found(Citation, Revision)
   | was_struck(Citation, Revision, struck_in: Revision)
+  | has_moved(Citation)
   | cant_replace(Quotation, WordingFault)
   | would_repeat(Citation)
   | would_leave_gap(before: Citation)
@@ -116,6 +117,8 @@ pub Refusal is Shown {
       :not_found(citation, revision) => "can't find {citation} of revision {revision}"
       :was_struck(citation, revision, later) =>
         "{citation} of revision {revision} was struck in revision {later}"
+      :has_moved(citation) =>
+        "{citation} has moved, so say which revision of section {citation.section} you're citing"
       :cant_replace(quotation, fault) => quotation.complaint(fault)
       :would_repeat(citation) => "two paragraphs would be {citation}"
       :would_leave_gap(citation) => "there would be a gap before {citation}"

@@ -405,9 +405,38 @@ fn Session.locate_citations(self, amendment: Amendment) -> Map<Citation, Positio
   positions
 }
 
-// Says that the paragraph was found to have had this designation ever since revision 0.
-spec fn Session.has_never_moved(self, cited: Citation) -> Bool {
-  @slots.get(cited.section) is some(slot) and Sections.find(slot, cited.position, 0) returned _
+// Old words may have been copied from any fetch, whose cross-references show no revision. So unless
+// the line names the section, its paragraph has to have had that designation all along.
+fn Session.check_old_words(self, amendment: Amendment) {
+  claim if succeeds { @has_clear_old_words(amendment) }
+
+  for change in amendment.changes {
+    for each in change.replacements {
+      for cited in each.sought.citations() {
+        if amendment.names(cited.section) { continue }
+        Sections.find(@slot_of(cited.section), cited.position, 0) catch _ {
+          fail Refusal.has_moved(cited)
+        }
+      }
+    }
+  }
+}
+
+// Says that the line names the paragraph's section, or that it was found never to have moved.
+spec fn Session.is_clear(self, amendment: Amendment, cited: Citation) -> Bool {
+  amendment.names(cited.section)
+    or (@slots.get(cited.section) is some(slot)
+      and Sections.find(slot, cited.position, 0) returned _)
+}
+
+spec fn Session.has_clear_old_words(self, amendment: Amendment) -> Bool {
+  every change in amendment.changes {
+    every each in change.replacements {
+      every piece in each.sought.pieces {
+        piece is not :reference(cited) or @is_clear(amendment, cited)
+      }
+    }
+  }
 }
 
 // Redrafts an amendment against the bill as it stands.
@@ -433,17 +462,7 @@ fn Session.conformed(self, amendment: Amendment) -> Amendment {
   }
 
   // The harm: old words whose revision isn't known mean the same paragraphs in every revision.
-  claim if succeeds {
-    every change in amendment.changes {
-      every each in change.replacements {
-        every piece in each.sought.pieces {
-          if piece is :reference(cited) and not amendment.names(cited.section) {
-            @has_never_moved(cited)
-          }
-        }
-      }
-    }
-  }
+  claim if succeeds { @has_clear_old_words(amendment) }
 
   var changes = List<Change>()
   for index, change in amendment.changes {
@@ -453,7 +472,9 @@ fn Session.conformed(self, amendment: Amendment) -> Amendment {
     changes.push(Sections.conformed(@slot_of(change.section), change))
   }
 
+  // This comes first, so that a paragraph which is gone isn't said to have moved.
   positions = @locate_citations(amendment)
+  @check_old_words(amendment)
   for edit change in changes { change.redirect(positions) }
 
   var revisions = Map<SectionNumber, Revision>()
@@ -493,6 +514,7 @@ pub fn Session.amend(
   claim never uses Sections except [
     Sections.citers,
     Sections.conformed,
+    Sections.find,
     Sections.locate,
     Sections.revision,
     apply,

@@ -78,9 +78,13 @@ test "old words don't match a reference to a paragraph that has taken their desi
 
     line = `in section 10, replace "[section 20(b)]" with "X" in (a)`
     expect session.submit(line) fails Refusal.not_found(Citation { section: 20, position: 1 }, 0)
+    expect session.submit("conform {line}") fails Refusal.has_moved(Citation {
+      section: 20,
+      position: 1,
+    })
 
     (sent, expected) = each(
-      ("conform {line}", "(a) See X and [section 20(b)]."),
+      ("conform {line}; citing section 20", "(a) See X and [section 20(b)]."),
       ("{line}; citing section 20 revision 1", "(a) See [section 20(a)] and X."),
     )
 
@@ -93,7 +97,7 @@ test "a refusal gives the old words' references as they were drafted" {
   (session, sections) = open(bill.parse(introduced))
   with Sections = take sections {
     session.submit(`in section 20, strike (a); in section 10, insert first "N"`)
-    line = `conform in section 10, replace " or [section 20(c)]" with "X" in (a)`
+    line = `conform in section 10, replace " or [section 20(c)]" with "X" in (a); citing section 20`
     expect (session.perform_line(line) catch Refusal(refusal) { "{refusal}" })
       == `section 10(a) of revision 0 doesn't now say "or [section 20(c)]"`
   }
