@@ -84,9 +84,10 @@
   cross-reference in a title or a heading, a line of the title that begins with a designation, and
   any control character but a tab.
 - A named pipe's stream ends when its writers close it.
-- A file that changes in the moment that it's being read counts as one that can't be read, unless
-  it only gains whole lines, which are then served too. Standard input that's a partly read file, or
-  is open for writing, can't even gain lines in that moment.
+- A bill or a file of requests that changes in the moment that it's being read counts as one that
+  can't be read, unless it only gains whole lines, which are then read too. Standard input that's a
+  partly read file, or is open for writing, can't even gain lines in that moment.
+- A bill from a terminal, a socket or a device counts as piped, and an empty one as cut short.
 - If a stream can't be read, the others carry on, and the final bill is printed and not saved. It's
   also printed if saving it fails. `--out` can't be one of the inputs.
 - A pipe can only be given once, by whatever name. A file that's given twice is served twice.

@@ -53,6 +53,10 @@ begins by replacing the journal with a fresh copy, so its folder has to be writa
 A bill has an optional title, and then sections with one paragraph on each line, as in
 [example/bill](example/bill). After (z) come (aa), (bb) and so on.
 
+A bill that comes through a pipe has to end with a newline, or it's rejected as `cut short`, with
+exit code 2, before any request is served. **A cut just after a newline can't be seen,** so such a
+bill is accepted without its later lines. A regular file needs no last newline.
+
 Write a cross-reference in brackets: `[section 2(d)]`. It follows its paragraph, and becomes
 `[section 2(d), struck]` if that's struck. Any other designation in brackets is rejected, since it
 would go out of date, as in `[Section 2(d)]`, `[see section 2(d)]` or `[subsection (d)]`. `[sic]`,
@@ -240,8 +244,8 @@ Checked at run time, where only a bug could fail the check, and would end the se
 
 Only tested:
 - Reading bills and requests. That includes telling a cross-reference from other text, rejecting its
-  near misses and other designations in brackets, refusing a line that was cut short, and refusing a
-  very long run without using up memory.
+  near misses and other designations in brackets, refusing a line or a bill that was cut short, and
+  refusing a very long run without using up memory.
 - That one version of a file of requests is served, whenever and however the file is changed.
 - That a replacement is refused if it would leave bracketed text that a bill can't have, and isn't
   refused without cause.

@@ -61,3 +61,17 @@ pub fn Input.read_line(edit self) -> Line? {
     }
   }
 }
+
+// Returns none if a pipe ends without a line ending, and so may have been cut short.
+pub fn read_text(path: Path) -> Text? {
+  bytes = match take open(path) {
+    :file(whole, _) => whole
+    :pipe(reader) => {
+      arrived = reader.read_all()
+      if not arrived.ends_with("\n") { return none }
+      arrived
+    }
+  }
+
+  bytes.into_text() else fail io.error(path, :not_utf8)
+}

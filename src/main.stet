@@ -95,7 +95,9 @@ fn check_pipes(streams: [cli.FileOrDash]) {
 }
 
 fn read_bill(file: cli.File) -> Bill {
-  bill.parse(io.read_text(file.path())) catch bill.BadBill(e) {
+  text = input.read_text(file.path())
+    else fail Failure.bad_input("{file.text()}: the bill is cut short, with no last newline")
+  bill.parse(text) catch bill.BadBill(e) {
     line = if e.line_number is some(number) { ":{number}" } else { "" }
     fail Failure.bad_input("{file.text()}{line}: {e.message}")
   }

@@ -34,6 +34,12 @@ test "a bill that nobody amends is printed as it is" with scenarios {
   })
 }
 
+test "a bill in a file needs no last newline" with scenarios {
+  with_tool([("trimmed", introduced.trim())], () => {
+    expect run_command("trimmed") == CommandResult { stdout: introduced }
+  })
+}
+
 test "the title, empty sections and the order of sections are kept" with scenarios {
   text = "A bill\n\nSection 9 (revision 0). Reserved\n\nSection 3 (revision 2). Terms\n(a) A\n"
   with_tool([("titled", text), ("rules", "in section 9, insert first \"N\"\n")], () => {
