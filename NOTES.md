@@ -90,6 +90,8 @@
 - A bill from a terminal, a socket or a device counts as piped, and an empty one as cut short.
 - If a stream can't be read, the others carry on, and the final bill is printed and not saved. It's
   also printed if saving it fails. `--out` can't be one of the inputs.
+- An error waits for the answers that are ahead of it, however slowly they're read, even if standard
+  error goes elsewhere. So does the end of a session whose journal can't be written.
 - A pipe can only be given once, by whatever name. A file that's given twice is served twice.
 - A journal belongs to its bill from the first session, even if nothing is amended. Two bills are
   the same if they'd be printed the same, so blank lines, indents and line endings don't matter.

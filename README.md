@@ -15,7 +15,8 @@ line is answered on standard output as it's done:
 
 When they've all ended, the final bill is printed, or saved with `--out FILE`. The exit code is 0 if
 every request was carried out, 1 if any was refused or not understood, 2 for a bad bill, option or
-file, and 3 if output or the journal couldn't be written.
+file, and 3 if output or the journal couldn't be written. Errors go to standard error, each on its
+own line and between answers, even with `2>&1`.
 
 ## Resuming after a crash
 **Without `--journal`, a crash or an interruption loses everything,** even amendments that were
@@ -252,6 +253,7 @@ Only tested:
 - Which revision a quoted cross-reference is checked against or conformed from, if it's into a
   section that the amendment doesn't amend.
 - Joining sections into a whole bill, the wording and indenting of answers, and the command itself.
+  That includes keeping errors out of answers.
 - That conforming amendments which don't meet leave the same paragraphs in any order, and that
   whatever is applied without `conform` is applied the same way with it.
 - Which reason a conforming amendment is refused with, the memory that history takes, and that it

@@ -2,6 +2,7 @@
 import cli
 import cores
 import io
+import semaphore { Semaphore }
 import tasks
 import ./input { Line }
 import ./journal
@@ -24,6 +25,20 @@ fn WorstOutcome.note(edit self, outcome: Outcome) {
 fn WorstOutcome.worst(self) -> Outcome { @outcome }
 
 pub data OutputLost { cause: io.Error }
+
+// Answers and errors may go down one pipe, so a stream has to have the floor to print either.
+locked port Floor = Semaphore
+
+fn with_floor<E>(print: fn() fails E) {
+  // Whatever has begun is finished, or the error that ends the session would come inside it.
+  semaphore.with_permit(Floor, () => tasks.uncanceled(forever, print))
+}
+
+fn report_unreadable(error: io.Error) {
+  // A cancel comes from another stream's failure to write, which is reported instead.
+  with_floor(() => io.print_error("markup: {error}")) catch tasks.CancelReason(_) {}
+  Report.note(:unreadable_stream)
+}
 
 // What's fetched is indented, so that none of its lines can pass for the start of another answer.
 fn fetched(text: Str) -> Text {
@@ -75,9 +90,9 @@ fn respond(bill: Session, line: Line, source: Str) {
 
   // A fetch or a refusal can show another committee's amendment, so every answer waits.
   journal.save()
-
-  // An answer is one write, so that those of different streams never mix.
-  io.write_stdout("{source}: {text}\n") catch cause { fail OutputLost { cause } }
+  with_floor(() => io.write_stdout("{source}: {text}\n")) catch io.Error(cause) {
+    fail OutputLost { cause }
+  }
 }
 
 // Answers a stream's lines in order, each as soon as it arrives.
@@ -95,17 +110,16 @@ fn serve_stream(bill: Session, stream: cli.FileOrDash) {
 // Returns once every stream has ended. One that can't be read doesn't stop the others.
 pub fn serve(bill: Session, streams: [cli.FileOrDash]) -> Outcome {
   claim never uses Stdout except [respond]
+  claim never uses Stderr except [report_unreadable]
   claim never uses session.Sections except [respond]
 
   if streams.is_empty() { return :all_done }
   core_count = min(cores.count(), streams.size)
-  with Report = WorstOutcome {} {
+  with Report = WorstOutcome {}, Floor = Semaphore.new(1) {
     cores.each(core_count, core => {
       tasks.each_index((streams.size - core).ceil_div(core_count), turn => {
         serve_stream(bill, streams[core + turn * core_count]) catch io.Error(e) {
-          // A cancel comes from another stream's failure to write, which is reported instead.
-          if not tasks.is_canceled() { io.print_error("markup: {e}") }
-          Report.note(:unreadable_stream)
+          report_unreadable(e)
         }
       })
     })
