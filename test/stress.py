@@ -89,6 +89,8 @@ for committee in range(REPLACING_COMMITTEES):
         designation, name, section, old = target.groups()
         new = paragraph(name)
         instruction = f'replace "{name} {old}" with "{new}" in {designation}'
+        if (cited := re.match(r"\[section (\d+)", old)[1]) != section:
+            instruction += f"; citing section {cited}"
         lines.append(f"conform in section {section}, {instruction}")
         rewordings[f"{stream}:{index + 1}"] = name, old.split()[-1], new.split()[-1]
     write(stream, lines)
