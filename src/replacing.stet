@@ -81,18 +81,22 @@ fn Prose.marked(self) -> Text {
 fn add_marked(edit text: Text, words: Str) {
   claim unmarked(text.bytes) == unmarked((old text).bytes) + unmarked(words.bytes)
 
-  var was_in_word = false, was_digit = false, end = 0
+  var was_in_word = false, previous = ' ', end = 0
   for char in words.chars {
     invariant unmarked(text.bytes) + unmarked(_rest.bytes)
       == unmarked((old text).bytes) + unmarked(words.bytes)
 
     end += char.utf8_size()
-    joins_digits = was_digit and char is ',' | '.' | ':' | '/' and starts_with_digit(words[end..])
-    was_digit = is_digit(char)
-    is_in_word = was_digit or joins_digits or is_letter(char)
+    is_in_word = match char {
+      'a'..='z' | 'A'..='Z' | '0'..='9' => true
+      ',' | '.' | ':' | '/' => is_digit(previous) and starts_with_digit(words[end..])
+      else => char.utf8_size() > 1 and (is_letter(char) or is_digit(char))
+    }
+
     if not (was_in_word and is_in_word) { text.push(mark) }
     text.push_char(char)
     was_in_word = is_in_word
+    previous = char
   }
 }
 
