@@ -133,7 +133,8 @@ That has two limits:
   before the one that moves the paragraph, and refused after it. Name the section to avoid that.
 - **A cross-reference that you copy from a fetch can still be misread.** New words and inserted text
   are always conformed, and so are old words whose section is named. With no revision they're read
-  in revision 0, and may mean another paragraph. So fetch the bill, and give the cited section's.
+  in revision 0, and may mean another paragraph. So copy from `fetch bill`, and give the revision
+  that it shows for the cited section.
 
 An amendment is also refused if its replacements would leave bracketed text that a bill can't have,
 as replacing "sic" with "see (c)" would in `[sic]`.
@@ -222,7 +223,7 @@ Proved of conforming and tracing:
   that it strikes, replaces words in or inserts after has been struck.
 - Each quoted cross-reference that isn't marked as struck gets the designation that the history
   finds for it, and the conformed amendment is the one that's applied.
-- An amendment is refused if its old words cite a section that it doesn't name, unless that
+- An amendment isn't conformed if its old words cite a section that it doesn't name, unless that
   paragraph has had its designation ever since revision 0. Which sections a line names is only
   tested, and so is that this refuses nothing else.
 
@@ -247,7 +248,7 @@ Only tested:
 - Reading bills and requests. That includes telling a cross-reference from other text, rejecting its
   near misses and other designations in brackets, refusing a line or a bill that was cut short, and
   refusing a very long run without using up memory.
-- That one version of a file of requests is served, whenever and however the file is changed.
+- That a file of requests which changes while in use is served as one version, or else reported.
 - That a replacement is refused if it would leave bracketed text that a bill can't have, and isn't
   refused without cause.
 - Which revision a quoted cross-reference is checked against or conformed from, if it's into a
