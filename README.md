@@ -165,9 +165,19 @@ revision, which is 0 unless it's given. It changes nothing, and doesn't list lat
       (c) is now (b)
 
 Conforming and tracing can use any revision since the bill started, and with a journal that holds
-across restarts. **A saved bill has no history,** so a revision from before it was saved gets
-`can't find`. History stays in memory, where 50,000 small amendments to a section of 1,000
-paragraphs take well under 100 MB.
+across restarts. **A saved bill keeps its revision numbers, but has no history,** so a revision from
+before it was saved gets `can't find`, even with `conform`. History stays in memory, where 50,000
+small amendments to a section of 1,000 paragraphs take well under 100 MB.
+
+## Limits
+- **A figure is only what "Replacing words" says it is.** So "5 percent" is still in `.5 percent`,
+  "10" in `10²`, and "30" in `30 000`, `30 1/2` and `30-40`.
+- **Two struck cross-references that are printed alike can't be told apart,** so an amendment that
+  quotes one may depend on the order.
+- **Each replacement takes time for its whole paragraph.** 1,000 in a paragraph of 1 MB take about 4
+  seconds.
+- **A section can't grow past 1,000 paragraphs.** A bill may begin with a longer one, which can be
+  amended, but can't grow, even back to the size that it had. Nothing else has a limit on its size.
 
 ## What's proved, and what's tested
 The proofs are about calls that return. Those about the bill start from a bill or an amendment that
