@@ -8,35 +8,56 @@ import tasks
 import ./journal_format
 import ./model
 
-const introduced = """
+// Most tests use this bill. It's written just as it's printed.
+const lamps = """
   Section 1 (revision 0). Duties
-  (a) See [section 2(c)] and [section 2(e)].
+  (a) Tend [section 2(d)].
+  (b) Sound [section 2(c)].
 
-  Section 2 (revision 0). Terms
-  (a) A
-  (b) B
-  (c) C
-  (d) D
-  (e) E
-  (f) F
+  Section 2 (revision 0). Definitions
+  (a) Harbor
+  (b) Keeper
+  (c) Horn
+  (d) Lamp
+  (e) Dusk
+  (f) Dawn
 
   """
 
-// Runs a test's commands on a machine that has the bill, and these other files.
+// Returns a printed bill with some of its lines changed. Each heading in `changes` takes the place
+// of its section's, and so does each paragraph under it, unless it's a further one. "no (f)" says
+// that the section has lost its (f).
+fn changed(original: Str, changes: Str) -> Text {
+  var sections = Map<Text, Map<Text, Text>>(), number = ""
+  for line in original.lines() + changes.lines() {
+    [first, second, ..] = line.words().list() else continue
+    if first == "Section" { number = second }
+    edit lines = sections.get_or_insert(number, Map())
+    if first == "no" {
+      lines.retain((label, _) => label != second)
+    } else {
+      lines[first] = "{line}\n"
+    }
+  }
+
+  sections.values().map(lines => lines.values().join("")).join("\n")
+}
+
+// Runs a test's commands on a machine that has `lamps` in the file "bill", and these other files.
 fn with_tool(files: [(Str, [u8])], scene: fn()) {
-  all_files: List<(Str, [u8])> = [("bill", introduced)]
+  all_files: List<(Str, [u8])> = [("bill", lamps)]
   scenarios.run(main, autostart: false, files: all_files + files, scene)
 }
 
 test "a bill that nobody amends is printed as it is" with scenarios {
   with_tool([], () => {
-    expect run_command("bill") == CommandResult { stdout: introduced }
+    expect run_command("bill") == CommandResult { stdout: lamps }
   })
 }
 
 test "a bill in a file needs no last newline" with scenarios {
-  with_tool([("trimmed", introduced.trim())], () => {
-    expect run_command("trimmed") == CommandResult { stdout: introduced }
+  with_tool([("trimmed", lamps.trim())], () => {
+    expect run_command("trimmed") == CommandResult { stdout: lamps }
   })
 }
 
@@ -64,14 +85,15 @@ const strike_c = "in section 2, strike (c) and redesignate (d) through (f) as (c
 
 const without_c = """
   Section 1 (revision 0). Duties
-  (a) See [section 2(c), struck] and [section 2(d)].
+  (a) Tend [section 2(c)].
+  (b) Sound [section 2(c), struck].
 
-  Section 2 (revision 1). Terms
-  (a) A
-  (b) B
-  (c) D
-  (d) E
-  (e) F
+  Section 2 (revision 1). Definitions
+  (a) Harbor
+  (b) Keeper
+  (c) Lamp
+  (d) Dusk
+  (e) Dawn
 
   """
 
@@ -100,7 +122,8 @@ test "a bad line is answered, and the stream goes on" with scenarios {
     rules:3: refused: can't find section 9
     rules:4: fetched
       Section 1 (revision 0). Duties
-      (a) See [section 2(c)] and [section 2(e)].
+      (a) Tend [section 2(d)].
+      (b) Sound [section 2(c)].
 
     """
 
@@ -117,7 +140,7 @@ test "an amendment isn't applied in part when its pipe's writer dies" with scena
       stdout: "-:1: not understood: the stream ended in the middle of this line\n",
     }
 
-    expect read_file("final") == introduced
+    expect read_file("final") == lamps
   })
 }
 
@@ -200,7 +223,7 @@ test "whenever a file of requests is changed, one version is served whole, or it
 }
 
 test "a fetched bill is indented, apart from its blank lines" with scenarios {
-  indented = introduced.lines().map(line => if line.is_empty() { "\n" } else { "  {line}\n" })
+  indented = lamps.lines().map(line => if line.is_empty() { "\n" } else { "  {line}\n" })
   with_tool([("reader", "fetch bill")], () => {
     expect run_command("bill reader -o final")
       == CommandResult { stdout: "reader:1: fetched\n{indented.join("")}" }
@@ -212,7 +235,7 @@ test "a reader is answered mid-session, and holds up no committee" with scenario
     worker = start_command("bill - finance -o final")
     expect becomes_true(1s, () => worker.stdout().contains("finance:1: applied"))
     worker.type_text("fetch section 1\n")
-    expect becomes_true(1s, () => worker.stdout().contains("and [section 2(d)]"))
+    expect becomes_true(1s, () => worker.stdout().contains("Tend [section 2(c)]"))
     worker.close_input()
     expect worker.wait_for_exit(1s) == 0
   })
@@ -251,7 +274,7 @@ test "a stream that can't be read doesn't stop the others, but the bill isn't sa
 test "a final bill that can't be saved is printed" with scenarios {
   with_tool([], () => {
     ran = run_command("bill -o nowhere/final")
-    expect ran.exit_code == 3 and ran.stdout == introduced
+    expect ran.exit_code == 3 and ran.stdout == lamps
   })
 }
 
@@ -272,24 +295,6 @@ test "the session ends if nobody can read its answers" with scenarios {
   })
 }
 
-// The bill in example/.
-const harbors = """
-  A bill to light the harbors.
-
-  Section 1. Duties
-  (a) The keeper shall tend each lamp, as defined in [section 2(d)].
-  (b) The keeper shall sound the horn, as defined in [section 2(c)].
-
-  Section 2. Definitions
-  (a) A "harbor" is a sheltered anchorage.
-  (b) A "keeper" is an officer of a harbor.
-  (c) A "horn" is a fog signal.
-  (d) A "lamp" is a light that can be seen at sea.
-  (e) "Dusk" is half an hour after sunset.
-  (f) "Dawn" is half an hour before sunrise.
-
-  """
-
 test "a designation in brackets isn't accepted and then left to go stale" with scenarios {
   lines = """
     in section 1, insert first "Lamps [see section 2(d)]."
@@ -306,26 +311,27 @@ test "a designation in brackets isn't accepted and then left to go stale" with s
     -:3: not understood: a cross-reference has to be written like [section 2(d)]
     -:4: applied: section 1 revision 1
     -:5: applied: section 2 revision 1
-    A bill to light the harbors.
-
-    Section 1 (revision 1). Duties
-    (a) The keeper shall tend each lamp, as defined in [section 2(c)].
-    (b) The keeper shall sound the horn, as defined in [section 2(b)].
-    (c) Lamps [sic] [see [section 2(c)]] under section 501(c) of the Code [Reserved (2027)].
-
-    Section 2 (revision 1). Definitions
-    (a) A "keeper" is an officer of a harbor.
-    (b) A "horn" is a fog signal.
-    (c) A "lamp" is a light that can be seen at sea.
-    (d) "Dusk" is half an hour after sunset.
-    (e) "Dawn" is half an hour before sunrise.
 
     """
 
+  changes = """
+    Section 1 (revision 1). Duties
+    (a) Tend [section 2(c)].
+    (b) Sound [section 2(b)].
+    (c) Lamps [sic] [see [section 2(c)]] under section 501(c) of the Code [Reserved (2027)].
+    Section 2 (revision 1). Definitions
+    (a) Keeper
+    (b) Horn
+    (c) Lamp
+    (d) Dusk
+    (e) Dawn
+    no (f)
+    """
+
   saved = "Section 1. Duties\n(a) Tend the lamp.\n(b) Except as in [paragraph (a)], rest.\n"
-  with_tool([("harbors", harbors), ("saved", saved)], () => {
-    expect run_command("harbors -", input: lines)
-      == CommandResult { exit_code: 1, stdout: expected }
+  with_tool([("saved", saved)], () => {
+    expect run_command("bill -", input: lines)
+      == CommandResult { exit_code: 1, stdout: expected + changed(lamps, changes) }
     expect run_command("saved") == CommandResult {
       exit_code: 2,
       stderr: "markup: saved:3: a cross-reference has to be written like [section 2(d)]\n",
@@ -364,22 +370,22 @@ test "an amendment can't take a section past 1,000 paragraphs" with scenarios {
 }
 
 test "a draft doesn't land on the wrong paragraph after an interruption" with scenarios {
-  with_tool([("harbors", harbors)], () => {
-    first = start_command("harbors - --out final --journal day1")
+  with_tool([], () => {
+    first = start_command("bill - --out final --journal day1")
     first.type_text("in section 2, strike (c)\n")
     expect becomes_true(1s, () => first.stdout() == "-:1: applied: section 2 revision 1\n")
     first.signal(:kill)
     _ = first.wait_for_exit(1s)
 
-    // The second line was drafted to strike "lamp".
+    // The second line was drafted to strike "Lamp".
     lines = "in section 2, strike (f)\nin section 2 revision 1, strike (c)\n"
-    expect run_command("harbors - --out final --journal day1", input: lines) == CommandResult {
+    expect run_command("bill - --out final --journal day1", input: lines) == CommandResult {
       exit_code: 1,
       stdout: "-:1: refused: can't find section 2(f) of revision 0\n"
         + "-:2: applied: section 2 revision 2\n",
     }
 
-    expect read_file("final") is some(final) and not final.contains("A \"lamp\"")
+    expect read_file("final") is some(final) and not final.contains("Lamp")
   })
 }
 
@@ -388,14 +394,15 @@ fn insertion_of(name: Str) -> Text {
   "in section 1, insert first \"{name}\"; in section 2, insert first \"{name} {"x".repeat(600)}\"\n"
 }
 
-// Returns the introduced bill as it is after the insertions of these names, in this order.
+// Returns the bill as it is after the insertions of these names, in this order.
 fn bill_after(names: [Text]) -> Text {
   count = names.size
   duties = names.reversed()
-    + ["See [section 2{model.label(count + 2)}] and [section 2{model.label(count + 4)}]."]
-  terms = names.reversed().map(name => "{name} {"x".repeat(600)}") + ["A", "B", "C", "D", "E", "F"]
+    + ["Tend [section 2{model.label(count + 3)}].", "Sound [section 2{model.label(count + 2)}]."]
+  terms = names.reversed().map(name => "{name} {"x".repeat(600)}")
+    + ["Harbor", "Keeper", "Horn", "Lamp", "Dusk", "Dawn"]
   "Section 1 (revision {count}). Duties\n{designated(duties)}\n"
-    + "Section 2 (revision {count}). Terms\n{designated(terms)}"
+    + "Section 2 (revision {count}). Definitions\n{designated(terms)}"
 }
 
 fn designated(texts: [Text]) -> Text {
@@ -497,21 +504,9 @@ test "a session carries on from its journal, and only with its own bill" with sc
 
     """
 
-  first_output = """
+  first_answers = """
     -:1: applied: section 2 revision 1
     -:2: refused: can't find section 2(z) of revision 1
-    A bill to light the harbors.
-
-    Section 1 (revision 0). Duties
-    (a) The keeper shall tend each lamp, as defined in [section 2(c)].
-    (b) The keeper shall sound the horn, as defined in [section 2(c), struck].
-
-    Section 2 (revision 1). Definitions
-    (a) A "harbor" is a sheltered anchorage.
-    (b) A "keeper" is an officer of a harbor.
-    (c) A "lamp" is a light that can be seen at sea.
-    (d) "Dusk" is half an hour after sunset.
-    (e) "Dawn" is half an hour before sunrise.
 
     """
 
@@ -529,32 +524,27 @@ test "a session carries on from its journal, and only with its own bill" with sc
 
     """
 
-  final = """
-    A bill to light the harbors.
-
+  second_changes = """
     Section 1 (revision 0). Duties
-    (a) The keeper shall tend each lamp, as defined in [section 2(c), struck].
-    (b) The keeper shall sound the horn, as defined in [section 2(c), struck].
-
+    (a) Tend [section 2(c), struck].
     Section 2 (revision 3). Definitions
-    (a) A "harbor" is a sheltered anchorage.
     (b) A "pier" is part of a harbor.
-    (c) A "keeper" is an officer of a harbor.
-    (d) "Dusk" is half an hour after sunset.
-    (e) "Dawn" is half an hour before sunrise.
-
+    (c) Keeper
     """
 
+  title = "A bill to light the harbors.\n\n"
+  titled = title + lamps.replace(" (revision 0)", "")
+  final = title + changed(without_c, second_changes)
   files: List<(Str, [u8])> = [
-    ("harbors", harbors),
-    ("other", harbors.replace("half an hour after", "an hour after")),
-    ("respaced", harbors.replace("\n", " \r\n")),
+    ("titled", titled),
+    ("other", titled.replace("Dusk", "Night")),
+    ("respaced", titled.replace("\n", " \r\n")),
   ]
 
   with_tool(files, () => {
-    expect run_command("harbors - --journal day1", input: first_lines)
-      == CommandResult { exit_code: 1, stdout: first_output }
-    expect run_command("harbors - --journal day1", input: second_lines)
+    expect run_command("titled - --journal day1", input: first_lines)
+      == CommandResult { exit_code: 1, stdout: first_answers + title + without_c }
+    expect run_command("titled - --journal day1", input: second_lines)
       == CommandResult { exit_code: 1, stdout: second_answers + final }
     expect run_command("other - --journal day1", input: "in section 1, strike (a)\n")
       == CommandResult {
@@ -562,7 +552,7 @@ test "a session carries on from its journal, and only with its own bill" with sc
         stderr: "markup: --journal day1 was started from a different bill\n",
       }
 
-    expect run_command("harbors --journal day1") == CommandResult { stdout: final }
+    expect run_command("titled --journal day1") == CommandResult { stdout: final }
     expect run_command("respaced --journal day1") == CommandResult { stdout: final }
   })
 }
@@ -581,7 +571,7 @@ test "a file that isn't a journal, or is damaged, is refused and left as it is" 
     recorded = read_file("log") else panic("no journal")
     write_file("edited", recorded.replace("strike (c)", "strike (b)"))
 
-    var chain = journal_format.read(recorded, introduced).chain
+    var chain = journal_format.read(recorded, lamps).chain
     write_file("forged", recorded + chain.record([strike_c]) + "12")
 
     (name, reason) = each(
@@ -692,21 +682,6 @@ test "a journal that's made through a link survives a power cut" with scenarios 
   })
 }
 
-const lamps = """
-  Section 1 (revision 0). Duties
-  (a) Tend [section 2(d)].
-  (b) Sound [section 2(c)].
-
-  Section 2 (revision 0). Definitions
-  (a) Harbor
-  (b) Keeper
-  (c) Horn
-  (d) Lamp
-  (e) Dusk
-  (f) Dawn
-
-  """
-
 // Expects a session to answer these lines, and then print the bill, in just these words.
 fn expect_session(command: Str, lines: Str, exit_code: u8, output: Str) {
   expect run_command(command, input: "{lines}\n")
@@ -765,7 +740,7 @@ test "a trace says what became of each paragraph of a revision" with scenarios {
     (g) Dawn
     """
 
-  with_tool([("lamps", lamps)], () => expect_session("lamps -", lines, 1, output))
+  with_tool([], () => expect_session("bill -", lines, 1, output))
 }
 
 test "a trace of an empty section lists nothing" with scenarios {
@@ -805,7 +780,7 @@ test "a conforming amendment finds a paragraph that has moved, or says why not" 
     (d) Dawn
     """
 
-  with_tool([("lamps", lamps)], () => expect_session("lamps -", lines, 1, output))
+  with_tool([], () => expect_session("bill -", lines, 1, output))
 }
 
 test "conformed redesignations that only closed up or made room are dropped" with scenarios {
@@ -839,7 +814,7 @@ test "conformed redesignations that only closed up or made room are dropped" wit
     (e) Dawn
     """
 
-  with_tool([("lamps", lamps)], () => expect_session("lamps -", lines, 0, output))
+  with_tool([], () => expect_session("bill -", lines, 0, output))
 }
 
 test "conforming covers every clause, and the new cross-references" with scenarios {
@@ -870,7 +845,7 @@ test "conforming covers every clause, and the new cross-references" with scenari
     (f) Dawn
     """
 
-  with_tool([("lamps", lamps)], () => expect_session("lamps -", lines, 1, output))
+  with_tool([], () => expect_session("bill -", lines, 1, output))
 }
 
 test "a conforming clause can reorder only paragraphs that haven't moved" with scenarios {
@@ -901,7 +876,7 @@ test "a conforming clause can reorder only paragraphs that haven't moved" with s
     (f) Dawn
     """
 
-  with_tool([("lamps", lamps)], () => expect_session("lamps -", lines, 1, output))
+  with_tool([], () => expect_session("bill -", lines, 1, output))
 }
 
 test "a saved bill has no history" with scenarios {
@@ -989,9 +964,9 @@ test "conforming and tracing carry on from a journal" with scenarios {
     (e) Dawn
     """
 
-  with_tool([("lamps", lamps)], () => {
-    expect_session("lamps - --journal j", first_lines, 0, first_output)
-    expect_session("lamps - --journal j", second_lines, 1, second_output)
+  with_tool([], () => {
+    expect_session("bill - --journal j", first_lines, 0, first_output)
+    expect_session("bill - --journal j", second_lines, 1, second_output)
   })
 }
 
@@ -1020,8 +995,8 @@ test "a journal from before there was conforming has the whole history" with sce
       (f) is now (d)
     """
 
-  with_tool([("lamps", lamps), ("j", recorded)], () => {
-    expect_session("lamps - --journal j -o final", lines, 0, output)
+  with_tool([("j", recorded)], () => {
+    expect_session("bill - --journal j -o final", lines, 0, output)
   })
 }
 
