@@ -9,7 +9,7 @@ import ./journal_format
 import ./model
 
 // Most tests use this bill. It's written just as it's printed.
-const lamps = """
+pub const lamps = """
   Section 1 (revision 0). Duties
   (a) Tend [section 2(d)].
   (b) Sound [section 2(c)].
@@ -27,7 +27,7 @@ const lamps = """
 // Returns a printed bill with some of its lines changed. Each heading in `changes` takes the place
 // of its section's, and so does each paragraph under it, unless it's a further one. "no (f)" says
 // that the section has lost its (f).
-fn changed(original: Str, changes: Str) -> Text {
+pub fn changed(original: Str, changes: Str) -> Text {
   var sections = Map<Text, Map<Text, Text>>(), number = ""
   for line in original.lines() + changes.lines() {
     [first, second, ..] = line.words().list() else continue
@@ -44,9 +44,34 @@ fn changed(original: Str, changes: Str) -> Text {
 }
 
 // Runs a test's commands on a machine that has `lamps` in the file "bill", and these other files.
-fn with_tool(files: [(Str, [u8])], scene: fn()) {
+pub fn with_tool(files: [(Str, [u8])], scene: fn()) {
   all_files: List<(Str, [u8])> = [("bill", lamps)]
   scenarios.run(main, autostart: false, files: all_files + files, scene)
+}
+
+// Expects a command to give just the answers in a dialogue, and then to print just `printed`. Each
+// line that begins with ">" is sent on standard input, and those below it are its answer.
+pub fn expect_dialogue(command: Str, dialogue: Str, printed: Str = "") {
+  var input = "", answers = "", line_number = 0, exit_code: u8 = 0
+  for line in dialogue.lines() {
+    if line.strip_prefix("> ") is some(request) {
+      line_number += 1
+      input.add("{request}\n")
+      answers.add("-:{line_number}: ")
+    } else {
+      answers.add("{line}\n")
+      if line.starts_with("refused: ") or line.starts_with("not understood: ") { exit_code = 1 }
+    }
+  }
+
+  expect run_command(command, input) == CommandResult { exit_code, stdout: answers + printed }
+}
+
+// Expects a session on this bill to have this dialogue, and to leave it with just these changes.
+pub fn expect_session(introduced: Str, dialogue: Str, changes: Str = "") {
+  with_tool([("introduced", introduced)], () => {
+    expect_dialogue("introduced -", dialogue, changed(introduced, changes))
+  })
 }
 
 test "a bill that nobody amends is printed as it is" with scenarios {
@@ -683,236 +708,9 @@ test "a journal that's made through a link survives a power cut" with scenarios 
 }
 
 // Expects a session to answer these lines, and then print the bill, in just these words.
-fn expect_session(command: Str, lines: Str, exit_code: u8, output: Str) {
+fn expect_output(command: Str, lines: Str, exit_code: u8, output: Str) {
   expect run_command(command, input: "{lines}\n")
     == CommandResult { exit_code, stdout: "{output}\n" }
-}
-
-test "a trace says what became of each paragraph of a revision" with scenarios {
-  lines = """
-    trace section 1
-    in section 2, strike (b) and insert after (b) "Warden" and insert first "Pier"
-    in section 2 revision 1, strike (a)
-    trace section 2
-    trace section 2 revision 1
-    trace section 2 revision 3
-    trace section 9
-    conform in section 2, insert after (d) "Bell"
-    conform in section 2, strike (b)
-    """
-
-  output = """
-    -:1: traced: section 1 from revision 0 to 0
-      (a) is now (a)
-      (b) is now (b)
-    -:2: applied: section 2 revision 1
-    -:3: applied: section 2 revision 2
-    -:4: traced: section 2 from revision 0 to 2
-      (a) is now (a)
-      (b) was struck in revision 1
-      (c) is now (c)
-      (d) is now (d)
-      (e) is now (e)
-      (f) is now (f)
-    -:5: traced: section 2 from revision 1 to 2
-      (a) was struck in revision 2
-      (b) is now (a)
-      (c) is now (b)
-      (d) is now (c)
-      (e) is now (d)
-      (f) is now (e)
-      (g) is now (f)
-    -:6: refused: section 2 has no revision 3 yet
-    -:7: refused: can't find section 9
-    -:8: applied: section 2 revision 3
-    -:9: refused: section 2(b) of revision 0 was struck in revision 1
-    Section 1 (revision 0). Duties
-    (a) Tend [section 2(d)].
-    (b) Sound [section 2(c)].
-
-    Section 2 (revision 3). Definitions
-    (a) Harbor
-    (b) Warden
-    (c) Horn
-    (d) Lamp
-    (e) Bell
-    (f) Dusk
-    (g) Dawn
-    """
-
-  with_tool([], () => expect_session("bill -", lines, 1, output))
-}
-
-test "a trace of an empty section lists nothing" with scenarios {
-  with_tool([("empty", "Section 1 (revision 3). Reserved\n")], () => {
-    expect_session(
-      "empty - -o final",
-      "trace section 1 revision 3",
-      0,
-      "-:1: traced: section 1 from revision 3 to 3",
-    )
-  })
-}
-
-test "a conforming amendment finds a paragraph that has moved, or says why not" with scenarios {
-  lines = """
-    in section 2, strike (c) and redesignate (d) through (f) as (c) through (e)
-    in section 2, strike (d)
-    conform in section 2, strike (d)
-    conform in section 2, strike (d)
-    conform in section 2, strike (g)
-    """
-
-  output = """
-    -:1: applied: section 2 revision 1
-    -:2: refused: can't find section 2(d) of revision 0
-    -:3: applied: section 2 revision 2
-    -:4: refused: section 2(d) of revision 0 was struck in revision 2
-    -:5: refused: can't find section 2(g) of revision 0
-    Section 1 (revision 0). Duties
-    (a) Tend [section 2(c), struck].
-    (b) Sound [section 2(c), struck].
-
-    Section 2 (revision 2). Definitions
-    (a) Harbor
-    (b) Keeper
-    (c) Dusk
-    (d) Dawn
-    """
-
-  with_tool([], () => expect_session("bill -", lines, 1, output))
-}
-
-test "conformed redesignations that only closed up or made room are dropped" with scenarios {
-  lines = """
-    conform in section 2, strike (e) and redesignate (f) as (e)
-    conform in section 2, strike (a) and redesignate (b) through (f) as (a) through (e)
-    conform in section 2, insert after (c) "Bell" and redesignate (d) through (f) as (e) through (g)
-    trace section 2
-    """
-
-  output = """
-    -:1: applied: section 2 revision 1
-    -:2: applied: section 2 revision 2
-    -:3: applied: section 2 revision 3
-    -:4: traced: section 2 from revision 0 to 3
-      (a) was struck in revision 2
-      (b) is now (a)
-      (c) is now (b)
-      (d) is now (d)
-      (e) was struck in revision 1
-      (f) is now (e)
-    Section 1 (revision 0). Duties
-    (a) Tend [section 2(d)].
-    (b) Sound [section 2(b)].
-
-    Section 2 (revision 3). Definitions
-    (a) Keeper
-    (b) Horn
-    (c) Bell
-    (d) Lamp
-    (e) Dawn
-    """
-
-  with_tool([], () => expect_session("bill -", lines, 0, output))
-}
-
-test "conforming covers every clause, and the new cross-references" with scenarios {
-  lines = """
-    conform in section 2, insert first "Pier" and insert after (c) "Bell"
-    conform in section 2, strike (c) through (d); in section 1, insert after (a) "Light at [section 2(e)]."
-    conform in section 2, strike (f); in section 1, insert first "Trim [section 2(d)]."
-    conform in section 1 revision 1, insert after (c) "Ring [section 2(e)]."; citing section 2 revision 1
-    """
-
-  output = """
-    -:1: applied: section 2 revision 1
-    -:2: applied: section 2 revision 2, section 1 revision 1
-    -:3: refused: section 2(d) of revision 0 was struck in revision 2
-    -:4: applied: section 1 revision 2
-    Section 1 (revision 2). Duties
-    (a) Tend [section 2(f), struck].
-    (b) Light at [section 2(e)].
-    (c) Sound [section 2(d), struck].
-    (d) Ring [section 2(d)].
-
-    Section 2 (revision 2). Definitions
-    (a) Pier
-    (b) Harbor
-    (c) Keeper
-    (d) Bell
-    (e) Dusk
-    (f) Dawn
-    """
-
-  with_tool([], () => expect_session("bill -", lines, 1, output))
-}
-
-test "a conforming clause can reorder only paragraphs that haven't moved" with scenarios {
-  lines = """
-    in section 2, strike (c)
-    conform in section 2, redesignate (a) as (e) and redesignate (e) as (a)
-    conform in section 2, redesignate (a) as (b)
-    conform in section 2, redesignate (a) as (b) and redesignate (b) as (a)
-    conform in section 2, insert after (a) "Pier, in [section 2(a)]."
-    """
-
-  output = """
-    -:1: applied: section 2 revision 1
-    -:2: refused: can't find section 2(e) of revision 0
-    -:3: refused: two paragraphs would be section 2(b)
-    -:4: applied: section 2 revision 2
-    -:5: applied: section 2 revision 3
-    Section 1 (revision 0). Duties
-    (a) Tend [section 2(d)].
-    (b) Sound [section 2(c), struck].
-
-    Section 2 (revision 3). Definitions
-    (a) Keeper
-    (b) Harbor
-    (c) Pier, in [section 2(b)].
-    (d) Lamp
-    (e) Dusk
-    (f) Dawn
-    """
-
-  with_tool([], () => expect_session("bill -", lines, 1, output))
-}
-
-test "a saved bill has no history" with scenarios {
-  lines = """
-    conform in section 2, strike (c)
-    trace section 2
-    conform in section 2 revision 2, strike (a)
-    conform in section 2 revision 2, strike (f)
-    trace section 2 revision 2
-    """
-
-  output = """
-    -:1: refused: can't find section 2(c) of revision 0
-    -:2: refused: can't find section 2 revision 0
-    -:3: applied: section 2 revision 3
-    -:4: applied: section 2 revision 4
-    -:5: traced: section 2 from revision 2 to 4
-      (a) was struck in revision 3
-      (b) is now (a)
-      (c) is now (b)
-      (d) is now (c)
-      (e) is now (d)
-      (f) was struck in revision 4
-    Section 1 (revision 0). Duties
-    (a) Tend [section 2(c)].
-    (b) Sound [section 2(b)].
-
-    Section 2 (revision 4). Definitions
-    (a) Keeper
-    (b) Horn
-    (c) Lamp
-    (d) Dusk
-    """
-
-  saved = lamps.replace("2 (revision 0)", "2 (revision 2)")
-  with_tool([("saved", saved)], () => expect_session("saved -", lines, 1, output))
 }
 
 test "conforming and tracing carry on from a journal" with scenarios {
@@ -965,8 +763,8 @@ test "conforming and tracing carry on from a journal" with scenarios {
     """
 
   with_tool([], () => {
-    expect_session("bill - --journal j", first_lines, 0, first_output)
-    expect_session("bill - --journal j", second_lines, 1, second_output)
+    expect_output("bill - --journal j", first_lines, 0, first_output)
+    expect_output("bill - --journal j", second_lines, 1, second_output)
   })
 }
 
@@ -996,7 +794,7 @@ test "a journal from before there was conforming has the whole history" with sce
     """
 
   with_tool([("j", recorded)], () => {
-    expect_session("bill - --journal j -o final", lines, 0, output)
+    expect_output("bill - --journal j -o final", lines, 0, output)
   })
 }
 
@@ -1054,7 +852,7 @@ test "a paragraph whose words are replaced keeps its place, and is still cited" 
     (d) The horn sounds at dusk.
     """
 
-  with_tool([("fees", fees)], () => expect_session("fees -", lines, 0, output))
+  with_tool([("fees", fees)], () => expect_output("fees -", lines, 0, output))
 }
 
 test "the old words have to be there just once, whole and exactly" with scenarios {
@@ -1087,7 +885,7 @@ test "the old words have to be there just once, whole and exactly" with scenario
     (d) The horn sounds at dusk, or in fog.
     """
 
-  with_tool([("fees", fees)], () => expect_session("fees -", lines, 1, output))
+  with_tool([("fees", fees)], () => expect_output("fees -", lines, 1, output))
 }
 
 test "earlier drafts still apply to a paragraph whose words were replaced" with scenarios {
@@ -1115,7 +913,7 @@ test "earlier drafts still apply to a paragraph whose words were replaced" with 
     (e) The horn sounds at dusk.
     """
 
-  with_tool([("fees", fees)], () => expect_session("fees -", lines, 1, output))
+  with_tool([("fees", fees)], () => expect_output("fees -", lines, 1, output))
 }
 
 test "a replacement's designation is found or conformed like one that's struck" with scenarios {
@@ -1145,7 +943,7 @@ test "a replacement's designation is found or conformed like one that's struck" 
     (c) The horn sounds at dusk.
     """
 
-  with_tool([("fees", fees)], () => expect_session("fees -", lines, 1, output))
+  with_tool([("fees", fees)], () => expect_output("fees -", lines, 1, output))
 }
 
 test "replacements join other instructions, and are made in order or not at all" with scenarios {
@@ -1170,7 +968,7 @@ test "replacements join other instructions, and are made in order or not at all"
     (d) The fee is 300 dollars.
     """
 
-  with_tool([("fees", fees)], () => expect_session("fees -", lines, 1, output))
+  with_tool([("fees", fees)], () => expect_output("fees -", lines, 1, output))
 }
 
 test "replacements carry on from a journal" with scenarios {
@@ -1215,8 +1013,8 @@ test "replacements carry on from a journal" with scenarios {
     """
 
   with_tool([("fees", fees)], () => {
-    expect_session("fees - --journal day1", first_lines, 0, first_output)
-    expect_session("fees - --journal day1", second_lines, 1, second_output)
+    expect_output("fees - --journal day1", first_lines, 0, first_output)
+    expect_output("fees - --journal day1", second_lines, 1, second_output)
   })
 }
 
@@ -1240,7 +1038,7 @@ test "an unknown request or instruction is told what was expected" with scenario
     (d) The horn sounds at dusk.
     """
 
-  with_tool([("fees", fees)], () => expect_session("fees -", lines, 1, output))
+  with_tool([("fees", fees)], () => expect_output("fees -", lines, 1, output))
 }
 
 test "a replacement can't make or break a cross-reference, so the saved bill opens" with scenarios {
@@ -1258,7 +1056,7 @@ test "a replacement can't make or break a cross-reference, so the saved bill ope
 
   final = fees.replace("0). Duties", "1). Duties").replace("(c)] says", "(c)] says [sic]")
   with_tool([("fees", fees)], () => {
-    expect_session("fees - -o final", lines, 1, output)
+    expect_output("fees - -o final", lines, 1, output)
     expect run_command("final") == CommandResult { stdout: final }
   })
 }
@@ -1304,7 +1102,7 @@ test "part of a figure isn't replaced" with scenarios {
     (f) The fund is $30 million.
     """
 
-  with_tool([("figures", figures)], () => expect_session("figures -", lines, 1, output))
+  with_tool([("figures", figures)], () => expect_output("figures -", lines, 1, output))
 }
 
 test "a whole figure is replaced, and so is punctuation that isn't inside one" with scenarios {
@@ -1335,7 +1133,7 @@ test "a whole figure is replaced, and so is punctuation that isn't inside one" w
     (f) The fund is $45 million.
     """
 
-  with_tool([("figures", figures)], () => expect_session("figures -", lines, 0, output))
+  with_tool([("figures", figures)], () => expect_output("figures -", lines, 0, output))
 }
 
 test "an older journal resumes, unless it replaced part of a figure" with scenarios {
@@ -1407,7 +1205,7 @@ test "a cross-reference that's copied from a fetch doesn't replace a different o
     (b) Reports.
     """
 
-  with_tool([("crossed", crossed)], () => expect_session("crossed -", lines, 1, output))
+  with_tool([("crossed", crossed)], () => expect_output("crossed -", lines, 1, output))
 }
 
 test "old words are conformed if their section is cited, and new words always are" with scenarios {
@@ -1432,7 +1230,7 @@ test "old words are conformed if their section is cited, and new words always ar
     (b) Reports.
     """
 
-  with_tool([("crossed", crossed)], () => expect_session("crossed -", lines, 0, output))
+  with_tool([("crossed", crossed)], () => expect_output("crossed -", lines, 0, output))
 }
 
 test "old words that cite a paragraph which has moved and come back are refused too"
@@ -1459,7 +1257,7 @@ test "old words that cite a paragraph which has moved and come back are refused 
     (c) Reports.
     """
 
-  with_tool([("crossed", crossed)], () => expect_session("crossed -", lines, 1, output))
+  with_tool([("crossed", crossed)], () => expect_output("crossed -", lines, 1, output))
 }
 
 test "old words are conformed if the line amends their section" with scenarios {
@@ -1483,5 +1281,5 @@ test "old words are conformed if the line amends their section" with scenarios {
     (c) Appeals.
     """
 
-  with_tool([("crossed", crossed)], () => expect_session("crossed -", lines, 1, output))
+  with_tool([("crossed", crossed)], () => expect_output("crossed -", lines, 1, output))
 }
