@@ -5,6 +5,7 @@ import server/scenarios {
 }
 import sim
 import tasks
+import ./command/replacing { fees, figures }
 import ./journal_format
 import ./model
 
@@ -815,162 +816,6 @@ test "a trace doesn't show a conformed strike that could still be lost" with sce
   })
 }
 
-const fees = """
-  Section 1 (revision 0). Duties
-  (a) File as [section 2(c)] says.
-  (b) Pay as [section 2(b)] says.
-
-  Section 2 (revision 0). Terms
-  (a) A "keeper" is an officer of a harbor.
-  (b) The fee is 300 dollars.
-  (c) A report is due in 30 days, and an appeal in 90 days.
-  (d) The horn sounds at dusk.
-
-  """
-
-test "a paragraph whose words are replaced keeps its place, and is still cited" with scenarios {
-  lines = """
-    in section 2, replace "30 days" with "60 days" in (c)
-    trace section 2
-    """
-
-  output = """
-    -:1: applied: section 2 revision 1
-    -:2: traced: section 2 from revision 0 to 1
-      (a) is now (a)
-      (b) is now (b)
-      (c) is now (c)
-      (d) is now (d)
-    Section 1 (revision 0). Duties
-    (a) File as [section 2(c)] says.
-    (b) Pay as [section 2(b)] says.
-
-    Section 2 (revision 1). Terms
-    (a) A "keeper" is an officer of a harbor.
-    (b) The fee is 300 dollars.
-    (c) A report is due in 60 days, and an appeal in 90 days.
-    (d) The horn sounds at dusk.
-    """
-
-  with_tool([("fees", fees)], () => expect_output("fees -", lines, 0, output))
-}
-
-test "the old words have to be there just once, whole and exactly" with scenarios {
-  lines = """
-    in section 2, replace "30" with "60" in (b)
-    in section 2, replace "the fee" with "The toll" in (b)
-    in section 2, replace "days" with "weeks" in (c)
-    in section 2, replace " an " with " any " in (c)
-    in section 2, replace \"\"\"keeper\"\"\" with \"\"\"warden\"\"\" in (a)
-    in section 2, replace \"\"\"keeper\"\"\" with \"\"\"pilot\"\"\" in (a)
-    in section 2, replace "." with ", or in fog." in (d)
-    """
-
-  output = """
-    -:1: refused: section 2(b) of revision 0 doesn't now say "30"
-    -:2: refused: section 2(b) of revision 0 doesn't now say "the fee"
-    -:3: refused: section 2(c) of revision 0 says "days" more than once
-    -:4: applied: section 2 revision 1
-    -:5: applied: section 2 revision 2
-    -:6: refused: section 2(a) of revision 0 doesn't now say \"\"\"keeper\"\"\"
-    -:7: applied: section 2 revision 3
-    Section 1 (revision 0). Duties
-    (a) File as [section 2(c)] says.
-    (b) Pay as [section 2(b)] says.
-
-    Section 2 (revision 3). Terms
-    (a) A "warden" is an officer of a harbor.
-    (b) The fee is 300 dollars.
-    (c) A report is due in 30 days, and any appeal in 90 days.
-    (d) The horn sounds at dusk, or in fog.
-    """
-
-  with_tool([("fees", fees)], () => expect_output("fees -", lines, 1, output))
-}
-
-test "earlier drafts still apply to a paragraph whose words were replaced" with scenarios {
-  lines = """
-    in section 2, replace "30 days" with "60 days" in (c)
-    in section 2, replace "30 days" with "45 days" in (c)
-    in section 2, replace "an appeal" with "a protest" in (c)
-    in section 2, insert after (c) "Sundays don't count."
-    """
-
-  output = """
-    -:1: applied: section 2 revision 1
-    -:2: refused: section 2(c) of revision 0 doesn't now say "30 days"
-    -:3: applied: section 2 revision 2
-    -:4: applied: section 2 revision 3
-    Section 1 (revision 0). Duties
-    (a) File as [section 2(c)] says.
-    (b) Pay as [section 2(b)] says.
-
-    Section 2 (revision 3). Terms
-    (a) A "keeper" is an officer of a harbor.
-    (b) The fee is 300 dollars.
-    (c) A report is due in 60 days, and a protest in 90 days.
-    (d) Sundays don't count.
-    (e) The horn sounds at dusk.
-    """
-
-  with_tool([("fees", fees)], () => expect_output("fees -", lines, 1, output))
-}
-
-test "a replacement's designation is found or conformed like one that's struck" with scenarios {
-  lines = """
-    in section 2, strike (a)
-    in section 2, replace "300" with "400" in (b)
-    conform in section 2, replace "300" with "400" in (b)
-    conform in section 2, replace "dawn" with "noon" in (d)
-    conform in section 2, replace "officer" with "agent" in (a)
-    conform in section 2, replace "horn" with "bell" in (e)
-    """
-
-  output = """
-    -:1: applied: section 2 revision 1
-    -:2: refused: can't find section 2(b) of revision 0
-    -:3: applied: section 2 revision 2
-    -:4: refused: section 2(d) of revision 0 doesn't now say "dawn"
-    -:5: refused: section 2(a) of revision 0 was struck in revision 1
-    -:6: refused: can't find section 2(e) of revision 0
-    Section 1 (revision 0). Duties
-    (a) File as [section 2(b)] says.
-    (b) Pay as [section 2(a)] says.
-
-    Section 2 (revision 2). Terms
-    (a) The fee is 400 dollars.
-    (b) A report is due in 30 days, and an appeal in 90 days.
-    (c) The horn sounds at dusk.
-    """
-
-  with_tool([("fees", fees)], () => expect_output("fees -", lines, 1, output))
-}
-
-test "replacements join other instructions, and are made in order or not at all" with scenarios {
-  lines = """
-    in section 1, strike (b); in section 2, replace "300" with "400" in (b) and replace "300" with "500" in (b)
-    in section 2, strike (a) and replace "30 days" with "a month" in (c) and replace "days" with "weeks" in (c) and insert after (c) "Sundays don't count."
-    in section 2 revision 1, redesignate (a) as (d) and redesignate (d) as (a) and replace "horn" with "bell" in (d)
-    """
-
-  output = """
-    -:1: refused: section 2(b) of revision 0 doesn't now say "300"
-    -:2: applied: section 2 revision 1
-    -:3: applied: section 2 revision 2
-    Section 1 (revision 0). Duties
-    (a) File as [section 2(b)] says.
-    (b) Pay as [section 2(d)] says.
-
-    Section 2 (revision 2). Terms
-    (a) The bell sounds at dusk.
-    (b) A report is due in a month, and an appeal in 90 weeks.
-    (c) Sundays don't count.
-    (d) The fee is 300 dollars.
-    """
-
-  with_tool([("fees", fees)], () => expect_output("fees -", lines, 1, output))
-}
-
 test "replacements carry on from a journal" with scenarios {
   first_lines = """
     in section 2, insert first "These terms apply."
@@ -1039,101 +884,6 @@ test "an unknown request or instruction is told what was expected" with scenario
     """
 
   with_tool([("fees", fees)], () => expect_output("fees -", lines, 1, output))
-}
-
-test "a replacement can't make or break a cross-reference, so the saved bill opens" with scenarios {
-  lines = """
-    in section 1, replace "(c)" with "(d)" in (a)
-    in section 1, replace "says" with "says [sic]" in (a)
-    in section 1, replace "sic" with "{each("see (b)", "section 2(b)", "Sec. 2")}" in (a)
-    """
-
-  output = """
-    -:1: refused: section 1(a) of revision 0 doesn't now say "(c)"
-    -:2: applied: section 1 revision 1
-    -:3: refused: section 1(a) of revision 0 would have bracketed text that could be taken for a cross-reference
-    """
-
-  final = fees.replace("0). Duties", "1). Duties").replace("(c)] says", "(c)] says [sic]")
-  with_tool([("fees", fees)], () => {
-    expect_output("fees - -o final", lines, 1, output)
-    expect run_command("final") == CommandResult { stdout: final }
-  })
-}
-
-const figures = """
-  Section 1 (revision 0). Fees
-  (a) The fee is $30.
-  (b) The rate is 2.5 percent.
-  (c) The depth is 30½ feet.
-  (d) Pay $30, or $30,000 for a ship.
-  (e) The har\u{ad}bor opens at 8:30 on 1/2 of the days, for a 30-day term.
-  (f) The fund is $30 million.
-
-  """
-
-test "part of a figure isn't replaced" with scenarios {
-  lines = """
-    in section 1, replace "$30" with "$30,000" in (a)
-    in section 1, replace "$30" with "$45" in (a)
-    in section 1, replace "000" with "500" in (a)
-    in section 1, replace "5 percent" with "7 percent" in (b)
-    in section 1, replace "2." with "3." in (b)
-    in section 1, replace "30" with "60" in (c)
-    in section 1, replace "2" with "3" in (e)
-    in section 1, replace "bor" with "bour" in (e)
-    """
-
-  output = """
-    -:1: applied: section 1 revision 1
-    -:2: refused: section 1(a) of revision 0 doesn't now say "$30"
-    -:3: refused: section 1(a) of revision 0 doesn't now say "000"
-    -:4: refused: section 1(b) of revision 0 doesn't now say "5 percent"
-    -:5: refused: section 1(b) of revision 0 doesn't now say "2."
-    -:6: refused: section 1(c) of revision 0 doesn't now say "30"
-    -:7: refused: section 1(e) of revision 0 doesn't now say "2"
-    -:8: refused: section 1(e) of revision 0 doesn't now say "bor"
-    Section 1 (revision 1). Fees
-    (a) The fee is $30,000.
-    (b) The rate is 2.5 percent.
-    (c) The depth is 30½ feet.
-    (d) Pay $30, or $30,000 for a ship.
-    (e) The har\u{ad}bor opens at 8:30 on 1/2 of the days, for a 30-day term.
-    (f) The fund is $30 million.
-    """
-
-  with_tool([("figures", figures)], () => expect_output("figures -", lines, 1, output))
-}
-
-test "a whole figure is replaced, and so is punctuation that isn't inside one" with scenarios {
-  lines = """
-    in section 1, replace "." with ", at most." in (b)
-    in section 1, replace "2.5" with "7" in (b)
-    in section 1, replace "30½" with "60" in (c)
-    in section 1, replace "$30" with "$45" in (d)
-    in section 1, replace "$30,000" with "$45,000" in (d)
-    in section 1, replace "30" with "60" in (e)
-    in section 1, replace "$30" with "$45" in (f)
-    """
-
-  output = """
-    -:1: applied: section 1 revision 1
-    -:2: applied: section 1 revision 2
-    -:3: applied: section 1 revision 3
-    -:4: applied: section 1 revision 4
-    -:5: applied: section 1 revision 5
-    -:6: applied: section 1 revision 6
-    -:7: applied: section 1 revision 7
-    Section 1 (revision 7). Fees
-    (a) The fee is $30.
-    (b) The rate is 7 percent, at most.
-    (c) The depth is 60 feet.
-    (d) Pay $45, or $45,000 for a ship.
-    (e) The har\u{ad}bor opens at 8:30 on 1/2 of the days, for a 60-day term.
-    (f) The fund is $45 million.
-    """
-
-  with_tool([("figures", figures)], () => expect_output("figures -", lines, 0, output))
 }
 
 test "an older journal resumes, unless it replaced part of a figure" with scenarios {
