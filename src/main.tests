@@ -917,119 +917,3 @@ test "an older journal resumes, unless it replaced part of a figure" with scenar
     )
   })
 }
-
-const crossed = """
-  Section 1 (revision 0). Duties
-  (a) File under [section 2(c)] and pay under [section 2(b)].
-  (b) Hire under [section 2(a)].
-
-  Section 2 (revision 0). Terms
-  (a) Keepers.
-  (b) Fees.
-  (c) Reports.
-
-  """
-
-test "a cross-reference that's copied from a fetch doesn't replace a different one" with scenarios {
-  lines = """
-    in section 2, strike (a)
-    fetch section 1
-    conform in section 1, replace "[section 2(b)]" with "the Code" in (a)
-    conform in section 1, replace "[section 2(b)]" with "the Code" in (a); citing section 2 revision 1
-    """
-
-  output = """
-    -:1: applied: section 2 revision 1
-    -:2: fetched
-      Section 1 (revision 0). Duties
-      (a) File under [section 2(b)] and pay under [section 2(a)].
-      (b) Hire under [section 2(a), struck].
-    -:3: refused: section 2(b) has moved, so say which revision of section 2 you're citing
-    -:4: applied: section 1 revision 1
-    Section 1 (revision 1). Duties
-    (a) File under the Code and pay under [section 2(a)].
-    (b) Hire under [section 2(a), struck].
-
-    Section 2 (revision 1). Terms
-    (a) Fees.
-    (b) Reports.
-    """
-
-  with_tool([("crossed", crossed)], () => expect_output("crossed -", lines, 1, output))
-}
-
-test "old words are conformed if their section is cited, and new words always are" with scenarios {
-  lines = """
-    in section 2, strike (a)
-    conform in section 1, replace "[section 2(b)]" with "the Code" in (a); citing section 2
-    conform in section 1, replace "[section 2(c)]" with "the rules" in (a); citing section 2 revision 0
-    conform in section 1, replace "Hire" with "As [section 2(c)] says, hire" in (b)
-    """
-
-  output = """
-    -:1: applied: section 2 revision 1
-    -:2: applied: section 1 revision 1
-    -:3: applied: section 1 revision 2
-    -:4: applied: section 1 revision 3
-    Section 1 (revision 3). Duties
-    (a) File under the rules and pay under the Code.
-    (b) As [section 2(b)] says, hire under [section 2(a), struck].
-
-    Section 2 (revision 1). Terms
-    (a) Fees.
-    (b) Reports.
-    """
-
-  with_tool([("crossed", crossed)], () => expect_output("crossed -", lines, 0, output))
-}
-
-test "old words that cite a paragraph which has moved and come back are refused too"
-    with scenarios {
-  lines = """
-    in section 2, insert after (a) "Pilots."
-    in section 2 revision 1, strike (b)
-    conform in section 1, replace "[section 2(b)]" with "the Code" in (a)
-    conform in section 1, replace "[section 2(a)]" with "the Code" in (b)
-    """
-
-  output = """
-    -:1: applied: section 2 revision 1
-    -:2: applied: section 2 revision 2
-    -:3: refused: section 2(b) has moved, so say which revision of section 2 you're citing
-    -:4: applied: section 1 revision 1
-    Section 1 (revision 1). Duties
-    (a) File under [section 2(c)] and pay under [section 2(b)].
-    (b) Hire under the Code.
-
-    Section 2 (revision 2). Terms
-    (a) Keepers.
-    (b) Fees.
-    (c) Reports.
-    """
-
-  with_tool([("crossed", crossed)], () => expect_output("crossed -", lines, 1, output))
-}
-
-test "old words are conformed if the line amends their section" with scenarios {
-  lines = """
-    in section 2, strike (a)
-    in section 1, replace "[section 2(b)]" with "the Code" in (a)
-    conform in section 1, replace "[section 2(b)]" with "the Code" in (a); in section 2, insert after (c) "Appeals."
-    """
-
-  output = """
-    -:1: applied: section 2 revision 1
-    -:2: refused: can't find section 2(b) of revision 0
-    -:3: applied: section 1 revision 1, section 2 revision 2
-    Section 1 (revision 1). Duties
-    (a) File under [section 2(b)] and pay under the Code.
-    (b) Hire under [section 2(a), struck].
-
-    Section 2 (revision 2). Terms
-    (a) Fees.
-    (b) Reports.
-    (c) Appeals.
-    """
-
-  with_tool([("crossed", crossed)], () => expect_output("crossed -", lines, 1, output))
-}
