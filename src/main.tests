@@ -1,12 +1,11 @@
 // These tests run the real main on a simulated machine.
 import server/scenarios {
-  CommandResult, becomes_true, check_all_or_nothing, main_host, power_loss, read_file,
-  read_file_bytes, run_command, set_disk_fault, write_file, start_command,
+  CommandResult, becomes_true, check_all_or_nothing, main_host, power_loss, read_file, run_command,
+  set_disk_fault, write_file, start_command,
 }
 import sim
 import tasks
-import ./command/replacing { fees, figures }
-import ./journal_format
+import ./command/replacing { fees }
 import ./model
 
 // Most tests use this bill. It's written just as it's printed.
@@ -107,9 +106,9 @@ test "a bill that can't be read is reported" with scenarios {
   })
 }
 
-const strike_c = "in section 2, strike (c) and redesignate (d) through (f) as (c) through (e)\n"
+pub const strike_c = "in section 2, strike (c) and redesignate (d) through (f) as (c) through (e)\n"
 
-const without_c = """
+pub const without_c = """
   Section 1 (revision 0). Duties
   (a) Tend [section 2(c)].
   (b) Sound [section 2(c), struck].
@@ -523,125 +522,6 @@ test "in whatever order committees work, their amendments are recorded in it" wi
   })
 }
 
-test "a session carries on from its journal, and only with its own bill" with scenarios {
-  first_lines = """
-    in section 2, strike (c)
-    in section 1, strike (a); in section 2 revision 1, strike (z)
-
-    """
-
-  first_answers = """
-    -:1: applied: section 2 revision 1
-    -:2: refused: can't find section 2(z) of revision 1
-
-    """
-
-  second_lines = """
-    in section 2, strike (f)
-    in section 2 revision 1, strike (c)
-    in section 2, insert after (a) "A ""pier"" is part of a harbor."
-
-    """
-
-  second_answers = """
-    -:1: refused: can't find section 2(f) of revision 0
-    -:2: applied: section 2 revision 2
-    -:3: applied: section 2 revision 3
-
-    """
-
-  second_changes = """
-    Section 1 (revision 0). Duties
-    (a) Tend [section 2(c), struck].
-    Section 2 (revision 3). Definitions
-    (b) A "pier" is part of a harbor.
-    (c) Keeper
-    """
-
-  title = "A bill to light the harbors.\n\n"
-  titled = title + lamps.replace(" (revision 0)", "")
-  final = title + changed(without_c, second_changes)
-  files: List<(Str, [u8])> = [
-    ("titled", titled),
-    ("other", titled.replace("Dusk", "Night")),
-    ("respaced", titled.replace("\n", " \r\n")),
-  ]
-
-  with_tool(files, () => {
-    expect run_command("titled - --journal day1", input: first_lines)
-      == CommandResult { exit_code: 1, stdout: first_answers + title + without_c }
-    expect run_command("titled - --journal day1", input: second_lines)
-      == CommandResult { exit_code: 1, stdout: second_answers + final }
-    expect run_command("other - --journal day1", input: "in section 1, strike (a)\n")
-      == CommandResult {
-        exit_code: 2,
-        stderr: "markup: --journal day1 was started from a different bill\n",
-      }
-
-    expect run_command("titled --journal day1") == CommandResult { stdout: final }
-    expect run_command("respaced --journal day1") == CommandResult { stdout: final }
-  })
-}
-
-// Expects the command to exit with 2 and this message, and to leave these files as they were.
-fn expect_journal_refused(command: Str, message: Str, files: [Str]) {
-  before = files.map(name => read_file_bytes(name))
-  expect run_command(command, input: strike_c)
-    == CommandResult { exit_code: 2, stderr: "markup: --journal {message}\n" }
-  expect files.map(name => read_file_bytes(name)) == before
-}
-
-test "a file that isn't a journal, or is damaged, is refused and left as it is" with scenarios {
-  with_tool([("minutes", "The committee met at noon.\n"), ("folder/file", "")], () => {
-    expect run_command("bill - --journal log", input: strike_c).exit_code == 0
-    recorded = read_file("log") else panic("no journal")
-    write_file("edited", recorded.replace("strike (c)", "strike (b)"))
-
-    var chain = journal_format.read(recorded, lamps).chain
-    write_file("forged", recorded + chain.record([strike_c]) + "12")
-
-    (name, reason) = each(
-      ("minutes", "isn't a journal"),
-      ("folder", "isn't a journal"),
-      ("edited", "is damaged"),
-      ("forged", "has an amendment that can't be applied"),
-    )
-
-    expect_journal_refused("bill - -o final --journal {name}", "{name} {reason}", [name, "final"])
-  })
-}
-
-test "a journal can't be an input or --out, even if it's empty or missing" with scenarios {
-  with_tool([("empty", "")], () => {
-    name = each("empty", "missing", "bill")
-    files = [name, "final"]
-    expect_journal_refused("bill ./{name} --journal {name}", "{name} is also an input", files)
-    expect_journal_refused("./{name} -o final --journal {name}", "{name} is also an input", files)
-    if name == "bill" { return }
-    expect_journal_refused("bill - -o ./{name} --journal {name}", "{name} is also --out", files)
-  })
-}
-
-test "a session that can't start makes no journal" with scenarios {
-  with_tool([("gap", "Section 1. T\n(b) B\n")], () => {
-    expect run_command(each("gap", "bill typo", "bill -o bill") + " --journal log").exit_code == 2
-    expect read_file("log") is none
-  })
-}
-
-test "a journal is refused while another session has it" with scenarios {
-  with_tool([("log", "")], () => {
-    first = start_command("bill - --journal log")
-    first.type_text(strike_c)
-    expect becomes_true(1s, () => first.stdout().contains("applied"))
-    expect_journal_refused("bill - --journal log", "log is in use by another session", ["log"])
-
-    first.close_input()
-    expect first.wait_for_exit(1s) == 0
-    expect run_command("bill --journal log") == CommandResult { stdout: without_c }
-  })
-}
-
 test "of two sessions that start together, neither loses the other's work" with scenarios {
   with_committees(() => {
     (first, second) = simulate(
@@ -671,13 +551,6 @@ test "a session carries on from a journal whose last record was cut off" with sc
 
     expect run_command("bill - --journal log", input: insertion_of("next:1")).exit_code == 0
     expect resume() == ["kept:1", "next:1"]
-  })
-}
-
-test "a session doesn't start if its journal can't be made" with scenarios {
-  with_tool([], () => {
-    ran = run_command("bill - -o final --journal {each("nowhere", "bill")}/log", input: strike_c)
-    expect ran.exit_code == 3 and ran.stdout == "" and ran.stderr.contains("journal")
   })
 }
 
@@ -714,91 +587,6 @@ fn expect_output(command: Str, lines: Str, exit_code: u8, output: Str) {
     == CommandResult { exit_code, stdout: "{output}\n" }
 }
 
-test "conforming and tracing carry on from a journal" with scenarios {
-  first_lines = """
-    in section 2, strike (a)
-    conform in section 2, insert after (d) "Bell"
-    """
-
-  first_output = """
-    -:1: applied: section 2 revision 1
-    -:2: applied: section 2 revision 2
-    Section 1 (revision 0). Duties
-    (a) Tend [section 2(c)].
-    (b) Sound [section 2(b)].
-
-    Section 2 (revision 2). Definitions
-    (a) Keeper
-    (b) Horn
-    (c) Lamp
-    (d) Bell
-    (e) Dusk
-    (f) Dawn
-    """
-
-  second_lines = """
-    conform in section 2, strike (e)
-    conform in section 2, insert after (a) "Pier"
-    trace section 2 revision 1
-    """
-
-  second_output = """
-    -:1: applied: section 2 revision 3
-    -:2: refused: section 2(a) of revision 0 was struck in revision 1
-    -:3: traced: section 2 from revision 1 to 3
-      (a) is now (a)
-      (b) is now (b)
-      (c) is now (c)
-      (d) was struck in revision 3
-      (e) is now (e)
-    Section 1 (revision 0). Duties
-    (a) Tend [section 2(c)].
-    (b) Sound [section 2(b)].
-
-    Section 2 (revision 3). Definitions
-    (a) Keeper
-    (b) Horn
-    (c) Lamp
-    (d) Bell
-    (e) Dawn
-    """
-
-  with_tool([], () => {
-    expect_output("bill - --journal j", first_lines, 0, first_output)
-    expect_output("bill - --journal j", second_lines, 1, second_output)
-  })
-}
-
-test "a journal from before there was conforming has the whole history" with scenarios {
-  recorded = """
-    markup journal 1 6d4d356e738de4b4d6fa150eb10b43029f5a0596cdb544d108bf8e399c466f10
-    38 34fa1faf ["in section 2, strike (a)"]
-    60 5de1c2e0 ["in section 2 revision 1, insert first \\"Pier\\""]
-    49 7a30552b ["in section 2 revision 2, strike (c)"]
-
-    """
-
-  lines = """
-    conform in section 2, strike (e)
-    trace section 2
-    """
-
-  output = """
-    -:1: applied: section 2 revision 4
-    -:2: traced: section 2 from revision 0 to 4
-      (a) was struck in revision 1
-      (b) is now (b)
-      (c) was struck in revision 3
-      (d) is now (c)
-      (e) was struck in revision 4
-      (f) is now (d)
-    """
-
-  with_tool([("j", recorded)], () => {
-    expect_output("bill - --journal j -o final", lines, 0, output)
-  })
-}
-
 test "a trace doesn't show a conformed strike that could still be lost" with scenarios {
   files: List<(Str, [u8])> = [
     ("one", "in section 2, strike (a)\nconform in section 2, strike (d)\n"),
@@ -813,53 +601,6 @@ test "a trace doesn't show a conformed strike that could still be lost" with sce
     for line in ran.stdout.lines() {
       expect not line.contains("was struck") or resumed.stdout.contains(line)
     }
-  })
-}
-
-test "replacements carry on from a journal" with scenarios {
-  first_lines = """
-    in section 2, insert first "These terms apply."
-    conform in section 2, replace "300" with "400" in (b)
-    """
-
-  first_output = """
-    -:1: applied: section 2 revision 1
-    -:2: applied: section 2 revision 2
-    Section 1 (revision 0). Duties
-    (a) File as [section 2(d)] says.
-    (b) Pay as [section 2(c)] says.
-
-    Section 2 (revision 2). Terms
-    (a) These terms apply.
-    (b) A "keeper" is an officer of a harbor.
-    (c) The fee is 400 dollars.
-    (d) A report is due in 30 days, and an appeal in 90 days.
-    (e) The horn sounds at dusk.
-    """
-
-  second_lines = """
-    conform in section 2, replace "300" with "400" in (b)
-    conform in section 2, replace "dollars" with "crowns" in (b)
-    """
-
-  second_output = """
-    -:1: refused: section 2(b) of revision 0 doesn't now say "300"
-    -:2: applied: section 2 revision 3
-    Section 1 (revision 0). Duties
-    (a) File as [section 2(d)] says.
-    (b) Pay as [section 2(c)] says.
-
-    Section 2 (revision 3). Terms
-    (a) These terms apply.
-    (b) A "keeper" is an officer of a harbor.
-    (c) The fee is 400 crowns.
-    (d) A report is due in 30 days, and an appeal in 90 days.
-    (e) The horn sounds at dusk.
-    """
-
-  with_tool([("fees", fees)], () => {
-    expect_output("fees - --journal day1", first_lines, 0, first_output)
-    expect_output("fees - --journal day1", second_lines, 1, second_output)
   })
 }
 
@@ -884,36 +625,4 @@ test "an unknown request or instruction is told what was expected" with scenario
     """
 
   with_tool([("fees", fees)], () => expect_output("fees -", lines, 1, output))
-}
-
-test "an older journal resumes, unless it replaced part of a figure" with scenarios {
-  recorded = """
-    markup journal 1 8224aab41decc8295720ddafc6269f698b6b48986130fb87787c756e29108fa7
-    67 c50349bd ["in section 1, replace \\"$30\\" with \\"$30,000\\" in (a)"]
-
-    """
-
-  lines = """
-    in section 1, replace "$30" with "$45" in (a)
-    in section 1, replace "$30,000" with "$45" in (a)
-    """
-
-  answers = """
-    -:1: refused: section 1(a) of revision 0 doesn't now say "$30"
-    -:2: applied: section 1 revision 2
-
-    """
-
-  final = figures.replace("revision 0", "revision 2").replace("fee is $30", "fee is $45")
-  var chain = journal_format.read(recorded, figures).chain
-  partial = recorded + chain.record([`in section 1, replace "$30" with "$45" in (a)`])
-  with_tool([("figures", figures), ("day1", recorded), ("partial", partial)], () => {
-    expect run_command("figures - --journal day1", input: "{lines}\n")
-      == CommandResult { exit_code: 1, stdout: answers + final }
-    expect_journal_refused(
-      "figures - --journal partial",
-      "partial has an amendment that can't be applied",
-      ["partial"],
-    )
-  })
 }
