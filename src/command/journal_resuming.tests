@@ -163,7 +163,7 @@ test "a journal from before there was conforming has the whole history" {
       (f) is now (d)
     """
 
-  with_tool([("j", recorded)], () => { expect_dialogue("bill - --journal j -o final", dialogue) })
+  with_tool([("j", recorded)], () => expect_dialogue("bill - --journal j -o final", dialogue))
 }
 
 test "an older journal resumes, unless it replaced part of a figure" {

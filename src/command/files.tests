@@ -1,0 +1,30 @@
+// The files that the command line names, and saving the final bill.
+import server/scenarios { CommandResult, check_all_or_nothing, run_command }
+import ../main { lamps, strike_c, with_tool }
+
+with scenarios
+
+test "a mistake on the command line stops the session from starting" {
+  with_tool([("finance", strike_c)], () => {
+    expect run_command("bill finance typo")
+      == CommandResult { exit_code: 2, stderr: "markup: \"typo\": no such file or folder\n" }
+    expect run_command("bill finance -o finance")
+      == CommandResult { exit_code: 2, stderr: "markup: --out would overwrite finance\n" }
+    expect run_command("bill -o bill").exit_code == 2
+    expect run_command("bill - -").stderr.contains("- can only be given once")
+  })
+}
+
+test "a final bill that can't be saved is printed" {
+  with_tool([], () => {
+    ran = run_command("bill -o nowhere/final")
+    expect ran.exit_code == 3 and ran.stdout == lamps
+  })
+}
+
+test "whatever fails, the saved bill is the old one or the new one" {
+  with_tool(
+    [("finance", strike_c), ("final", "old")],
+    () => check_all_or_nothing("bill finance -o final"),
+  )
+}
