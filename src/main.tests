@@ -41,7 +41,7 @@ pub fn changed(original: Str, changes: Str) -> Text {
   var sections = Map<Text, Map<Text, Text>>(), number = ""
   for line in original.lines() + changes.lines() {
     [first, second, ..] = line.words().list() else continue
-    if first == "Section" { number = second }
+    if first == "Section" { number = second.trim_suffix(".") }
     edit lines = sections.get_or_insert(number, Map())
     if first == "no" {
       lines.retain((label, _) => label != second)

@@ -1,5 +1,5 @@
 // The files that the command line names, and saving the final bill.
-import server/scenarios { CommandResult, check_all_or_nothing, run_command }
+import server/scenarios { CommandResult, check_all_or_nothing, read_file, run_command }
 import ../main { lamps, strike_c, with_tool }
 
 with scenarios
@@ -27,4 +27,12 @@ test "whatever fails, the saved bill is the old one or the new one" {
     [("finance", strike_c), ("final", "old")],
     () => check_all_or_nothing("bill finance -o final"),
   )
+}
+
+test "--out doesn't overwrite an input that it spells another way" {
+  with_tool([("drafts", strike_c)], () => {
+    expect run_command("bill drafts --out ./drafts")
+      == CommandResult { exit_code: 2, stderr: "markup: --out would overwrite drafts\n" }
+    expect read_file("drafts") == strike_c
+  })
 }

@@ -112,3 +112,36 @@ test "old words are conformed if the line amends their section" {
 
   expect_session(crossed, dialogue, changes)
 }
+
+test "struck cross-references that are printed alike differ only by the words beside them" {
+  introduced = """
+    Section 1. Duties
+    (a) File under [section 2(c)] and pay under [section 2(b)].
+
+    Section 2. Terms
+    (a) Keepers.
+    (b) Fees.
+    (c) Reports.
+    """
+
+  dialogue = """
+    > in section 2, strike (b)
+    applied: section 2 revision 1
+    > conform in section 2, strike (c)
+    applied: section 2 revision 2
+    > conform in section 1, replace "[section 2(b), struck]" with "the Code" in (a)
+    refused: section 1(a) of revision 0 says "[section 2(b), struck]" more than once
+    > conform in section 1, replace "pay under [section 2(b), struck]" with "pay under the Code" in (a)
+    applied: section 1 revision 1
+    """
+
+  changes = """
+    Section 1 (revision 1). Duties
+    (a) File under [section 2(b), struck] and pay under the Code.
+    Section 2 (revision 2). Terms
+    no (b)
+    no (c)
+    """
+
+  expect_session(introduced, dialogue, changes)
+}

@@ -158,6 +158,32 @@ test "a replacement can't make or break a cross-reference, so the saved bill ope
   })
 }
 
+test "matches that overlap each count, and brackets are judged after the last replacement" {
+  introduced = """
+    Section 1. Terms
+    (a) Find that that that is so.
+    (b) Lamps [sic] are lit.
+    """
+
+  dialogue = """
+    > in section 1, replace "that that" with "that" in (a)
+    refused: section 1(a) of revision 0 says "that that" more than once
+    > in section 1, replace "Find" with "Find" in (a)
+    applied: section 1 revision 1
+    > in section 1, replace "sic" with "see (a)" in (b)
+    refused: section 1(b) of revision 0 would have bracketed text that could be taken for a cross-reference
+    > in section 1, replace "sic" with "see (a)" in (b) and replace "[" with "(" in (b) and replace "]" with ")" in (b)
+    applied: section 1 revision 2
+    """
+
+  changes = """
+    Section 1 (revision 2). Terms
+    (b) Lamps (see (a)) are lit.
+    """
+
+  expect_session(introduced, dialogue, changes)
+}
+
 pub const figures = """
   Section 1 (revision 0). Fees
   (a) The fee is $30.
@@ -225,4 +251,35 @@ test "a whole figure is replaced, and so is punctuation that isn't inside one" {
     """
 
   expect_session(figures, dialogue, changes)
+}
+
+test "a space, a hyphen, a superscript or a leading period isn't part of a figure" {
+  introduced = """
+    Section 1. Fees
+    (a) The rate is .5 percent.
+    (b) The area is 10² feet.
+    (c) The fund is 30 000 crowns.
+    (d) The depth is 30 1/2 feet.
+    (e) The term is 30-40 days.
+    """
+
+  dialogue = """
+    > in section 1, replace "5 percent" with "7 percent" in (a) and replace "10" with "20" in (b)
+    applied: section 1 revision 1
+    > in section 1, replace "30" with "35" in (c) and replace "30" with "35" in (d) and replace "30" with "35" in (e)
+    applied: section 1 revision 2
+    > in section 1, replace "35 1" with "36 1" in (d)
+    refused: section 1(d) of revision 0 doesn't now say "35 1"
+    """
+
+  changes = """
+    Section 1 (revision 2). Fees
+    (a) The rate is .7 percent.
+    (b) The area is 20² feet.
+    (c) The fund is 35 000 crowns.
+    (d) The depth is 35 1/2 feet.
+    (e) The term is 35-40 days.
+    """
+
+  expect_session(introduced, dialogue, changes)
 }

@@ -162,3 +162,14 @@ test "whenever a file of requests is changed, one version is served whole, or it
     }
   })
 }
+
+test "a file may have a byte-order mark, CR LF line endings and no last newline" {
+  drafts = "\u{feff}# Finance\r\n\r\nin section 1, strike (c)\r\n"
+    + `in section 1, insert after (a) "Pilots."`
+  answers = "drafts:3: applied: section 1 revision 1\ndrafts:4: applied: section 1 revision 2\n"
+  terms = "Section 1. Terms\n(a) Keepers.\n(b) Fees.\n(c) Reports.\n"
+  final = "Section 1 (revision 2). Terms\n(a) Keepers.\n(b) Pilots.\n(c) Fees.\n"
+  with_tool([("terms", terms), ("drafts", drafts)], () => {
+    expect run_command("terms drafts") == CommandResult { stdout: answers + final }
+  })
+}
