@@ -38,7 +38,7 @@ pub fn Section.traced(self, history: History, revision: Revision) -> Trace {
       }
   }
 
-  if revision > @revision { fail Refusal.no_such_revision(@number, revision) }
+  @check_revision(revision)
   if revision < history.first { fail Refusal.before_history(@number, revision) }
   paragraphs = List.filled_by(history.size_in(revision), at => history.follow(at, revision))
   Trace { section: @number, from: revision, to: @revision, paragraphs }
@@ -56,7 +56,7 @@ pub fn Section.locate(self, history: History, position: Position, revision: Revi
       and history.whereabouts(position, revision) == :struck_in(later)
   }
 
-  if revision > @revision { fail Refusal.no_such_revision(@number, revision) }
+  @check_revision(revision)
   named = Citation { section: @number, position }
   if position >= history.size_in(revision) { fail Refusal.not_found(named, revision) }
   match history.follow(position, revision) {
@@ -152,7 +152,7 @@ pub fn Section.conformed(self, history: History, change: Change) -> Change {
   }
 
   revision = change.drafted_against
-  if revision > @revision { fail Refusal.no_such_revision(@number, revision) }
+  @check_revision(revision)
   size = history.size_in(revision)
   if change.first_missing(size) is some(position) {
     fail Refusal.not_found(Citation { section: @number, position }, revision)

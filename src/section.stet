@@ -163,6 +163,14 @@ pub fn Section.citations(self) -> List<Citation> {
   @paragraphs.flat_map(paragraph => paragraph.prose.citations())
 }
 
+// Refuses a revision that's still to come.
+fn Section.check_revision(self, revision: Revision) {
+  claim succeeds == (revision <= @revision)
+  claim if fails { fails Refusal.no_such_revision(_, _) }
+
+  if revision > @revision { fail Refusal.no_such_revision(@number, revision) }
+}
+
 // Fails unless the designation still names the paragraph that it named in `revision`.
 pub fn Section.find(self, position: Position, revision: Revision) {
   claim succeeds == @has_held(position, revision)
@@ -170,7 +178,7 @@ pub fn Section.find(self, position: Position, revision: Revision) {
     fails Refusal.not_found(cited, _) and cited.section == @number and cited.position == position
   }
 
-  if revision > @revision { fail Refusal.no_such_revision(@number, revision) }
+  @check_revision(revision)
   if position >= @paragraphs.size or @paragraphs[position].designated_in > revision {
     fail Refusal.not_found(Citation { section: @number, position }, revision)
   }
@@ -484,10 +492,7 @@ pub fn Section.amended(self, change: Change) -> Amended {
     }
   }
 
-  if change.drafted_against > @revision {
-    fail Refusal.no_such_revision(@number, change.drafted_against)
-  }
-
+  @check_revision(change.drafted_against)
   @find_named(change)
   revision = @revision.checked_add(1) else fail Refusal.out_of_revisions(@number)
   layout = lay_out(@paragraphs.size, change)
