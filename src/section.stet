@@ -2,7 +2,7 @@
 //
 // A paragraph doesn't store its designation. That's worked out from its position, so a section has
 // no way to hold a gap or a repeat.
-part conforming, layout, printing, rewording
+part conforming, layout, printing, rewording, tracing
 
 import ./designation { Position }
 import ./fates { Fate, Fates, Run }
