@@ -8,7 +8,7 @@ fn Insertion.space(self) -> Int {
 
 // The rule, for claims: a paragraph's place is the number of paragraphs that come before it.
 
-spec fn Change.strikes(self, position: Int) -> Bool {
+pub spec fn Change.strikes(self, position: Int) -> Bool {
   any order in @fates.orders {
     order.to is none and order.run.first <= position <= order.run.last
   }
@@ -77,6 +77,13 @@ pub spec fn Change.leaves_anchors_in_order(self) -> Bool {
   }
 }
 
+// Says that a stated designation isn't the one that closing up or making room would give.
+pub spec fn Change.reorders(self) -> Bool {
+  any from: Position {
+    @fates.get(from) is some(:redesignated(to)) and to != @place_of_old(from)
+  }
+}
+
 spec fn obeys(destination: Position?, fate: Fate?) -> Bool {
   match fate {
     some(:struck) => destination is none
@@ -87,7 +94,7 @@ spec fn obeys(destination: Position?, fate: Fate?) -> Bool {
 
 // `destinations` has a place for each old paragraph, and `arrivals` one for each insertion. Stated
 // redesignations may make these collide. `starts` has the place where each space begins.
-type Layout {
+pub type Layout {
   destinations: List<Position?>,
   arrivals: List<Position>,
   starts: List<Position>,
@@ -117,7 +124,7 @@ spec fn Layout.is_sound(self) -> Bool {
 }
 
 // Paragraphs close up, or make room, unless the change gives them a designation itself.
-fn lay_out(old_size: Size, change: Change) -> Layout {
+pub fn lay_out(old_size: Size, change: Change) -> Layout {
   proved require every insertion in change.insertions { insertion.space() <= old_size }
 
   claim result.destinations.size == old_size and result.is_for(change)
@@ -172,6 +179,40 @@ fn Layout.check_anchors(self, number: SectionNumber, change: Change) {
       fail Refusal.would_misplace(Citation { section: number, position: anchor })
     }
   }
+}
+
+// Refuses a gap, a repeat or a misplaced insertion as `amended` would have. It places blank
+// paragraphs, so that it can judge a change against an earlier revision, whose text isn't kept.
+pub fn Layout.check_redesignations(self, number: SectionNumber, change: Change) {
+  proved require @is_for(change)
+  proved require every insertion in change.insertions { insertion.space() <= @destinations.size }
+
+  claim succeeds
+    == (change.redesignations_fit(@destinations.size) and change.leaves_anchors_in_order())
+
+  proof sound_if_it_fits(change, self)
+  blank = Paragraph { prose: Prose { pieces: [] }, designated_in: 0 }
+  var draft = Draft { number, revision: 0, places: List.filled(@size, none) }
+  draft.keep(List.filled(@destinations.size, blank), @destinations)
+  draft.insert(change.insertions, @arrivals)
+  @check_anchors(number, change)
+}
+
+// Says whether any paragraph goes somewhere other than where closing up would put it.
+pub fn Layout.reorders(self, change: Change) -> Bool {
+  proved require @is_for(change)
+  proved require every position: Position {
+    not change.fates.has(position) or position < @destinations.size
+  }
+
+  claim result == change.reorders()
+
+  for from, destination in @destinations {
+    proof one_more_space(change, from)
+    if destination is some(to) and to + 1 != @starts[from + 1] { return true }
+  }
+
+  false
 }
 
 fn count_by_space(old_size: Size, insertions: [Insertion]) -> List<Size> {

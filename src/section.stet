@@ -2,7 +2,7 @@
 //
 // A paragraph doesn't store its designation. That's worked out from its position, so a section has
 // no way to hold a gap or a repeat.
-part conforming, layout, printing, rewording, tracing
+part layout, printing, rewording, tracing
 
 import ./designation { Position }
 import ./fates { Fate, Fates, Run }
@@ -164,7 +164,7 @@ pub fn Section.citations(self) -> List<Citation> {
 }
 
 // Refuses a revision that's still to come.
-fn Section.check_revision(self, revision: Revision) {
+pub fn Section.check_revision(self, revision: Revision) {
   claim succeeds == (revision <= @revision)
   claim if fails { fails Refusal.no_such_revision(_, _) }
 
@@ -199,7 +199,7 @@ fn Section.find_run(self, run: Run, revision: Revision) {
 }
 
 // Fails unless each paragraph that the change names has stayed where its drafter saw it.
-fn Section.find_named(self, change: Change) {
+pub fn Section.find_named(self, change: Change) {
   require change.drafted_against <= @revision
   claim succeeds == every position: Position {
     if change.names(position) { @has_held(position, change.drafted_against) }

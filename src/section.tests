@@ -1,21 +1,21 @@
 // Makes section 2, with one paragraph for each word.
-fn section_of(words: Str) -> Section {
+pub fn section_of(words: Str) -> Section {
   Section.new(2, "Terms", 0, words.words().map(word => prose.parse(word)))
 }
 
-fn Section.words(self) -> Text {
-  @printed().lines()[1..].map(line => line.cut(' ').1 else panic("no text")).join(" ")
+pub fn words_of(section: Section) -> Text {
+  section.printed().lines()[1..].map(line => line.cut(' ').1 else panic("no text")).join(" ")
 }
 
-fn at(letters: Str) -> Position {
+pub fn at(letters: Str) -> Position {
   designation.position_of(letters) else panic("no designation")
 }
 
-fn cite(letters: Str) -> Citation { Citation { section: 2, position: at(letters) } }
+pub fn cite(letters: Str) -> Citation { Citation { section: 2, position: at(letters) } }
 
 fn only(letters: Str) -> Run { Run { first: at(letters), last: at(letters) } }
 
-fn change(
+pub fn change(
   strike: Str = "",
   redesignate: [(Str, Str)] = [],
   insert: [(Position?, Str)] = [],
@@ -49,7 +49,7 @@ test "strike (c) and redesignate (d) through (f) as (c) through (e)" {
 test "new paragraphs go where they're told, in the order given" {
   inserts =
     change(strike: "c", insert: [(at("b"), "X"), (none, "W"), (at("c"), "Z"), (at("b"), "Y")])
-  expect section_of("A B C D").amended(inserts).section.words() == "W A B X Y Z D"
+  expect words_of(section_of("A B C D").amended(inserts).section) == "W A B X Y Z D"
 }
 
 test "a new paragraph isn't put after one that takes the named paragraph's place" {
@@ -64,12 +64,12 @@ test "a new paragraph isn't put after one that takes the named paragraph's place
 
 test "a new paragraph can follow one whose redesignation only closes up" {
   closed = change(strike: "a", redesignate: [("b", "a"), ("c", "c")], insert: [(at("b"), "X")])
-  expect section_of("A B C").amended(closed).section.words() == "B X C"
+  expect words_of(section_of("A B C").amended(closed).section) == "B X C"
 }
 
 test "a section can be emptied and filled again" {
   empty = section_of("A B").amended(change(strike: "a b")).section
-  expect empty.amended(change(insert: [(none, "X")])).section.words() == "X"
+  expect words_of(empty.amended(change(insert: [(none, "X")])).section) == "X"
 }
 
 test "an insertion pushes (z) on to (aa)" {
@@ -79,7 +79,7 @@ test "an insertion pushes (z) on to (aa)" {
 
 test "paragraphs can trade places, but can't collide or leave a gap" {
   start = section_of("A B C")
-  expect start.amended(change(redesignate: [("a", "c"), ("c", "a")])).section.words() == "C B A"
+  expect words_of(start.amended(change(redesignate: [("a", "c"), ("c", "a")])).section) == "C B A"
   expect start.amended(change(redesignate: [("a", "c")])) fails Refusal.would_repeat(cite("c"))
   expect start.amended(change(redesignate: [("c", "d")])) fails Refusal.would_leave_gap(cite("d"))
 }
@@ -99,9 +99,9 @@ test "a designation that was struck, was moved or never existed is refused" {
 
 test "an old draft still applies to paragraphs that haven't moved" {
   replaced = section_of("A B C").amended(change(strike: "b", insert: [(at("b"), "X")])).section
-  expect replaced.amended(change(strike: "a c")).section.words() == "X"
+  expect words_of(replaced.amended(change(strike: "a c")).section) == "X"
   expect replaced.amended(change(strike: "b")) fails Refusal.not_found(cite("b"), 0)
-  expect replaced.amended(change(strike: "b", revision: 1)).section.words() == "A C"
+  expect words_of(replaced.amended(change(strike: "b", revision: 1)).section) == "A C"
 }
 
 test "a draft can't be against a revision that's still to come" {
@@ -120,148 +120,25 @@ test "the highest revision number isn't passed" {
   expect last.amended(change(insert: [(none, "X")])) fails Refusal.out_of_revisions(2)
 }
 
-// Applies these changes as they stand, and then conforms one more. Returns the words that it
-// leaves.
-fn conform_after(start: Section, earlier: [Change], late: Change) -> Text {
-  var section = start, history = History.new(start.revision, start.paragraphs.size)
-  for each in earlier {
-    amended = section.amended(each)
-    history.record(amended.moves.destinations, amended.section.paragraphs.size)
-    section = amended.section
-  }
-
-  section.amended(section.conformed(history, late)).section.words()
-}
-
-fn strike_run(first: Str, last: Str) -> Change {
-  var struck = change()
-  struck.fates.add(Run { first: at(first), last: at(last) }, none)
-  struck
-}
-
-test "a conformed run is just the paragraphs that were in it, however they've been parted" {
-  start = section_of("A B C D")
-  inserted = change(insert: [(at("b"), "X")])
-  expect conform_after(start, [inserted], strike_run("b", "c")) == "A X D"
-
-  traded = change(redesignate: [("b", "d"), ("d", "b")])
-  expect conform_after(start, [traded], strike_run("a", "b")) == "D C"
-}
-
-test "a conformed insertion goes directly after its paragraph" {
-  earlier = change(strike: "a", insert: [(at("b"), "X")])
-  expect conform_after(section_of("A B C"), [earlier], change(insert: [(at("b"), "Y")]))
-    == "B Y X C"
-}
-
-test "a paragraph that was struck isn't mistaken for its replacement, or one that never existed" {
-  start = section_of("A B C")
-  earlier = [change(insert: [(at("c"), "D")]), change(strike: "b", insert: [(at("b"), "X")])]
-  late =
-    each(strike_run("a", "c"), change(insert: [(at("b"), "Y")]), change(reword: [("b", "X", "Y")]))
-
-  expect conform_after(start, earlier, late) fails Refusal.was_struck(cite("b"), 0, 2)
-
-  unseen = each(
-    strike_run("c", "zzz"),
-    change(redesignate: [("d", "d")]),
-    change(insert: [(at("d"), "Y")]),
-    change(reword: [("d", "D", "Y")]),
-  )
-
-  expect conform_after(start, earlier, unseen) fails Refusal.not_found(cite("d"), 0)
-}
-
-test "redesignations that only closed up are dropped, even of paragraphs since struck" {
-  closing = change(strike: "a", redesignate: [("b", "a"), ("c", "b"), ("d", "c")])
-  expect conform_after(section_of("A B C D"), [change(strike: "c")], closing) == "B D"
-}
-
-test "redesignations are refused as they would have been in their own revision" {
-  start = section_of("A B C D")
-  earlier = [change(insert: [(none, "X"), (none, "Y")])]
-  expect conform_after(start, earlier, change(redesignate: [
-    ("d", "e"),
-  ])) fails Refusal.would_leave_gap(cite("e"))
-  expect conform_after(start, earlier, change(redesignate: [
-    ("a", "b"),
-  ])) fails Refusal.would_repeat(cite("b"))
-
-  traded = change(redesignate: [("a", "d"), ("c", "a")], insert: [(at("a"), "Z")])
-  expect conform_after(start, earlier, traded) fails Refusal.would_misplace(cite("a"))
-}
-
-test "a change that reorders needs all that it names to have stayed in place" {
-  start = section_of("A B C D")
-  trade = [("a", "b"), ("b", "a")]
-  expect conform_after(start, [change(strike: "c")], change(redesignate: trade)) == "B A D"
-
-  gone = each("c", "d")
-  late = each(
-    change(strike: gone, redesignate: trade),
-    change(redesignate: trade, insert: [(at(gone), "X")]),
-    change(redesignate: trade, reword: [(gone, "D", "X")]),
-  )
-
-  expect conform_after(start, [change(strike: "c")], late) fails Refusal.not_found(cite(gone), 0)
-}
-
-test "a conformed change meets the limit of the section as it now stands" {
-  late = change(insert: [(at("b"), "X")])
-  expect conform_after(section_of("P ".repeat(1000)), [change(strike: "a")], late)
-    .starts_with("P X P")
-  expect conform_after(
-    section_of("P ".repeat(999)),
-    [change(insert: [(none, "W")])],
-    late,
-  ) fails Refusal.too_long(2)
-}
-
-test "only a change that names no paragraph conforms from before the bill's first revision" {
-  saved = Section.new(2, "Terms", 2, [prose.parse("A")])
-  expect conform_after(saved, [], change(insert: [(none, "X")])) == "X A"
-  expect conform_after(saved, [], change(strike: "a", revision: 1)) fails Refusal.not_found(
-    cite("a"),
-    1,
-  )
-  expect conform_after(
-    saved,
-    [],
-    change(insert: [(none, "X")], revision: 3),
-  ) fails Refusal.no_such_revision(2, 3)
-}
-
 test "replacements are made in the order given, and move nothing" {
   rewords = change(reword: [("b", "B", "X-Y"), ("a", "A", "X"), ("b", "X", "Z")])
   amended = section_of("A B C").amended(rewords)
-  expect amended.section.words() == "X Z-Y C" and amended.moves.destinations == [0, 1, 2]
-  expect amended.section.amended(change(strike: "b")).section.words() == "X C"
+  expect words_of(amended.section) == "X Z-Y C" and amended.moves.destinations == [0, 1, 2]
+  expect words_of(amended.section.amended(change(strike: "b")).section) == "X C"
 }
 
 test "a paragraph whose words are replaced can be redesignated, or have one inserted after it" {
   start = section_of("A B C")
   traded = change(redesignate: [("a", "c"), ("c", "a")], reword: [("a", "A", "X")])
-  expect start.amended(traded).section.words() == "C B X"
+  expect words_of(start.amended(traded).section) == "C B X"
 
   inserted = change(strike: "a", insert: [(at("b"), "B")], reword: [("b", "B", "X")])
-  expect start.amended(inserted).section.words() == "X B C"
+  expect words_of(start.amended(inserted).section) == "X B C"
 }
 
 test "brackets are judged once all the replacements are made" {
   start = section_of("[A]")
   opened = ("a", "A", "(c)")
   expect start.amended(change(reword: [opened])) fails Refusal.cant_replace(_, :false_reference)
-  expect start.amended(change(reword: [opened, ("a", "[", "<")])).section.words() == "<(c)]"
-}
-
-test "a conformed replacement follows its paragraph, and is refused as it was drafted" {
-  start = section_of("A A-B A")
-  earlier = [change(insert: [(none, "A")])]
-  expect conform_after(start, earlier, change(reword: [("b", "A", "X")])) == "A A X-B A"
-  expect conform_after(start, earlier, change(reword: [
-    ("c", "B", "X"),
-  ])) fails Refusal.cant_replace(
-    Quotation { words: "B", paragraph: cite("c"), revision: 0 },
-    :mismatch(:absent),
-  )
+  expect words_of(start.amended(change(reword: [opened, ("a", "[", "<")])).section) == "<(c)]"
 }

@@ -1,6 +1,7 @@
 // The bill that committees and readers share. Each section has its own lock, so amendments to
 // unrelated sections are applied in parallel.
 import ./bill { Bill }
+import ./conforming
 import ./designation { Position }
 import ./history { History }
 import ./prose { Citation, Moves, SectionNumber }
@@ -69,14 +70,16 @@ pub LockedSection is Sections {
     claim succeeds == @history.still_has(position, revision)
     claim if succeeds { @history.finds(position, revision, result) }
 
-    @section.locate(@history, position, revision)
+    conforming.locate(@section, @history, position, revision)
   }
 
   fn conformed(self, _slot: Slot, change: Change) -> Change {
-    claim succeeds == @section.can_conform(@history, change)
-    claim if succeeds { result == @section.conformed(@history, change) }
+    claim succeeds == conforming.can_conform(@section, @history, change)
+    claim if succeeds {
+      result == conforming.conformed_change(@section, @history, change)
+    }
 
-    @section.conformed(@history, change)
+    conforming.conformed_change(@section, @history, change)
   }
 
   fn amended(self, _slot: Slot, change: Change) -> Amended {
