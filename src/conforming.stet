@@ -3,8 +3,116 @@
 import ./designation { Position }
 import ./fates { Fates }
 import ./history { History }
-import ./prose { Citation }
+import ./prose { Citation, SectionNumber }
+import ./request { Amendment }
 import ./section { Change, Insertion, Refusal, Replacement, Revision, Section, lay_out }
+import ./session { Sections, Session }
+
+// Returns an ordinary amendment that does what the drafter meant. The caller has to hold the
+// sections that it amends or cites until it has been applied, so that nothing moves in between.
+pub fn conformed_amendment(session: Session, amendment: Amendment) -> Amendment {
+  claim before Sections.conformed(slot, change) {
+    index = Sections.conformed.calls.size
+    index < amendment.changes.size
+      and change == amendment.changes[index]
+      and session.slots.get(change.section) == slot
+  }
+
+  // Each change is as its section conformed it, and cites its paragraphs where they were located.
+  claim if succeeds {
+    any locate_citations(_, drafted) returned positions {
+      drafted == amendment
+        and result.changes.size == amendment.changes.size
+        and every index, change in result.changes {
+          index < Sections.conformed.calls.size
+            and Sections.conformed.calls[index].result is some(conformed)
+            and change.is_redirected(conformed, positions)
+        }
+    }
+  }
+
+  // The harm: old words whose revision isn't known mean the same paragraphs in every revision.
+  claim if succeeds { has_unambiguous_old_words(session, amendment) }
+
+  var changes = List<Change>()
+  for index, change in amendment.changes {
+    invariant changes.size == index and Sections.conformed.calls.size == index
+    invariant every at, conformed in changes { Sections.conformed.calls[at].result == conformed }
+
+    changes.push(Sections.conformed(session.slot_of(change.section), change))
+  }
+
+  // This comes first, so that a paragraph which is gone isn't said to have moved.
+  positions = locate_citations(session, amendment)
+  check_old_words(session, amendment)
+  for edit change in changes { change.redirect(positions) }
+
+  var revisions = Map<SectionNumber, Revision>()
+  for cited, _ in positions {
+    revisions[cited.section] = Sections.revision(session.slot_of(cited.section))
+  }
+
+  amendment.redrafted(changes, revisions)
+}
+
+// Returns where each paragraph that the amendment's quoted text cites is now.
+fn locate_citations(session: Session, amendment: Amendment) -> Map<Citation, Position> {
+  claim if succeeds {
+    every cited, now in result {
+      any Sections.locate(slot, position, revision) returned found {
+        session.slots.get(cited.section) == slot
+          and position == cited.position
+          and revision == amendment.drafted_against(cited.section)
+          and found == now
+      }
+    }
+  }
+
+  var positions = Map<Citation, Position>()
+  for cited in amendment.changes.flat_map(change => change.citations()) {
+    revision = amendment.drafted_against(cited.section)
+    positions[cited] = Sections.locate(session.slot_of(cited.section), cited.position, revision)
+  }
+
+  positions
+}
+
+// Old words may have been copied from any fetch, whose cross-references show no revision. So unless
+// the line names the section, its paragraph has to have had that designation all along.
+fn check_old_words(session: Session, amendment: Amendment) {
+  claim if succeeds { has_unambiguous_old_words(session, amendment) }
+
+  for change in amendment.changes {
+    for each in change.replacements {
+      for cited in each.sought.citations() {
+        if amendment.names(cited.section) { continue }
+        Sections.find(session.slot_of(cited.section), cited.position, 0) catch _ {
+          fail Refusal.has_moved(cited)
+        }
+      }
+    }
+  }
+}
+
+// Says that the line names the paragraph's section, or that it was found never to have moved.
+spec fn is_unambiguous(session: Session, amendment: Amendment, cited: Citation) -> Bool {
+  amendment.names(cited.section)
+    or (session.slots.get(cited.section) is some(slot)
+      and Sections.find(slot, cited.position, 0) returned _)
+}
+
+// Says that each cross-reference in the words to be replaced can only mean one paragraph.
+spec fn has_unambiguous_old_words(session: Session, amendment: Amendment) -> Bool {
+  every change in amendment.changes {
+    every each in change.replacements {
+      every piece in each.sought.pieces {
+        piece is not :reference(cited) or is_unambiguous(session, amendment, cited)
+      }
+    }
+  }
+}
+
+// The rest works on one section, and runs under its lock.
 
 // Returns where the paragraph that was at `position` in `revision` is now.
 pub fn locate(

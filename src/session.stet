@@ -9,7 +9,7 @@ import ./request { Amendment }
 import ./section { Amended, Change, Refusal, Revision, Section, Trace }
 
 // A section's place in the bill. The first argument of each operation picks the section by it.
-type Slot = Int
+pub type Slot = Int
 
 pub port Sections {
   printed(slot: Slot) readonly -> Text
@@ -116,7 +116,7 @@ pub LockedSection is Sections {
 }
 
 // The parts of the bill that no amendment changes, and so need no lock.
-pub type Session { title: List<Text>, slots: Map<SectionNumber, Slot> }
+pub type Session { title: List<Text>, pub readonly slots: Map<SectionNumber, Slot> }
   claim every number, slot in @slots {
     every other, its_slot in @slots { other == number or its_slot != slot }
   }
@@ -181,7 +181,7 @@ fn note_citer(
   for cited in citations { sections[slots[cited.section]].citers.add(citer) }
 }
 
-fn Session.slot_of(self, number: SectionNumber) -> Slot {
+pub fn Session.slot_of(self, number: SectionNumber) -> Slot {
   claim if succeeds { @slots.get(number) == result } else { not @slots.has(number) }
 
   @slots.get(number) else fail Refusal.no_such_section(number)
@@ -386,108 +386,6 @@ fn tell_citers(slot: Slot, moves: Moves) {
   }
 }
 
-// Returns where each paragraph that the amendment's quoted text cites is now.
-fn Session.locate_citations(self, amendment: Amendment) -> Map<Citation, Position> {
-  claim if succeeds {
-    every cited, now in result {
-      any Sections.locate(slot, position, revision) returned found {
-        @slots.get(cited.section) == slot
-          and position == cited.position
-          and revision == amendment.drafted_against(cited.section)
-          and found == now
-      }
-    }
-  }
-
-  var positions = Map<Citation, Position>()
-  for cited in amendment.changes.flat_map(change => change.citations()) {
-    revision = amendment.drafted_against(cited.section)
-    positions[cited] = Sections.locate(@slot_of(cited.section), cited.position, revision)
-  }
-
-  positions
-}
-
-// Old words may have been copied from any fetch, whose cross-references show no revision. So unless
-// the line names the section, its paragraph has to have had that designation all along.
-fn Session.check_old_words(self, amendment: Amendment) {
-  claim if succeeds { @has_clear_old_words(amendment) }
-
-  for change in amendment.changes {
-    for each in change.replacements {
-      for cited in each.sought.citations() {
-        if amendment.names(cited.section) { continue }
-        Sections.find(@slot_of(cited.section), cited.position, 0) catch _ {
-          fail Refusal.has_moved(cited)
-        }
-      }
-    }
-  }
-}
-
-// Says that the line names the paragraph's section, or that it was found never to have moved.
-spec fn Session.is_clear(self, amendment: Amendment, cited: Citation) -> Bool {
-  amendment.names(cited.section)
-    or (@slots.get(cited.section) is some(slot)
-      and Sections.find(slot, cited.position, 0) returned _)
-}
-
-spec fn Session.has_clear_old_words(self, amendment: Amendment) -> Bool {
-  every change in amendment.changes {
-    every each in change.replacements {
-      every piece in each.sought.pieces {
-        piece is not :reference(cited) or @is_clear(amendment, cited)
-      }
-    }
-  }
-}
-
-// Redrafts an amendment against the bill as it stands.
-fn Session.conformed(self, amendment: Amendment) -> Amendment {
-  claim before Sections.conformed(slot, change) {
-    index = Sections.conformed.calls.size
-    index < amendment.changes.size
-      and change == amendment.changes[index]
-      and @slots.get(change.section) == slot
-  }
-
-  // Each change is as its section conformed it, and cites its paragraphs where they were located.
-  claim if succeeds {
-    any Session.locate_citations(_, drafted) returned positions {
-      drafted == amendment
-        and result.changes.size == amendment.changes.size
-        and every index, change in result.changes {
-          index < Sections.conformed.calls.size
-            and Sections.conformed.calls[index].result is some(conformed)
-            and change.is_redirected(conformed, positions)
-        }
-    }
-  }
-
-  // The harm: old words whose revision isn't known mean the same paragraphs in every revision.
-  claim if succeeds { @has_clear_old_words(amendment) }
-
-  var changes = List<Change>()
-  for index, change in amendment.changes {
-    invariant changes.size == index and Sections.conformed.calls.size == index
-    invariant every at, conformed in changes { Sections.conformed.calls[at].result == conformed }
-
-    changes.push(Sections.conformed(@slot_of(change.section), change))
-  }
-
-  // This comes first, so that a paragraph which is gone isn't said to have moved.
-  positions = @locate_citations(amendment)
-  @check_old_words(amendment)
-  for edit change in changes { change.redirect(positions) }
-
-  var revisions = Map<SectionNumber, Revision>()
-  for cited, _ in positions {
-    revisions[cited.section] = Sections.revision(@slot_of(cited.section))
-  }
-
-  amendment.redrafted(changes, revisions)
-}
-
 // The caller has to hold what `apply` needs, so that nothing moves once it has been conformed to.
 fn Session.conform_and_apply(
   self,
@@ -496,7 +394,7 @@ fn Session.conform_and_apply(
   references: [NewReference],
 ) -> List<NewRevision> {
   if not amendment.is_conforming { return apply(slots, amendment.changes, references) }
-  redrafted = @conformed(amendment)
+  redrafted = conforming.conformed_amendment(self, amendment)
   apply(slots, redrafted.changes, @new_references(redrafted))
 }
 
@@ -531,7 +429,7 @@ pub fn Session.amend(
 
   claim before apply(_, changes, references) {
     if amendment.is_conforming {
-      any Session.conformed(_, drafted) returned redrafted {
+      any conforming.conformed_amendment(_, drafted) returned redrafted {
         drafted == amendment and @is_all_of(redrafted, changes, references)
       }
     } else {
