@@ -5,7 +5,7 @@ part of session
 type NewReference { citer: Slot, cited: Slot, position: Position, revision: Revision }
 
 // Says that each cross-reference that the change quotes is in the list.
-spec fn Session.lists(
+spec fn Session.has_every_reference(
   self,
   references: [NewReference],
   amendment: Amendment,
@@ -13,17 +13,18 @@ spec fn Session.lists(
 ) -> Bool {
   (every insertion in change.insertions {
     every piece in insertion.prose.pieces {
-      piece is not :reference(cited) or @lists_one(references, amendment, change, cited)
+      piece is not :reference(cited) or @has_reference(references, amendment, change, cited)
     }
   })
     and every each in change.replacements {
       every cited: Citation {
-        not each.cites(cited) or @lists_one(references, amendment, change, cited)
+        not each.cites(cited) or @has_reference(references, amendment, change, cited)
       }
     }
 }
 
-spec fn Session.lists_one(
+// Says that the list has this cross-reference of the change's, with the revision that it's read in.
+spec fn Session.has_reference(
   self,
   references: [NewReference],
   amendment: Amendment,
@@ -38,33 +39,37 @@ spec fn Session.lists_one(
   }
 }
 
-spec fn Session.is_all_of(
+// Says that these are the amendment's changes, and have all of its cross-references beside them.
+spec fn Session.is_whole_amendment(
   self,
   amendment: Amendment,
   changes: [Change],
   references: [NewReference],
 ) -> Bool {
   changes == amendment.changes
-    and every change in amendment.changes { @lists(references, amendment, change) }
+    and every change in amendment.changes { @has_every_reference(references, amendment, change) }
 }
 
 fn Session.new_references(self, amendment: Amendment) -> List<NewReference> {
   claim if succeeds {
-    every change in amendment.changes { @lists(result, amendment, change) }
+    every change in amendment.changes { @has_every_reference(result, amendment, change) }
   }
 
   var references = List<NewReference>()
   for index, change in amendment.changes {
+    citer = @slot_of(change.section)
     citations = change.citations()
     for at, citation in citations {
       invariant every earlier in amendment.changes[..index] {
-        @lists(references, amendment, earlier)
+        @has_every_reference(references, amendment, earlier)
       }
 
-      invariant every cited in citations[..at] { @lists_one(references, amendment, change, cited) }
+      invariant every cited in citations[..at] {
+        @has_reference(references, amendment, change, cited)
+      }
 
       references.push(NewReference {
-        citer: @slot_of(change.section),
+        citer,
         cited: @slot_of(citation.section),
         position: citation.position,
         revision: amendment.drafted_against(citation.section),

@@ -109,18 +109,6 @@ pub fn Session.trace_section(self, number: SectionNumber, revision: Revision) ->
   Sections.traced(@slot_of(number), revision)
 }
 
-// The caller has to hold what `apply` needs, so that nothing moves once it has been conformed to.
-fn Session.conform_and_apply(
-  self,
-  amendment: Amendment,
-  slots: [Slot],
-  references: [NewReference],
-) -> List<NewRevision> {
-  if not amendment.is_conforming { return apply(slots, amendment.changes, references) }
-  redrafted = conforming.conformed_amendment(self, amendment)
-  apply(slots, redrafted.changes, @new_references(redrafted))
-}
-
 // Each call in an atomic block searches the block's keys. So an amendment that needs more sections
 // than this holds the whole bill instead, which takes no search.
 const max_held_by_key = 128
@@ -153,10 +141,10 @@ pub fn Session.amend(
   claim before apply(_, changes, references) {
     if amendment.is_conforming {
       any conforming.conformed_amendment(_, drafted) returned redrafted {
-        drafted == amendment and @is_all_of(redrafted, changes, references)
+        drafted == amendment and @is_whole_amendment(redrafted, changes, references)
       }
     } else {
-      @is_all_of(amendment, changes, references)
+      @is_whole_amendment(amendment, changes, references)
     }
   }
 
@@ -168,8 +156,10 @@ pub fn Session.amend(
   }
 
   slots = amendment.changes.map(change => @slot_of(change.section))
-  references = @new_references(amendment)
-  var held = Set.of(slots + references.map(each => each.cited))
+  var held = Set.of(slots)
+  for change in amendment.changes {
+    for cited in change.citations() { held.add(@slot_of(cited.section)) }
+  }
 
   // Another committee may add a citer at any time until we hold the section, so the citers are
   // read inside the block. Each retry holds more sections, so there can't be many.
@@ -177,9 +167,20 @@ pub fn Session.amend(
     keys = held.keys()
     atomic Sections[..keys] {
       for slot in slots { held.extend(Sections.citers(slot)) }
-      if held.size == keys.size { return @conform_and_apply(amendment, slots, references) }
+      if held.size == keys.size { return @amend_held(amendment, slots) }
     }
   }
 
-  atomic Sections { @conform_and_apply(amendment, slots, references) }
+  atomic Sections { @amend_held(amendment, slots) }
+}
+
+// The caller has to hold the amended sections, their citers and the newly cited sections.
+// Conforming only changes designations, so it needs no others.
+fn Session.amend_held(self, amendment: Amendment, slots: [Slot]) -> List<NewRevision> {
+  if amendment.is_conforming {
+    conformed = conforming.conformed_amendment(self, amendment)
+    apply(slots, conformed.changes, @new_references(conformed))
+  } else {
+    apply(slots, amendment.changes, @new_references(amendment))
+  }
 }
