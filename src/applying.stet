@@ -83,7 +83,7 @@ fn Session.new_references(self, amendment: Amendment) -> List<NewReference> {
 pub data NewRevision { section: SectionNumber, revision: Revision }
 
 spec fn has_written() -> Bool {
-  Sections.replace called or Sections.add_citer called or Sections.follow called
+  Sections.store called or Sections.add_citer called or Sections.follow called
 }
 
 // Says that the call for the change at `index` has given this result.
@@ -100,14 +100,14 @@ fn apply(slots: [Slot], changes: [Change], references: [NewReference]) -> List<N
   // A refusal comes only from a section, and none is passed over.
   claim fails == (Sections.amended failed _ or Sections.find failed _)
 
-  // Each change is tried on its own section, which is then replaced by the result.
+  // Each change is tried on its own section, and then the result is stored there.
   claim before Sections.amended(slot, change) {
     index = Sections.amended.calls.size
     index < changes.size and slot == slots[index] and change == changes[index] and not has_written()
   }
 
-  claim before Sections.replace(slot, section, moves) {
-    index = Sections.replace.calls.size
+  claim before Sections.store(slot, section, moves) {
+    index = Sections.store.calls.size
     index < changes.size
       and slot == slots[index]
       and index < Sections.amended.calls.size
@@ -135,10 +135,10 @@ fn apply(slots: [Slot], changes: [Change], references: [NewReference]) -> List<N
       and moves == amended.moves
   }
 
-  claim before Sections.replace(_, _, _) { tell_citers never called }
+  claim before Sections.store(_, _, _) { tell_citers never called }
   claim before Sections.add_citer(_, _) { tell_citers never called }
   claim if succeeds {
-    Sections.replace.calls.size == changes.size and tell_citers.calls.size == changes.size
+    Sections.store.calls.size == changes.size and tell_citers.calls.size == changes.size
   }
 
   claim never uses Sections.follow except [tell_citers]
@@ -157,9 +157,7 @@ fn apply(slots: [Slot], changes: [Change], references: [NewReference]) -> List<N
   // New text cites the designations from before this amendment, so it goes in first, and then
   // follows the moves like any other text.
   for each in references { Sections.add_citer(each.cited, each.citer) }
-  for index, amended in results {
-    Sections.replace(slots[index], amended.section, amended.moves)
-  }
+  for index, amended in results { Sections.store(slots[index], amended.section, amended.moves) }
 
   for index, amended in results { tell_citers(slots[index], amended.moves) }
 

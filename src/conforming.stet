@@ -144,7 +144,7 @@ pub fn locate(
 // it.
 spec fn relies_on(change: Change, position: Position) -> Bool {
   change.strikes(position)
-    or change.rewords(position)
+    or change.replaces_words_in(position)
     or any insertion in change.insertions { insertion.after == position }
 }
 

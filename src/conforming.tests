@@ -40,7 +40,7 @@ test "a paragraph that was struck isn't mistaken for its replacement, or one tha
   start = section_of("A B C")
   earlier = [change(insert: [(at("c"), "D")]), change(strike: "b", insert: [(at("b"), "X")])]
   late =
-    each(strike_run("a", "c"), change(insert: [(at("b"), "Y")]), change(reword: [("b", "X", "Y")]))
+    each(strike_run("a", "c"), change(insert: [(at("b"), "Y")]), change(replace: [("b", "X", "Y")]))
 
   expect conform_after(start, earlier, late) fails Refusal.was_struck(cite("b"), 0, 2)
 
@@ -48,7 +48,7 @@ test "a paragraph that was struck isn't mistaken for its replacement, or one tha
     strike_run("c", "zzz"),
     change(redesignate: [("d", "d")]),
     change(insert: [(at("d"), "Y")]),
-    change(reword: [("d", "D", "Y")]),
+    change(replace: [("d", "D", "Y")]),
   )
 
   expect conform_after(start, earlier, unseen) fails Refusal.not_found(cite("d"), 0)
@@ -82,7 +82,7 @@ test "a change that reorders needs all that it names to have stayed in place" {
   late = each(
     change(strike: gone, redesignate: trade),
     change(redesignate: trade, insert: [(at(gone), "X")]),
-    change(redesignate: trade, reword: [(gone, "D", "X")]),
+    change(redesignate: trade, replace: [(gone, "D", "X")]),
   )
 
   expect conform_after(start, [change(strike: "c")], late) fails Refusal.not_found(cite(gone), 0)
@@ -116,8 +116,8 @@ test "only a change that names no paragraph conforms from before the bill's firs
 test "a conformed replacement follows its paragraph, and is refused as it was drafted" {
   start = section_of("A A-B A")
   earlier = [change(insert: [(none, "A")])]
-  expect conform_after(start, earlier, change(reword: [("b", "A", "X")])) == "A A X-B A"
-  expect conform_after(start, earlier, change(reword: [
+  expect conform_after(start, earlier, change(replace: [("b", "A", "X")])) == "A A X-B A"
+  expect conform_after(start, earlier, change(replace: [
     ("c", "B", "X"),
   ])) fails Refusal.cant_replace(
     Quotation { words: "B", paragraph: cite("c"), revision: 0 },

@@ -10,7 +10,7 @@ pub port Sections {
   locate(slot: Slot, position: Position, revision: Revision) readonly -> Position fails Refusal
   conformed(slot: Slot, change: Change) readonly -> Change fails Refusal
   amended(slot: Slot, change: Change) readonly -> Amended fails Refusal
-  replace(slot: Slot, take section: Section, moves: Moves)
+  store(slot: Slot, take section: Section, moves: Moves)
   add_citer(slot: Slot, citer: Slot)
   follow(slot: Slot, moves: Moves)
 }
@@ -83,7 +83,7 @@ pub LockedSection is Sections {
     @section.amended(change)
   }
 
-  fn replace(edit self, _slot: Slot, take section: Section, moves: Moves) {
+  fn store(edit self, _slot: Slot, take section: Section, moves: Moves) {
     claim @section == old section
     claim @history.is_one_after(old @history, moves.destinations, @section.paragraphs.size)
 

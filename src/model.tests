@@ -207,12 +207,12 @@ fn Clause.cite(self, position: Int) -> Cite {
 }
 
 fn Clause.named(self) -> List<Cite> {
-  positions = @struck() + @redesignations().map(pair => pair.0) + @anchors() + @reworded()
+  positions = @struck() + @redesignations().map(pair => pair.0) + @anchors() + @replaced_in()
   positions.map(position => @cite(position))
 }
 
 fn Clause.anchors(self) -> List<Int> { @inserts.filter_map(new => new.after) }
-pub fn Clause.reworded(self) -> List<Int> { @replaces.map(each => each.position) }
+pub fn Clause.replaced_in(self) -> List<Int> { @replaces.map(each => each.position) }
 
 fn Clause.cites(self) -> List<Cite> {
   quoted = @replaces.flat_map(each => each.sought + each.new)
@@ -222,7 +222,7 @@ fn Clause.cites(self) -> List<Cite> {
 
 // Returns the paragraphs that it strikes, replaces words in, inserts after or cites.
 pub fn Clause.relied_on(self) -> List<Cite> {
-  (@struck() + @reworded() + @anchors()).map(position => @cite(position)) + @cites()
+  (@struck() + @replaced_in() + @anchors()).map(position => @cite(position)) + @cites()
 }
 
 // Returns the gaps, repeats and misplaced insertions that the clause would make of these.
@@ -268,7 +268,7 @@ fn Model.word_for(self, quoted: Quoted, is_conforming: Bool) -> Word {
 }
 
 // Makes the clause's replacements in order, and returns the objection to the first that fails.
-fn Model.reword(edit self, clause: Clause, is_conforming: Bool) -> List<Text> {
+fn Model.make_replacements(edit self, clause: Clause, is_conforming: Bool) -> List<Text> {
   for each in clause.replaces {
     name = @name_of(clause.cite(each.position))
     words = @words_of(name)
@@ -287,9 +287,9 @@ fn Model.reword(edit self, clause: Clause, is_conforming: Bool) -> List<Text> {
   []
 }
 
-fn Model.wording_objections(self, clause: Clause, is_conforming: Bool) -> List<Text> {
+fn Model.replacement_objections(self, clause: Clause, is_conforming: Bool) -> List<Text> {
   var trial = copy self
-  trial.reword(clause, is_conforming)
+  trial.make_replacements(clause, is_conforming)
 }
 
 fn Model.objections(self, clause: Clause) -> List<Text> {
@@ -303,7 +303,7 @@ fn Model.objections(self, clause: Clause) -> List<Text> {
 
   clause.misfits(@names(section))
     + @size_objections(clause)
-    + @wording_objections(clause, is_conforming: false)
+    + @replacement_objections(clause, is_conforming: false)
     + clause.cites().flat_map(cite => @objections_to(cite))
 }
 
@@ -321,7 +321,7 @@ fn Model.enact(edit self, clauses: [Clause], names: [List<Text>]) -> List<Text> 
     }
 
     // Each designation is good by now, and so means the paragraph that had it in its revision.
-    _ = @reword(clause, is_conforming: true)
+    _ = @make_replacements(clause, is_conforming: true)
     @history[clause.section].push(names[index])
   }
 
@@ -366,8 +366,13 @@ fn Model.conforming_objections(self, clause: Clause) -> List<Text> {
 
   gone = clause.relied_on().flat_map(cite => @conforming_objections_to(cite))
   moved = if @reorders(clause) { clause.named().flat_map(cite => @objections_to(cite)) } else { [] }
-  wording = if gone.is_empty() { @wording_objections(clause, is_conforming: true) } else { [] }
-  gone + moved + @size_objections(clause) + wording
+  replacing = if gone.is_empty() {
+    @replacement_objections(clause, is_conforming: true)
+  } else {
+    []
+  }
+
+  gone + moved + @size_objections(clause) + replacing
 }
 
 fn Model.conformed_names_after(self, clause: Clause) -> List<Text> {

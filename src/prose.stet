@@ -1,5 +1,5 @@
 // A paragraph's text, and the cross-references in it.
-part replacing
+part prose_replacing
 
 import scan { Scanner }
 import unicode

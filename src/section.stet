@@ -2,7 +2,7 @@
 //
 // A paragraph doesn't store its designation. That's worked out from its position, so a section has
 // no way to hold a gap or a repeat.
-part layout, printing, rewording, tracing
+part layout, printing, section_replacing, tracing
 
 import ./designation { Position }
 import ./fates { Fate, Fates, Run }
@@ -42,11 +42,11 @@ pub data Change {
 
 pub spec fn Change.names(self, position: Position) -> Bool {
   @fates.has(position)
-    or @rewords(position)
+    or @replaces_words_in(position)
     or any insertion in @insertions { insertion.after == position }
 }
 
-pub spec fn Change.rewords(self, position: Int) -> Bool {
+pub spec fn Change.replaces_words_in(self, position: Int) -> Bool {
   any each in @replacements { each.position == position }
 }
 
@@ -101,7 +101,7 @@ pub type Refusal =
   | not_found(Citation, Revision)
   | was_struck(Citation, Revision, struck_in: Revision)
   | has_moved(Citation)
-  | cant_replace(Quotation, WordingFault)
+  | cant_replace(Quotation, ReplacementFault)
   | would_repeat(Citation)
   | would_leave_gap(before: Citation)
   | would_misplace(after: Citation)
@@ -460,7 +460,7 @@ pub fn Section.amended(self, change: Change) -> Amended {
   // The harm: a replacement never leaves words that pass for a cross-reference and would go stale.
   claim if succeeds {
     every from, destination in result.moves.destinations {
-      if change.rewords(from) and destination is some(to) {
+      if change.replaces_words_in(from) and destination is some(to) {
         not result.section.paragraphs[to].prose.has_false_reference()
       }
     }
@@ -500,7 +500,7 @@ pub fn Section.amended(self, change: Change) -> Amended {
 
   proof sound_if_it_fits(change, layout)
   var draft = Draft { number: @number, revision, places: List.filled(layout.size, none) }
-  draft.keep(@reworded(change), layout.destinations)
+  draft.keep(@paragraphs_with_replacements(change), layout.destinations)
   draft.insert(change.insertions, layout.arrivals)
   layout.check_anchors(@number, change)
 

@@ -19,14 +19,14 @@ pub fn change(
   strike: Str = "",
   redesignate: [(Str, Str)] = [],
   insert: [(Position?, Str)] = [],
-  reword: [(Str, Str, Str)] = [],
+  replace: [(Str, Str, Str)] = [],
   revision: Revision = 0,
 ) -> Change {
   var fates = Fates()
   for letters in strike.words() { fates.add(only(letters), none) }
   for (from, to) in redesignate { fates.add(only(from), only(to)) }
   insertions = insert.map(((after, text)) => Insertion { after, prose: prose.parse(text) })
-  replacements = reword.map(((letters, sought, new)) => Replacement {
+  replacements = replace.map(((letters, sought, new)) => Replacement {
     position: at(letters),
     sought: prose.parse(sought),
     new: prose.parse(new),
@@ -91,7 +91,7 @@ test "a designation that was struck, was moved or never existed is refused" {
     change(strike: gone),
     change(redesignate: [(gone, "a")]),
     change(insert: [(at(gone), "X")]),
-    change(reword: [(gone, "C", "X")]),
+    change(replace: [(gone, "C", "X")]),
   )
 
   expect now.amended(stale) fails Refusal.not_found(cite(gone), 0)
@@ -121,24 +121,24 @@ test "the highest revision number isn't passed" {
 }
 
 test "replacements are made in the order given, and move nothing" {
-  rewords = change(reword: [("b", "B", "X-Y"), ("a", "A", "X"), ("b", "X", "Z")])
-  amended = section_of("A B C").amended(rewords)
+  replacing = change(replace: [("b", "B", "X-Y"), ("a", "A", "X"), ("b", "X", "Z")])
+  amended = section_of("A B C").amended(replacing)
   expect words_of(amended.section) == "X Z-Y C" and amended.moves.destinations == [0, 1, 2]
   expect words_of(amended.section.amended(change(strike: "b")).section) == "X C"
 }
 
 test "a paragraph whose words are replaced can be redesignated, or have one inserted after it" {
   start = section_of("A B C")
-  traded = change(redesignate: [("a", "c"), ("c", "a")], reword: [("a", "A", "X")])
+  traded = change(redesignate: [("a", "c"), ("c", "a")], replace: [("a", "A", "X")])
   expect words_of(start.amended(traded).section) == "C B X"
 
-  inserted = change(strike: "a", insert: [(at("b"), "B")], reword: [("b", "B", "X")])
+  inserted = change(strike: "a", insert: [(at("b"), "B")], replace: [("b", "B", "X")])
   expect words_of(start.amended(inserted).section) == "X B C"
 }
 
 test "brackets are judged once all the replacements are made" {
   start = section_of("[A]")
   opened = ("a", "A", "(c)")
-  expect start.amended(change(reword: [opened])) fails Refusal.cant_replace(_, :false_reference)
-  expect words_of(start.amended(change(reword: [opened, ("a", "[", "<")])).section) == "<(c)]"
+  expect start.amended(change(replace: [opened])) fails Refusal.cant_replace(_, :false_reference)
+  expect words_of(start.amended(change(replace: [opened, ("a", "[", "<")])).section) == "<(c)]"
 }

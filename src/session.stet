@@ -148,7 +148,7 @@ pub fn Session.amend(
     }
   }
 
-  // No section is replaced twice, which would lose the first change to it.
+  // No section is stored twice, which would lose the first change to it.
   claim before apply(slots, _, _) {
     every later in 0..slots.size {
       every earlier in 0..later { slots[earlier] != slots[later] }

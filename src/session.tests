@@ -279,8 +279,8 @@ fn draft(intent: Intent, start: Start, revisions: [Int], tag: Str) -> Step {
 // replaces, so none reaches a session.
 fn strike(edit clause: Clause, first: Int, count: Int) {
   span = Span { first, count }
-  is_reworded = clause.reworded().any(position => first <= position < first + count)
-  if not clause.has_fate_in(span) and not is_reworded { clause.strikes.push(span) }
+  has_replacement = clause.replaced_in().any(position => first <= position < first + count)
+  if not clause.has_fate_in(span) and not has_replacement { clause.strikes.push(span) }
 }
 
 fn redesignate(edit clause: Clause, first: Int, count: Int, to: Int) {

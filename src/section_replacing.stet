@@ -12,9 +12,9 @@ pub spec fn Replacement.cites(self, cited: Citation) -> Bool {
 // since conforming may change the designations in either.
 pub data Quotation { words: Text, paragraph: Citation, revision: Revision }
 
-pub type WordingFault = mismatch(Mismatch) | false_reference
+pub type ReplacementFault = mismatch(Mismatch) | false_reference
 
-fn Quotation.complaint(self, fault: WordingFault) -> Text {
+fn Quotation.complaint(self, fault: ReplacementFault) -> Text {
   quoted = "\"{@words.replace("\"", "\"\"")}\""
   "{@paragraph} of revision {@revision} " + match fault {
     :mismatch(:absent) => "doesn't now say {quoted}"
@@ -26,7 +26,7 @@ fn Quotation.complaint(self, fault: WordingFault) -> Text {
 // Says that `after` is `before` with each of the paragraph's replacements made in turn, and with
 // nothing else changed. So putting their old words back, from the last to the first, gives
 // `before`.
-pub spec fn is_reworded(
+pub spec fn results_from_replacing(
   before: [u8],
   after: [u8],
   position: Int,
@@ -34,18 +34,26 @@ pub spec fn is_reworded(
 ) -> Bool {
   last = replacements.last() else return after == before
   earlier = replacements[..replacements.size - 1]
-  if last.position != position { return is_reworded(before, after, position, earlier) }
+  if last.position != position {
+    return results_from_replacing(before, after, position, earlier)
+  }
+
   (sought, new) = (last.sought.spelled(), last.new.spelled())
   any at in 0..=after.size {
     prose.is_at(new, after, at)
-      and is_reworded(before, prose.spliced(after, at, new.size, sought), position, earlier)
+      and results_from_replacing(
+        before,
+        prose.spliced(after, at, new.size, sought),
+        position,
+        earlier,
+      )
   }
 }
 
 // Says that `after` is the text that the change leaves in the paragraph at `position`.
 pub spec fn Change.leaves_text(self, position: Int, before: Prose, after: Prose) -> Bool {
-  is_reworded(before.spelled(), after.spelled(), position, @replacements)
-    and (@rewords(position) or after == before)
+  results_from_replacing(before.spelled(), after.spelled(), position, @replacements)
+    and (@replaces_words_in(position) or after == before)
 }
 
 pub spec fn Change.quotes(self, drafted: Quotation) -> Bool {
@@ -53,7 +61,7 @@ pub spec fn Change.quotes(self, drafted: Quotation) -> Bool {
 }
 
 // Returns the paragraphs with the replacements made, in the order given.
-fn Section.reworded(self, change: Change) -> List<Paragraph> {
+fn Section.paragraphs_with_replacements(self, change: Change) -> List<Paragraph> {
   proved require every each in change.replacements { each.position < @paragraphs.size }
 
   claim if fails {
@@ -69,7 +77,7 @@ fn Section.reworded(self, change: Change) -> List<Paragraph> {
 
   claim if succeeds {
     every at, paragraph in result {
-      not change.rewords(at) or not paragraph.prose.has_false_reference()
+      not change.replaces_words_in(at) or not paragraph.prose.has_false_reference()
     }
   }
 
@@ -89,7 +97,7 @@ fn Section.reworded(self, change: Change) -> List<Paragraph> {
     invariant paragraphs.size == @paragraphs.size
     invariant every at, paragraph in paragraphs {
       before = @paragraphs[at].prose.spelled()
-      is_reworded(before, paragraph.prose.spelled(), at, change.replacements[..index])
+      results_from_replacing(before, paragraph.prose.spelled(), at, change.replacements[..index])
     }
 
     paragraphs[each.position].prose.replace(each.sought, each.new) catch mismatch {
