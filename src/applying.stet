@@ -98,7 +98,7 @@ fn apply(slots: [Slot], changes: [Change], references: [NewReference]) -> List<N
   claim if fails { not has_written() }
 
   // A refusal comes only from a section, and none is passed over.
-  claim fails == (Sections.amended failed _ or Sections.find failed _)
+  claim fails == (Sections.amended failed _ or Sections.check_unmoved failed _)
 
   // Each change is tried on its own section, and then the result is stored there.
   claim before Sections.amended(slot, change) {
@@ -117,10 +117,10 @@ fn apply(slots: [Slot], changes: [Change], references: [NewReference]) -> List<N
   }
 
   // Each new reference is checked against the bill as it was, and its section is noted as a citer.
-  claim before Sections.find(_, _, _) { not has_written() }
+  claim before Sections.check_unmoved(_, _, _) { not has_written() }
   claim if succeeds {
     every each in references {
-      Sections.find(each.cited, each.position, each.revision) returned _
+      Sections.check_unmoved(each.cited, each.position, each.revision) returned _
         and Sections.add_citer(each.cited, each.citer) called
     }
   }
@@ -152,7 +152,9 @@ fn apply(slots: [Slot], changes: [Change], references: [NewReference]) -> List<N
     results.push(Sections.amended(slots[index], change))
   }
 
-  for each in references { Sections.find(each.cited, each.position, each.revision) }
+  for each in references {
+    Sections.check_unmoved(each.cited, each.position, each.revision)
+  }
 
   // New text cites the designations from before this amendment, so it goes in first, and then
   // follows the moves like any other text.

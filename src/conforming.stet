@@ -86,7 +86,7 @@ fn check_old_words(session: Session, amendment: Amendment) {
     for each in change.replacements {
       for cited in each.sought.citations() {
         if amendment.names(cited.section) { continue }
-        Sections.find(session.slot_of(cited.section), cited.position, 0) catch _ {
+        Sections.check_unmoved(session.slot_of(cited.section), cited.position, 0) catch _ {
           fail Refusal.has_moved(cited)
         }
       }
@@ -98,7 +98,7 @@ fn check_old_words(session: Session, amendment: Amendment) {
 spec fn is_unambiguous(session: Session, amendment: Amendment, cited: Citation) -> Bool {
   amendment.names(cited.section)
     or (session.slots.get(cited.section) is some(slot)
-      and Sections.find(slot, cited.position, 0) returned _)
+      and Sections.check_unmoved(slot, cited.position, 0) returned _)
 }
 
 // Says that each cross-reference in the words to be replaced can only mean one paragraph.
@@ -134,7 +134,7 @@ pub fn locate(
   section.check_revision(revision)
   named = Citation { section: section.number, position }
   if position >= history.size_in(revision) { fail Refusal.not_found(named, revision) }
-  match history.follow(position, revision) {
+  match history.look_up(position, revision) {
     :at(now) => now
     :struck_in(later) => fail Refusal.was_struck(named, revision, later)
   }
@@ -229,7 +229,7 @@ pub fn conformed_change(section: Section, history: History, change: Change) -> C
   layout = lay_out(size, change)
   layout.check_redesignations(section.number, change)
   if layout.reorders(change) {
-    section.find_named(change)
+    section.check_named_unmoved(change)
     return Change { ..change, drafted_against: section.revision }
   }
 

@@ -8,7 +8,7 @@ import ./section { Revision }
 
 pub type Whereabouts = at(Position) | struck_in(Revision)
 
-// Following a paragraph one amendment at a time would make a long session quadratic. So a leap
+// Looking a paragraph up one amendment at a time would make a long session quadratic. So a leap
 // gives the outcome of this many at once, for each paragraph that the section had before them.
 const leap_length = 256
 
@@ -103,8 +103,8 @@ fn stepped(step: Fates, position: Position, revision: Revision) -> Whereabouts {
   }
 }
 
-// Follows the paragraph that was at `position` in `revision`.
-pub fn History.follow(self, position: Position, revision: Revision) -> Whereabouts {
+// Returns what has become of the paragraph that was at `position` in `revision`.
+pub fn History.look_up(self, position: Position, revision: Revision) -> Whereabouts {
   require revision <= @latest, position < @size_in(revision)
   claim result == @whereabouts(position, revision)
 

@@ -1,20 +1,20 @@
 import random
 
-fn History.follow_all(self, revision: Revision) -> List<Whereabouts> {
-  List.filled_by(@size_in(revision), position => @follow(position, revision))
+fn History.look_up_all(self, revision: Revision) -> List<Whereabouts> {
+  List.filled_by(@size_in(revision), position => @look_up(position, revision))
 }
 
-test "a paragraph is followed from any revision, until it's struck" {
+test "a paragraph can be looked up from any revision, until it's struck" {
   var history = History.new(5, 4)
   history.record([0, none, 1, 2], 3)  // A B C D becomes A C D,
   history.record([3, 2, 1], 4)        // then X D C A,
   history.record([0, 1, none, 3], 4)  // and then X D Y A.
 
-  expect history.follow_all(4) == []
-  expect history.follow_all(5) == [:at(3), :struck_in(6), :struck_in(8), :at(1)]
-  expect history.follow_all(6) == [:at(3), :struck_in(8), :at(1)]
-  expect history.follow_all(7) == [:at(0), :at(1), :struck_in(8), :at(3)]
-  expect history.follow_all(8) == [:at(0), :at(1), :at(2), :at(3)]
+  expect history.look_up_all(4) == []
+  expect history.look_up_all(5) == [:at(3), :struck_in(6), :struck_in(8), :at(1)]
+  expect history.look_up_all(6) == [:at(3), :struck_in(8), :at(1)]
+  expect history.look_up_all(7) == [:at(0), :at(1), :struck_in(8), :at(3)]
+  expect history.look_up_all(8) == [:at(0), :at(1), :at(2), :at(3)]
 }
 
 test "a step takes room for each run that moves, and not for each paragraph" {
@@ -49,6 +49,6 @@ test "a long history agrees with a copy of every revision" {
       :struck_in(struck_in[name])
     })
 
-    expect history.follow_all(first + age) == expected
+    expect history.look_up_all(first + age) == expected
   }
 }

@@ -6,7 +6,7 @@ pub port Sections {
   traced(slot: Slot, revision: Revision) readonly -> Trace fails Refusal
   revision(slot: Slot) readonly -> Revision
   citers(slot: Slot) readonly -> List<Slot>
-  find(slot: Slot, position: Position, revision: Revision) readonly fails Refusal
+  check_unmoved(slot: Slot, position: Position, revision: Revision) readonly fails Refusal
   locate(slot: Slot, position: Position, revision: Revision) readonly -> Position fails Refusal
   conformed(slot: Slot, change: Change) readonly -> Change fails Refusal
   amended(slot: Slot, change: Change) readonly -> Amended fails Refusal
@@ -50,10 +50,10 @@ pub LockedSection is Sections {
     @citers.keys()
   }
 
-  fn find(self, _slot: Slot, position: Position, revision: Revision) {
+  fn check_unmoved(self, _slot: Slot, position: Position, revision: Revision) {
     claim succeeds == @section.has_held(position, revision)
 
-    @section.find(position, revision)
+    @section.check_unmoved(position, revision)
   }
 
   fn locate(self, _slot: Slot, position: Position, revision: Revision) -> Position {

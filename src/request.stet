@@ -16,7 +16,7 @@ import ./section { Change, Insertion, Quotation, Replacement, Revision }
 // `read_amendment` gives at least one change.
 pub type Amendment {
   pub readonly changes: List<Change>,
-  pub readonly is_conforming: Bool,  // Its designations follow paragraphs that have moved.
+  pub readonly is_conforming: Bool,  // Its designations find paragraphs that have moved.
   revisions: Map<SectionNumber, Revision>,
 }
   // No two changes are to the same section.

@@ -172,7 +172,7 @@ pub fn Section.check_revision(self, revision: Revision) {
 }
 
 // Fails unless the designation still names the paragraph that it named in `revision`.
-pub fn Section.find(self, position: Position, revision: Revision) {
+pub fn Section.check_unmoved(self, position: Position, revision: Revision) {
   claim succeeds == @has_held(position, revision)
   claim if fails and revision <= @revision {
     fails Refusal.not_found(cited, _) and cited.section == @number and cited.position == position
@@ -185,7 +185,7 @@ pub fn Section.find(self, position: Position, revision: Revision) {
 }
 
 // However long the run is, this stops at the first designation past the section's end.
-fn Section.find_run(self, run: Run, revision: Revision) {
+fn Section.check_run_unmoved(self, run: Run, revision: Revision) {
   require revision <= @revision
   claim succeeds == every position in run.first..=run.last { @has_held(position, revision) }
   claim if fails {
@@ -195,11 +195,11 @@ fn Section.find_run(self, run: Run, revision: Revision) {
       and not @has_held(cited.position, revision)
   }
 
-  for position in run.first..=run.last { @find(position, revision) }
+  for position in run.first..=run.last { @check_unmoved(position, revision) }
 }
 
 // Fails unless each paragraph that the change names has stayed where its drafter saw it.
-pub fn Section.find_named(self, change: Change) {
+pub fn Section.check_named_unmoved(self, change: Change) {
   require change.drafted_against <= @revision
   claim succeeds == every position: Position {
     if change.names(position) { @has_held(position, change.drafted_against) }
@@ -212,12 +212,12 @@ pub fn Section.find_named(self, change: Change) {
       and not @has_held(cited.position, change.drafted_against)
   }
 
-  for order in change.fates.orders { @find_run(order.run, change.drafted_against) }
+  for order in change.fates.orders { @check_run_unmoved(order.run, change.drafted_against) }
   for insertion in change.insertions {
-    if insertion.after is some(position) { @find(position, change.drafted_against) }
+    if insertion.after is some(position) { @check_unmoved(position, change.drafted_against) }
   }
 
-  for each in change.replacements { @find(each.position, change.drafted_against) }
+  for each in change.replacements { @check_unmoved(each.position, change.drafted_against) }
 }
 
 // The section's next revision, while its paragraphs are being put in their places.
@@ -493,7 +493,7 @@ pub fn Section.amended(self, change: Change) -> Amended {
   }
 
   @check_revision(change.drafted_against)
-  @find_named(change)
+  @check_named_unmoved(change)
   revision = @revision.checked_add(1) else fail Refusal.out_of_revisions(@number)
   layout = lay_out(@paragraphs.size, change)
   if layout.size > max(max_paragraphs, @paragraphs.size) { fail Refusal.too_long(@number) }

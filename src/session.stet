@@ -126,7 +126,7 @@ pub fn Session.amend(
   claim never uses Sections except [
     Sections.citers,
     Sections.conformed,
-    Sections.find,
+    Sections.check_unmoved,
     Sections.locate,
     Sections.revision,
     apply,

@@ -40,6 +40,6 @@ pub fn Section.traced(self, history: History, revision: Revision) -> Trace {
 
   @check_revision(revision)
   if revision < history.first { fail Refusal.before_history(@number, revision) }
-  paragraphs = List.filled_by(history.size_in(revision), at => history.follow(at, revision))
+  paragraphs = List.filled_by(history.size_in(revision), at => history.look_up(at, revision))
   Trace { section: @number, from: revision, to: @revision, paragraphs }
 }
