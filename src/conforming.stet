@@ -278,30 +278,25 @@ fn conformed_strikes(section: Section, history: History, change: Change) -> Fate
   claim if succeeds { is_struck_by(change, result, history) }
 
   revision = change.drafted_against
-  var destinations = List<Position?>.filled_by(section.paragraphs.size, position => position)
+  var is_struck = List.filled(section.paragraphs.size, false)
   for position in 0..history.size_in(revision) {
-    invariant every now, destination in destinations {
-      if destination is some(to) {
-        to == now and every then in 0..position {
-          not (change.strikes(then) and history.finds(then, revision, now))
-        }
-      } else {
-        any then in 0..position { change.strikes(then) and history.finds(then, revision, now) }
-      }
+    invariant every now, is_marked in is_struck {
+      is_marked
+        == any then in 0..position { change.strikes(then) and history.finds(then, revision, now) }
     }
 
     invariant every then in 0..position {
       if change.strikes(then) {
-        history.whereabouts(then, revision) is :at(now) and now < destinations.size
+        history.whereabouts(then, revision) is :at(now) and now < is_struck.size
       }
     }
 
     if change.fates.get(position) is some(:struck) {
-      destinations[locate(section, history, position, revision)] = none
+      is_struck[locate(section, history, position, revision)] = true
     }
   }
 
-  Fates.leading_to(destinations)
+  Fates.striking(is_struck)
 }
 
 fn conformed_insertions(section: Section, history: History, change: Change) -> List<Insertion> {

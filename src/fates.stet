@@ -1,7 +1,10 @@
-// Which of a section's paragraphs an amendment strikes or redesignates.
+// Which of a section's paragraphs an amendment says to strike or redesignate. Where the others go
+// isn't given here, but in layout.stet.
 //
 // A run such as "(d) through (f)" is kept as its two ends, since a short line can name millions of
 // designations that the section doesn't have.
+part moved_runs
+
 import ./designation { Position }
 import ./prose { Malformed }
 
@@ -25,62 +28,31 @@ pub type Fates { pub readonly orders: List<Order> = [] }
 
 pub fn Fates.new() -> Fates { Fates {} }
 
-// Returns the fates that send each paragraph to its destination, or strike it if it has none. They
-// take as few runs as they can, and leave out the paragraphs that stay where they are.
-pub fn Fates.leading_to(destinations: [Position?]) -> Fates {
-  claim every from, destination in destinations { result.sends(from, destination) }
-  claim every order in result.orders {
-    order.run.last < destinations.size and destinations[order.run.first] != order.run.first
+// Returns the fates that strike just the marked paragraphs, in as few runs as they can.
+pub fn Fates.striking(is_struck: [Bool]) -> Fates {
+  claim every order in result.orders { order.to is none }
+  claim every position: Position {
+    result.has(position) == (position < is_struck.size and is_struck[position])
   }
 
   var orders = List<Order>(), first = 0
-  while first < destinations.size {
-    invariant every order in orders { order.run.last < first and order.agrees_with(destinations) }
-
-    last = end_of_run(destinations, first)
-    if destinations[first] != first {
-      to = destinations[first].map(start => Run { first: start, last: start + (last - first) })
-      orders.push(Order { run: Run { first, last }, to })
+  while first < is_struck.size {
+    invariant every order in orders { order.to is none and order.run.last < first }
+    invariant every order in orders {
+      every position in order.run.first..=order.run.last { is_struck[position] }
     }
 
+    invariant every position in 0..first {
+      not is_struck[position] or any order in orders { order.run.has(position) }
+    }
+
+    var last = first
+    while last + 1 < is_struck.size and is_struck[last + 1] == is_struck[first] { last += 1 }
+    if is_struck[first] { orders.push(Order { run: Run { first, last }, to: none }) }
     first = last + 1
   }
 
   Fates { orders }
-}
-
-// Returns the last of the paragraphs that are struck, or stay together, with the one at `first`.
-fn end_of_run(destinations: [Position?], first: Position) -> Position {
-  require first < destinations.size
-  claim first <= result < destinations.size
-  claim every from in first..=result { keeps_up(destinations, first, from) }
-
-  var last = first
-  while last + 1 < destinations.size and go_together(destinations[last], destinations[last + 1]) {
-    last += 1
-  }
-
-  last
-}
-
-spec fn keeps_up(destinations: [Position?], first: Int, from: Int) -> Bool {
-  require 0 <= first <= from < destinations.size
-
-  match destinations[first] {
-    some(start) => destinations[from] is some(to) and to - start == from - first
-    none => destinations[from] is none
-  }
-}
-
-spec fn Order.agrees_with(self, destinations: [Position?]) -> Bool {
-  @run.last < destinations.size
-    and destinations[@run.first] != @run.first
-    and destinations[@run.first] == @to?.first
-    and every from in @run.first..=@run.last { keeps_up(destinations, @run.first, from) }
-}
-
-fn go_together(one: Position?, next: Position?) -> Bool {
-  if one is some(to) { next is some(after) and after == to + 1 } else { next is none }
 }
 
 // Searching the list is cheap beside reading it, since n different designations take about n² / 52
@@ -102,15 +74,6 @@ pub fn Fates.add(edit self, run: Run, to: Run?) {
 
 pub spec fn Fates.has(self, position: Int) -> Bool {
   any order in @orders { order.run.first <= position <= order.run.last }
-}
-
-// Says that the paragraph at `from` goes to `destination`, if those with no fate stay put.
-pub spec fn Fates.sends(self, from: Position, destination: Position?) -> Bool {
-  match @get(from) {
-    some(:struck) => destination is none
-    some(:redesignated(to)) => destination == to and to != from
-    none => destination == from
-  }
 }
 
 pub fn Fates.get(self, position: Position) -> Fate? {

@@ -3,7 +3,7 @@
 // A copy of each revision would be too large, so this keeps just the runs that each amendment
 // struck or moved.
 import ./designation { Position }
-import ./fates { Fates }
+import ./fates { MovedRuns }
 import ./section { Revision }
 
 pub type Whereabouts = at(Position) | struck_in(Revision)
@@ -16,7 +16,7 @@ pub type History {
   pub readonly first: Revision,
   pub readonly latest: Revision,
   sizes: List<Size>,               // How many paragraphs each revision had, from the first.
-  steps: List<Fates>,              // What the next amendment did to them.
+  steps: List<MovedRuns>,          // What the next amendment did to them.
   leaps: List<List<Whereabouts>>,  // The last may be short, since it ends at the latest revision.
   table: ProofOnly<Table>,
 }
@@ -76,7 +76,7 @@ pub fn History.record(edit self, destinations: [Position?], size: Size) {
   @latest += 1
   extend_leap(edit @leaps[@leaps.size - 1], destinations, @latest)
   @sizes.push(size)
-  @steps.push(Fates.leading_to(destinations))
+  @steps.push(MovedRuns.leading_to(destinations))
   @table = proof_only(@table.after(destinations, @latest).with_revision(size))
 }
 
@@ -93,14 +93,10 @@ fn extend_leap(edit leap: List<Whereabouts>, destinations: [Position?], revision
 }
 
 // Returns what the amendment that made `revision` did to the paragraph at `position`.
-fn stepped(step: Fates, position: Position, revision: Revision) -> Whereabouts {
+fn stepped(step: MovedRuns, position: Position, revision: Revision) -> Whereabouts {
   claim never panics
 
-  match step.get(position) {
-    some(:struck) => :struck_in(revision)
-    some(:redesignated(to)) => :at(to)
-    none => :at(position)
-  }
+  if step.destination_of(position) is some(to) { :at(to) } else { :struck_in(revision) }
 }
 
 // Returns what has become of the paragraph that was at `position` in `revision`.

@@ -22,7 +22,7 @@ test "a step takes room for each run that moves, and not for each paragraph" {
   moved: List<Position?> = [0, none, none, 997]
   var history = History.new(0, 1000)
   history.record(moved + List<Position?>.filled_by(996, offset => offset + 1), 998)
-  expect history.steps[0].orders.size == 3
+  expect history.steps[0].fates.orders.size == 3
 }
 
 // Generated sessions are too short to leap.
