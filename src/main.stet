@@ -1,4 +1,6 @@
 // markup BILL [REQUESTS...] [--out FILE] [--journal FILE]
+part file_checks
+
 import cli
 import file_details
 import io
@@ -33,66 +35,6 @@ type Failure = bad_input(Text) | output_lost(Text)
 const exit_refused: u8 = 1
 const exit_bad_input: u8 = 2
 const exit_output_lost: u8 = 3
-
-// Catches a mistyped name before the session starts.
-fn check_files(options: Options) {
-  for input in options.requests.filter_map(stream => stream.file()) + [options.bill] {
-    if not io.exists(input.path()) { fail io.error(input.path(), :missing) }
-    if options.out is some(out) and io.is_same_file(out.path(), input.path()) {
-      fail Failure.bad_input("--out would overwrite {input.text()}")
-    }
-  }
-
-  if options.out is some(out)
-      and options.requests.any(stream => stream.file() is none)
-      and io.stat(standard_input)?.kind is some(:file)
-      and io.is_same_file(out.path(), standard_input) {
-    fail Failure.bad_input("--out would overwrite the file on standard input")
-  }
-}
-
-// Says whether two names are for one file, or will be once it's made.
-fn lead_to_one_file(first: Path, second: Path) -> Bool {
-  if io.stat(first) is not none or io.stat(second) is not none {
-    return io.is_same_file(first, second)
-  }
-
-  {
-    (one, other) = (file_details.resolve_link(first), file_details.resolve_link(second))
-    io.is_within(one, other) and io.is_within(other, one)
-  } catch io.Error { reason: :not_folder, .. } {
-    false  // No file can be made at that name.
-  }
-}
-
-fn check_journal(options: Options) {
-  file = options.journal else return
-  _ = io.stat(file.path()) catch cause { fail journal_lost(journal.Unwritable { cause }) }
-
-  inputs = options.requests.map(stream => stream.path() else standard_input) + [options.bill.path()]
-  if inputs.any(input => lead_to_one_file(file.path(), input)) {
-    fail Failure.bad_input("--journal {file.text()} is also an input")
-  }
-
-  if options.out is some(out) and lead_to_one_file(file.path(), out.path()) {
-    fail Failure.bad_input("--journal {file.text()} is also --out")
-  }
-}
-
-// Two readers of one pipe would each get pieces of its lines.
-fn check_pipes(streams: [cli.FileOrDash]) {
-  var names = Map<(Int, Int), Text>()
-  for stream in streams {
-    stat = io.stat(stream.path() else standard_input) else continue
-    if stat.kind is not :pipe | :socket { continue }
-    identity = (stat.device, stat.inode)
-    if names.get(identity) is some(earlier) {
-      fail Failure.bad_input("{earlier} and {stream.text()} are the same pipe")
-    }
-
-    names[identity] = stream.text()
-  }
-}
 
 fn read_bill(file: cli.File) -> Bill {
   text = input.read_text(file.path())
@@ -144,9 +86,7 @@ fn serve_and_publish(shared_bill: Session, options: Options) -> worker.Outcome {
 
 fn run(options: Options) -> worker.Outcome {
   introduced = {
-    check_journal(options)
     check_files(options)
-    check_pipes(options.requests)
     read_bill(options.bill)
   } catch io.Error(e) {
     fail Failure.bad_input("{e}")
