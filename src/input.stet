@@ -11,7 +11,11 @@ pub type Input = file(List<u8>, unread_from: Size) | pipe(io.Reader)
 
 // Opens standard input if there's no path.
 pub fn open(path: Path?) -> Input {
-  file = if path is some(named) { io.open(named) } else { io.open_stdin() else return open_stdin() }
+  if path is some(named) { return from_open_file(io.open(named)) }
+  if io.open_stdin() is some(file) { from_open_file(file) } else { from_read_once_stdin() }
+}
+
+fn from_open_file(take file: io.File) -> Input {
   opened = file.stat()
   if opened.kind is not :file { return :pipe(file.into_reader()) }
   :file(read_one_version(file, opened), 0)
@@ -29,9 +33,9 @@ fn read_one_version(file: io.File, opened: io.Stat) -> List<u8> {
   latest
 }
 
-// Standard input can still be a file, if it's partly read or is open for writing too. That can only
-// be read once.
-fn open_stdin() -> Input {
+// `io.open_stdin` gives no File for standard input that can only be read once. That's a pipe or a
+// terminal, but also a file that's partly read or is open for writing too.
+fn from_read_once_stdin() -> Input {
   opened = io.stat(standard_input)
   if opened?.kind is not some(:file) { return :pipe(io.stdin()) }
   bytes = io.read_stdin()
