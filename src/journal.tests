@@ -1,15 +1,11 @@
 import system { FakeDisk }
 import ./bill
+import ./request { amendment_of }
 import ./session { Sections }
 
 with Fs, Disk, FileInfo, FileControl = FakeDisk.new()
 
 const introduced = "Section 1 (revision 0). Terms\n(a) A\n"
-
-fn amendment_of(line: Str) -> request.Amendment {
-  :amend(amendment) = request.parse(line) else panic("not an amendment")
-  amendment
-}
 
 // Runs a session that carries on from the journal, and returns the bill that it leaves.
 fn resumed_bill(lines: [Str]) -> Text {

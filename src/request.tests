@@ -1,4 +1,4 @@
-fn amendment_of(line: Str) -> Amendment {
+pub fn amendment_of(line: Str) -> Amendment {
   :amend(amendment) = parse(line) else panic("not an amendment")
   amendment
 }

@@ -3,6 +3,7 @@ import cores
 import random
 import sim
 import ./model { Cite, Clause, Insert, Model, Quoted, Replace, Shift, Span, Start, Step }
+import ./request { amendment_of }
 
 const introduced = """
   Section 10 (revision 0). Duties
@@ -19,10 +20,7 @@ const introduced = """
 
   """
 
-fn Session.submit(self, line: Str) {
-  :amend(amendment) = request.parse(line) else panic("not an amendment")
-  _ = @amend(amendment)
-}
+fn Session.submit(self, line: Str) { _ = @amend(amendment_of(line)) }
 
 fn Session.paragraphs(self, number: SectionNumber) -> Text {
   @fetch_section(number).lines()[1..].join(" ")
@@ -98,8 +96,8 @@ test "a refusal gives the old words' references as they were drafted" {
   with Sections = take sections {
     session.submit(`in section 20, strike (a); in section 10, insert first "N"`)
     line = `conform in section 10, replace " or [section 20(c)]" with "X" in (a); citing section 20`
-    expect (session.perform_line(line) catch Refusal(refusal) { "{refusal}" })
-      == `section 10(a) of revision 0 doesn't now say "or [section 20(c)]"`
+    expect session.submit(line) fails Refusal(refusal)
+      and "{refusal}" == `section 10(a) of revision 0 doesn't now say "or [section 20(c)]"`
   }
 }
 
@@ -288,21 +286,18 @@ fn redesignate(edit clause: Clause, first: Int, count: Int, to: Int) {
   if not clause.has_fate_in(from) { clause.shifts.push(Shift { from, to }) }
 }
 
-fn Session.perform_line(self, line: Str) -> Text {
-  :amend(amendment) = request.parse(line) else panic("not an amendment")
-
-  // With three sections, this limit has some amendments hold the whole bill and others not.
-  revisions = @amend(amendment, max_held: 2)
-  "applied {revisions.map(each => (each.section, each.revision))}"
-}
-
 fn Session.perform(self, step: Step) -> Text {
   match step {
     :fetch_bill => @fetch_bill()
     :fetch_section(number) => @fetch_section(Size(number))
     :trace(number, revision) => "{@trace_section(Size(number), Revision(revision))}"
-    :amend(clauses) => @perform_line(model.line_of(clauses))
-    :conform(clauses) => @perform_line("conform {model.line_of(clauses)}")
+    :amend(clauses) | :conform(clauses) => {
+      prefix = if step is :conform(_) { "conform " } else { "" }
+
+      // With three sections, this limit has some amendments hold the whole bill and others not.
+      revisions = @amend(amendment_of(prefix + model.line_of(clauses)), max_held: 2)
+      "applied {revisions.map(each => (each.section, each.revision))}"
+    }
   } catch Refusal(refusal) {
     "{refusal}"
   }
