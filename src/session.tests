@@ -20,106 +20,109 @@ const introduced = """
 
   """
 
-fn Session.submit(self, line: Str) { _ = @amend(amendment_of(line)) }
+// A session with its sections, for one caller. A helper's `with` wouldn't reach into a test's
+// closure, so these methods provide the sections for each call.
+type TestSession { session: Session, sections: List<LockedSection> }
 
-fn Session.paragraphs(self, number: SectionNumber) -> Text {
+fn TestSession.new(text: Str) -> TestSession {
+  (session, sections) = open(bill.parse(text))
+  TestSession { session, sections }
+}
+
+fn TestSession.submit(edit self, line: Str) {
+  with Sections = edit @sections { _ = @session.amend(amendment_of(line)) }
+}
+
+fn TestSession.perform(edit self, step: Step) -> Text {
+  with Sections = edit @sections { @session.perform(step) }
+}
+
+fn TestSession.fetch_bill(edit self) -> Text { @perform(:fetch_bill) }
+fn TestSession.fetch_section(edit self, number: Int) -> Text { @perform(:fetch_section(number)) }
+
+fn TestSession.paragraphs(edit self, number: Int) -> Text {
   @fetch_section(number).lines()[1..].join(" ")
 }
 
 test "references from other sections, and from the same one, follow an amendment" {
-  (session, sections) = open(bill.parse(introduced))
-  with Sections = take sections {
-    session.submit(`in section 20, strike (b); in section 10, insert first "N"`)
-    expect session.paragraphs(10)
-      == "(a) N (b) See [section 20(b), struck] and [section 20(b)]. (c) Despite [section 10(b)]."
-    expect session.paragraphs(20) == "(a) A (b) C, as in [section 10(c)]"
-  }
+  var session = TestSession(introduced)
+  session.submit(`in section 20, strike (b); in section 10, insert first "N"`)
+  expect session.paragraphs(10)
+    == "(a) N (b) See [section 20(b), struck] and [section 20(b)]. (c) Despite [section 10(b)]."
+  expect session.paragraphs(20) == "(a) A (b) C, as in [section 10(c)]"
 }
 
 test "an inserted reference follows its own amendment, and later ones" {
-  (session, sections) = open(bill.parse(introduced))
-  with Sections = take sections {
-    session.submit(`in section 20, strike (a); in section 30, insert first "[section 20(c)]"`)
-    expect session.paragraphs(30) == "(a) [section 20(b)] (b) D"
-    session.submit("in section 20 revision 1, strike (a)")
-    expect session.paragraphs(30) == "(a) [section 20(a)] (b) D"
-  }
+  var session = TestSession(introduced)
+  session.submit(`in section 20, strike (a); in section 30, insert first "[section 20(c)]"`)
+  expect session.paragraphs(30) == "(a) [section 20(b)] (b) D"
+  session.submit("in section 20 revision 1, strike (a)")
+  expect session.paragraphs(30) == "(a) [section 20(a)] (b) D"
 }
 
 test "an inserted reference is refused if its designation is gone" {
-  (session, sections) = open(bill.parse(introduced))
-  with Sections = take sections {
-    session.submit("in section 20, strike (a)")
-    line = `in section 30, insert first "[section 20(b)]"`
-    expect session.submit(line) fails Refusal.not_found(Citation { section: 20, position: 1 }, 0)
-    session.submit("{line}; citing section 20 revision 1")
-    expect session.paragraphs(30) == "(a) [section 20(b)] (b) D"
-  }
+  var session = TestSession(introduced)
+  session.submit("in section 20, strike (a)")
+  line = `in section 30, insert first "[section 20(b)]"`
+  expect session.submit(line) fails Refusal.not_found(Citation { section: 20, position: 1 }, 0)
+  session.submit("{line}; citing section 20 revision 1")
+  expect session.paragraphs(30) == "(a) [section 20(b)] (b) D"
 }
 
 test "a reference in a replacement's new words follows its own amendment, and later ones" {
-  (session, sections) = open(bill.parse(introduced))
-  with Sections = take sections {
-    line = `in section 30, replace "D" with "As [section 20(c)]" in (a)`
-    session.submit("{line}; in section 20, strike (a)")
-    expect session.paragraphs(30) == "(a) As [section 20(b)]"
-    session.submit("in section 20 revision 1, strike (a)")
-    expect session.paragraphs(30) == "(a) As [section 20(a)]"
-  }
+  var session = TestSession(introduced)
+  line = `in section 30, replace "D" with "As [section 20(c)]" in (a)`
+  session.submit("{line}; in section 20, strike (a)")
+  expect session.paragraphs(30) == "(a) As [section 20(b)]"
+  session.submit("in section 20 revision 1, strike (a)")
+  expect session.paragraphs(30) == "(a) As [section 20(a)]"
 }
 
 test "old words don't match a reference to a paragraph that has taken their designation" {
-  (session, sections) = open(bill.parse(introduced))
-  with Sections = take sections {
-    session.submit("in section 20, strike (a)")
-    expect session.paragraphs(10).starts_with("(a) See [section 20(a)] and [section 20(b)].")
+  var session = TestSession(introduced)
+  session.submit("in section 20, strike (a)")
+  expect session.paragraphs(10).starts_with("(a) See [section 20(a)] and [section 20(b)].")
 
-    line = `in section 10, replace "[section 20(b)]" with "X" in (a)`
-    expect session.submit(line) fails Refusal.not_found(Citation { section: 20, position: 1 }, 0)
-    expect session.submit("conform {line}") fails Refusal.has_moved(Citation {
-      section: 20,
-      position: 1,
-    })
+  line = `in section 10, replace "[section 20(b)]" with "X" in (a)`
+  expect session.submit(line) fails Refusal.not_found(Citation { section: 20, position: 1 }, 0)
+  expect session.submit("conform {line}") fails Refusal.has_moved(Citation {
+    section: 20,
+    position: 1,
+  })
 
-    (sent, expected) = each(
-      ("conform {line}; citing section 20", "(a) See X and [section 20(b)]."),
-      ("{line}; citing section 20 revision 1", "(a) See [section 20(a)] and X."),
-    )
+  (sent, expected) = each(
+    ("conform {line}; citing section 20", "(a) See X and [section 20(b)]."),
+    ("{line}; citing section 20 revision 1", "(a) See [section 20(a)] and X."),
+  )
 
-    session.submit(sent)
-    expect session.paragraphs(10).starts_with(expected)
-  }
+  session.submit(sent)
+  expect session.paragraphs(10).starts_with(expected)
 }
 
 test "a refusal gives the old words' references as they were drafted" {
-  (session, sections) = open(bill.parse(introduced))
-  with Sections = take sections {
-    session.submit(`in section 20, strike (a); in section 10, insert first "N"`)
-    line = `conform in section 10, replace " or [section 20(c)]" with "X" in (a); citing section 20`
-    expect session.submit(line) fails Refusal(refusal)
-      and "{refusal}" == `section 10(a) of revision 0 doesn't now say "or [section 20(c)]"`
-  }
+  var session = TestSession(introduced)
+  session.submit(`in section 20, strike (a); in section 10, insert first "N"`)
+  line = `conform in section 10, replace " or [section 20(c)]" with "X" in (a); citing section 20`
+  expect session.submit(line) fails Refusal(refusal)
+    and "{refusal}" == `section 10(a) of revision 0 doesn't now say "or [section 20(c)]"`
 }
 
 test "a struck reference can be replaced, unless another is printed alike" {
-  (session, sections) = open(bill.parse(introduced))
-  with Sections = take sections {
-    session.submit("in section 20, strike (b)")
-    session.submit("in section 20 revision 1, strike (b)")
-    conform = each("", "conform ")
-    line = `in section 10, replace "[section 20(b), struck]" with "X" in (a)`
-    expect session.submit(conform + line) fails Refusal.cant_replace(_, :mismatch(:repeated))
-    session.submit(
-      conform + `in section 10, replace "[section 20(b), struck]." with "[section 20(a)]." in (a)`
-    )
+  var session = TestSession(introduced)
+  session.submit("in section 20, strike (b)")
+  session.submit("in section 20 revision 1, strike (b)")
+  conform = each("", "conform ")
+  line = `in section 10, replace "[section 20(b), struck]" with "X" in (a)`
+  expect session.submit(conform + line) fails Refusal.cant_replace(_, :mismatch(:repeated))
+  session.submit(
+    conform + `in section 10, replace "[section 20(b), struck]." with "[section 20(a)]." in (a)`
+  )
 
-    expect session.paragraphs(10)
-      .starts_with("(a) See [section 20(b), struck] and [section 20(a)].")
-  }
+  expect session.paragraphs(10).starts_with("(a) See [section 20(b), struck] and [section 20(a)].")
 }
 
 test "an amendment that's refused in its last part changes nothing" {
-  (session, sections) = open(bill.parse(introduced))
+  var session = TestSession(introduced)
   last_part = each(
     "in section 30, strike (b)",
     "in section 40, strike (a)",
@@ -132,23 +135,19 @@ test "an amendment that's refused in its last part changes nothing" {
     `in section 30, replace "D" with "[sic]" in (a) and replace "sic" with "(a)" in (a)`,
   )
 
-  with Sections = take sections {
-    expect session.submit("in section 20, strike (a); {last_part}") fails Refusal(_)
-    expect session.fetch_bill() == introduced
-  }
+  expect session.submit("in section 20, strike (a); {last_part}") fails Refusal(_)
+  expect session.fetch_bill() == introduced
 }
 
 test "a run of millions of designations is refused without being listed" {
   run = "(a) through ({"z".repeat(100_000)})"
   line = "in section 30, " + each("strike {run}", "redesignate {run} as {run}")
-  (session, sections) = open(bill.parse(introduced))
-  with Sections = take sections {
-    allocated = sim.bytes_allocated(() => {
-      expect session.submit(line) fails Refusal.not_found(Citation { section: 30, position: 1 }, 0)
-    })
+  var session = TestSession(introduced)
+  allocated = sim.bytes_allocated(() => {
+    expect session.submit(line) fails Refusal.not_found(Citation { section: 30, position: 1 }, 0)
+  })
 
-    expect allocated < line.size
-  }
+  expect allocated < line.size
 }
 
 // Generated requests, over few enough sections and designations that they often meet. A Letter
@@ -313,15 +312,13 @@ fn Model.revisions_at(self, age: Age) -> List<Int> {
 // Expects each answer, and the whole bill after it, to be the model's. Returns the answers.
 fn expect_like_model(start: Start, intents: [(Intent, Age)]) -> List<Text> {
   var expected = Model.new(start), answers = List<Text>()
-  (session, sections) = open(bill.parse(expected.bill_text()))
-  with Sections = take sections {
-    for index, (intent, age) in intents {
-      step = draft(intent, start, expected.revisions_at(age), "N{index}")
-      answer = session.perform(step)
-      expect expected.step(step).has(answer)
-      expect session.fetch_bill() == expected.bill_text()
-      answers.push(answer)
-    }
+  var session = TestSession(expected.bill_text())
+  for index, (intent, age) in intents {
+    step = draft(intent, start, expected.revisions_at(age), "N{index}")
+    answer = session.perform(step)
+    expect expected.step(step).has(answer)
+    expect session.fetch_bill() == expected.bill_text()
+    answers.push(answer)
   }
 
   answers
@@ -408,11 +405,9 @@ test "a section around 1,000 paragraphs grows and shrinks as in the model" {
   clause = Clause { section: 3, revision: 0, strikes, shifts: [], inserts }
   step = each(Step.amend([clause]), Step.conform([clause]))
 
-  (session, sections) = open(bill.parse(expected.bill_text()))
-  with Sections = take sections {
-    expect expected.step(step) == [session.perform(step)]
-    expect session.fetch_bill() == expected.bill_text()
-  }
+  var session = TestSession(expected.bill_text())
+  expect expected.step(step) == [session.perform(step)]
+  expect session.fetch_bill() == expected.bill_text()
 }
 
 type Record = Call<Step, Text>
@@ -440,7 +435,8 @@ fn Session.act_as(self, start: Start, caller: Int, intents: [Intent]) -> List<Re
 // Runs each caller on a core of its own, and expects their answers, and the bill that they leave,
 // to be those of some order of their calls.
 fn expect_as_if_in_turn(callers: [List<Intent>], start: Start = Start {}) {
-  (session, sections) = open(bill.parse(Model.new(start).bill_text()))
+  // The callers share the sections, so they're provided once for all of them.
+  TestSession { session, sections } = TestSession(Model.new(start).bill_text())
   with Sections = take sections {
     indexes = List.filled_by(callers.size, index => index)
     var records =
@@ -507,11 +503,9 @@ test "committees replace the same words, and a reference whose paragraph is bein
 
 // Returns the answers to these steps, and the bill that they leave.
 fn outcome_of(start: Start, steps: [Step]) -> (List<Text>, Text) {
-  (session, sections) = open(bill.parse(Model.new(start).bill_text()))
-  with Sections = take sections {
-    answers = steps.map(step => session.perform(step))
-    (answers, session.fetch_bill())
-  }
+  var session = TestSession(Model.new(start).bill_text())
+  answers = steps.map(step => session.perform(step))
+  (answers, session.fetch_bill())
 }
 
 // Drafts each intent in turn, and returns the steps and the model that they leave.
@@ -596,27 +590,25 @@ test "a cross-reference that's copied from any fetch is the one replaced, or the
 ) {
   text = "Section 1. Duties\n(a) [section 2(a)] [section 2(b)] [section 2(c)] [section 2(d)]\n"
     + "Section 2. Terms\n(a) a fee\n(b) a fee\n(c) a fee\n(d) a fee\nSection 3. Dates\n"
-  (session, sections) = open(bill.parse(text))
-  with Sections = take sections {
-    var copies: List<Text> = [session.references()[quoted]]
-    for index, instruction in moves {
-      revisions = [0, Sections.revision(1), 0]
-      _ = session.perform(draft(:amend(2, instruction), Start {}, revisions, "N{index}"))
-      copies.push(session.references()[quoted])
-    }
+  var session = TestSession(text)
+  var copies: List<Text> = [session.references()[quoted]]
+  for index, instruction in moves {
+    revisions = [0, session.sections[1].section.revision, 0]
+    _ = session.perform(draft(:amend(2, instruction), Start {}, revisions, "N{index}"))
+    copies.push(session.references()[quoted])
+  }
 
-    var expected = session.references()
-    expected[quoted] = "[X]"
-    for copied in copies.filter(each => not each.contains("struck")) {
-      line = "conform in section 1, replace \"{copied}\" with \"[X]\" in (a)"
-      session.submit(line) catch Refusal(_) { continue }
-      expect session.references() == expected
-    }
+  var expected = session.references()
+  expected[quoted] = "[X]"
+  for copied in copies.filter(each => not each.contains("struck")) {
+    line = "conform in section 1, replace \"{copied}\" with \"[X]\" in (a)"
+    session.submit(line) catch Refusal(_) { continue }
+    expect session.references() == expected
   }
 }
 
 // Returns each piece of bracketed text in section 1.
-fn Session.references(self) -> List<Text> {
+fn TestSession.references(edit self) -> List<Text> {
   @paragraphs(1).split('[').list()[1..].map(rest => "[{rest.trim()}")
 }
 
@@ -633,30 +625,28 @@ test "a trace agrees with what fetches showed then and show now" (
   intents: List<(Intent, Age)>,
   number: Number,
 ) {
-  (session, sections) = open(bill.parse(Model.new(start).bill_text()))
-  with Sections = take sections {
-    var seen: List<List<(Text, Text)>> = [designated_names(session.fetch_section(number))]
-    for step in play(start, intents).0 {
-      answer = session.perform(step)
-      if answer.starts_with("applied") and answer.contains("({number}, ") {
-        seen.push(designated_names(session.fetch_section(number)))
-      }
+  var session = TestSession(Model.new(start).bill_text())
+  var seen: List<List<(Text, Text)>> = [designated_names(session.fetch_section(number))]
+  for step in play(start, intents).0 {
+    answer = session.perform(step)
+    if answer.starts_with("applied") and answer.contains("({number}, ") {
+      seen.push(designated_names(session.fetch_section(number)))
     }
+  }
 
-    first = start.revisions[number - 1]
-    for age, then in seen {
-      expected = then.map(((label, name)) => {
-        match seen[age..].find_where(later => not later.any(each => each.1 == name)) {
-          some(steps) => "  {label} was struck in revision {first + age + steps}"
-          none => {
-            now = seen[seen.size - 1].first_where(each => each.1 == name) else panic("it's there")
-            "  {label} is now {now.0}"
-          }
+  first = start.revisions[number - 1]
+  for age, then in seen {
+    expected = then.map(((label, name)) => {
+      match seen[age..].find_where(later => not later.any(each => each.1 == name)) {
+        some(steps) => "  {label} was struck in revision {first + age + steps}"
+        none => {
+          now = seen[seen.size - 1].first_where(each => each.1 == name) else panic("it's there")
+          "  {label} is now {now.0}"
         }
-      })
+      }
+    })
 
-      expect "{session.trace_section(number, first + age)}".lines()[1..].map(line => copy line)
-        == expected
-    }
+    expect session.perform(:trace(number, first + age)).lines()[1..].map(line => copy line)
+      == expected
   }
 }
