@@ -186,39 +186,44 @@ type Instruction =
   | insert(Letter?, Citations)
   | replace(Letter, sought: Phrase, new: Phrase)
 
-type Intent =
-  | fetch_bill
-  | fetch_section(Number)
-  | trace(Number)
-  | amend(Number, Instruction)
-  | amend_twice(Number, Instruction, Number, Instruction)
-  | conform(Number, Instruction)
-  | conform_twice(Number, Instruction, Number, Instruction)
-  | conform_without_citing(Number, Instruction)
+// An amendment's instructions, each with the section that it's for.
+type Parts = List<(Number, Instruction)> where 1 <= it.size <= 2
+
+// These are one case of an Intent, so that most generated intents are amendments.
+type Query = fetch_bill | fetch_section(Number) | trace(Number)
+
+type Intent = query(Query) | amend(Parts) | conform(Parts, has_citing: Bool)
+
+fn conform(parts: Parts) -> Intent { :conform(parts, has_citing: true) }
 
 // Returns the step for an intent, drafted against these revisions of sections 1 to 3. `tag` makes
 // the names of its new paragraphs unique.
 fn draft(intent: Intent, start: Start, revisions: [Int], tag: Str) -> Step {
-  instructions: List<(Number, Instruction)> = match intent {
-    :fetch_bill => return :fetch_bill
-    :fetch_section(number) => return :fetch_section(number)
-    :trace(number) => return :trace(number, revisions[number - 1])
-    :conform_without_citing(number, instruction) => {
-      implied = List.filled_by(3, at => if at + 1 == number { revisions[at] } else { 0 })
-      :conform(clauses) =
-        draft(:conform(number, instruction), start, implied, tag) else panic("not conforming")
-      return :conform(clauses.map(clause => Clause { ..clause, has_citing: false }))
-    }
-    :amend(number, instruction) | :conform(number, instruction) => [(number, instruction)]
-    :amend_twice(first, one, second, other) | :conform_twice(first, one, second, other) => [
-      (first, one),
-      (second, other),
-    ]
+  match intent {
+    :query(:fetch_bill) => :fetch_bill
+    :query(:fetch_section(number)) => :fetch_section(number)
+    :query(:trace(number)) => :trace(number, revisions[number - 1])
+    :amend(parts) => :amend(draft_clauses(parts, has_citing: true, start, revisions, tag))
+    :conform(parts, has_citing) => :conform(draft_clauses(parts, has_citing, start, revisions, tag))
   }
+}
+
+fn draft_clauses(
+  parts: Parts,
+  has_citing: Bool,
+  start: Start,
+  known_revisions: [Int],
+  tag: Str,
+) -> List<Clause> {
+  // A section that the line doesn't name is read in revision 0.
+  revisions = List.filled_by(3, at => {
+    is_named = has_citing or parts.any(((number, _)) => number == at + 1)
+    if is_named { known_revisions[at] } else { 0 }
+  })
 
   var clauses = Map<Int, Clause>()
   base = start.padding.size
-  for index, (number, instruction) in instructions {
+  for index, (number, instruction) in parts {
     revision = revisions[number - 1]
     edit clause = clauses.get_or_insert(number, Clause {
       section: number,
@@ -226,6 +231,7 @@ fn draft(intent: Intent, start: Start, revisions: [Int], tag: Str) -> Step {
       strikes: [],
       shifts: [],
       inserts: [],
+      has_citing,
     })
 
     match instruction {
@@ -268,8 +274,7 @@ fn draft(intent: Intent, start: Start, revisions: [Int], tag: Str) -> Step {
     }
   }
 
-  if intent is :conform(_, _) | :conform_twice(_, _, _, _) { return :conform(clauses.values()) }
-  :amend(clauses.values())
+  clauses.values()
 }
 
 // The parser refuses a line that gives one paragraph two fates, or strikes one whose words it
@@ -335,11 +340,11 @@ test "one caller gets the answers that the model gives" (
 test "runs and paragraphs with several references are applied as in the model" {
   start = Start { revisions: [each(0, 2), 1, 0], padding: each(model.Padding.all) }
   intents: List<Intent> = [
-    :amend(3, :insert(1, [(2, 2), (3, 0), (2, 0)])),
-    :amend(2, :rotate(0, 2)),
-    :amend_twice(3, :strike(0), 3, :redesignate_run(1, 3, 0)),
-    :amend(2, :strike_run(1, 2)),
-    :amend(1, :strike_run(0, 2)),
+    :amend([(3, :insert(1, [(2, 2), (3, 0), (2, 0)]))]),
+    :amend([(2, :rotate(0, 2))]),
+    :amend([(3, :strike(0)), (3, :redesignate_run(1, 3, 0))]),
+    :amend([(2, :strike_run(1, 2))]),
+    :amend([(1, :strike_run(0, 2))]),
   ]
 
   answers = expect_like_model(start, intents.map(intent => (intent, Age(0))))
@@ -349,11 +354,11 @@ test "runs and paragraphs with several references are applied as in the model" {
 test "drafts against the first revision are conformed as in the model" {
   start = Start { revisions: [0, 0, 0], padding: each(model.Padding.all) }
   intents: List<Intent> = [
-    :conform(3, :make_room(0)),
-    :conform(2, :rotate(0, 2)),
-    :conform_twice(1, :close_up(0), 3, :insert(1, [(2, 0), (1, 0), (3, 2)])),
-    :conform(3, :strike_run(0, 3)),
-    :conform_twice(2, :strike_run(0, 2), 2, :insert(0, [(1, 2), (2, 2)])),
+    conform([(3, :make_room(0))]),
+    conform([(2, :rotate(0, 2))]),
+    conform([(1, :close_up(0)), (3, :insert(1, [(2, 0), (1, 0), (3, 2)]))]),
+    conform([(3, :strike_run(0, 3))]),
+    conform([(2, :strike_run(0, 2)), (2, :insert(0, [(1, 2), (2, 2)]))]),
   ]
 
   answers = expect_like_model(start, intents.map(intent => (intent, Age(3))))
@@ -363,11 +368,11 @@ test "drafts against the first revision are conformed as in the model" {
 test "replacements of words and references are applied and conformed as in the model" {
   start = Start { revisions: [0, 0, 0], padding: each(model.Padding.all) }
   intents: List<Intent> = [
-    :amend_twice(2, :replace(2, :fee_under(2, 0), :reference(3, 1)), 2, :trade(0, 2)),
-    :amend_twice(3, :replace(0, :a, :fee_fee), 3, :make_room(0)),
-    :conform_twice(2, :replace(2, :reference(3, 1), :fee_under(2, 2)), 1, :strike(1)),
-    :conform_twice(1, :replace(2, :reference(2, 2), :a_fee), 3, :replace(2, :a_fee, :fee)),
-    :conform(2, :replace(2, :a, :reference(1, 2))),
+    :amend([(2, :replace(2, :fee_under(2, 0), :reference(3, 1))), (2, :trade(0, 2))]),
+    :amend([(3, :replace(0, :a, :fee_fee)), (3, :make_room(0))]),
+    conform([(2, :replace(2, :reference(3, 1), :fee_under(2, 2))), (1, :strike(1))]),
+    conform([(1, :replace(2, :reference(2, 2), :a_fee)), (3, :replace(2, :a_fee, :fee))]),
+    conform([(2, :replace(2, :a, :reference(1, 2)))]),
   ]
 
   answers = expect_like_model(start, intents.map(intent => (intent, Age(3))))
@@ -375,22 +380,20 @@ test "replacements of words and references are applied and conformed as in the m
 }
 
 test "old words with no revision for their section are refused or applied as in the model" {
+  first = each(
+    Instruction.strike(0),
+    Instruction.strike(1),
+    Instruction.trade(1, 2),
+    Instruction.insert(2, []),
+  )
+
+  second =
+    each(Instruction.trade(1, 2), Instruction.insert(none, []), Instruction.replace(1, :a, :fee))
   intents: List<Intent> = [
-    :amend(
-      2,
-      each(
-        Instruction.strike(0),
-        Instruction.strike(1),
-        Instruction.trade(1, 2),
-        Instruction.insert(2, []),
-      ),
-    ),
-    :amend(
-      2,
-      each(Instruction.trade(1, 2), Instruction.insert(none, []), Instruction.replace(1, :a, :fee)),
-    ),
-    :conform_without_citing(1, :replace(0, :reference(2, 1), :reference(2, 0))),
-    :conform_without_citing(1, :replace(2, :fee, :fee_under(2, 2))),
+    :amend([(2, first)]),
+    :amend([(2, second)]),
+    :conform([(1, :replace(0, :reference(2, 1), :reference(2, 0)))], has_citing: false),
+    :conform([(1, :replace(2, :fee, :fee_under(2, 2)))], has_citing: false),
   ]
 
   _ = expect_like_model(Start {}, intents.map(intent => (intent, Age(0))))
@@ -421,7 +424,7 @@ fn Session.act_as(self, start: Start, caller: Int, intents: [Intent]) -> List<Re
   var records = List<Record>(), revisions = start.revisions.map(each => Int(each))
   for index, intent in intents {
     record = @record(draft(intent, start, revisions, "N{caller}.{index}"))
-    if intent is :fetch_bill and record.result is some(text) {
+    if intent is :query(:fetch_bill) and record.result is some(text) {
       fetched = bill.parse(text) catch e { panic("a reader got a broken bill: {e.message}") }
       revisions = fetched.sections.map(each => Int(each.revision))
     }
@@ -465,39 +468,47 @@ test "concurrent committees and readers match some order of their calls" (
 }
 
 test "two committees strike the same paragraph, while a reader watches" {
-  strike = Intent.amend(2, :strike(0))
-  expect_as_if_in_turn([[strike], [strike], [:fetch_section(2), :fetch_section(1), :fetch_bill]])
+  strike = Intent.amend([(2, :strike(0))])
+  expect_as_if_in_turn([
+    [strike],
+    [strike],
+    [:query(:fetch_section(2)), :query(:fetch_section(1)), :query(:fetch_bill)],
+  ])
 }
 
 test "a section gains its first citer while it's being renumbered" {
   expect_as_if_in_turn([
-    [:amend(1, :insert(none, [(3, 2)])), :fetch_section(1)],
-    [:amend(3, :strike(0)), :fetch_section(1)],
-    [:fetch_section(3), :fetch_section(1), :fetch_bill],
+    [:amend([(1, :insert(none, [(3, 2)]))]), :query(:fetch_section(1))],
+    [:amend([(3, :strike(0))]), :query(:fetch_section(1))],
+    [:query(:fetch_section(3)), :query(:fetch_section(1)), :query(:fetch_bill)],
   ])
 }
 
 test "two amendments take the same sections in opposite orders" {
   expect_as_if_in_turn([
-    [:amend_twice(1, :strike(2), 3, :insert(2, [(2, 1)]))],
-    [:amend_twice(3, :trade(0, 1), 1, :strike(1))],
-    [:amend(2, :strike(0)), :fetch_bill],
+    [:amend([(1, :strike(2)), (3, :insert(2, [(2, 1)]))])],
+    [:amend([(3, :trade(0, 1)), (1, :strike(1))])],
+    [:amend([(2, :strike(0))]), :query(:fetch_bill)],
   ])
 }
 
 test "committees conform to paragraphs that are being moved, while a reader traces them" {
   expect_as_if_in_turn([
-    [:conform(3, :close_up(0)), :conform(1, :insert(1, [(3, 2)]))],
-    [:conform_twice(3, :insert(1, [(1, 2)]), 1, :strike(0)), :conform(3, :strike(2))],
-    [:trace(3), :fetch_section(3), :trace(3), :trace(1)],
+    [conform([(3, :close_up(0))]), conform([(1, :insert(1, [(3, 2)]))])],
+    [conform([(3, :insert(1, [(1, 2)])), (1, :strike(0))]), conform([(3, :strike(2))])],
+    [:query(:trace(3)), :query(:fetch_section(3)), :query(:trace(3)), :query(:trace(1))],
   ])
 }
 
 test "committees replace the same words, and a reference whose paragraph is being moved" {
   expect_as_if_in_turn([
-    [:amend(1, :replace(0, :fee, :reference(3, 2))), :fetch_section(1)],
-    [:conform(1, :replace(0, :fee_under(2, 1), :a)), :fetch_section(1)],
-    [:amend_twice(2, :strike(0), 3, :strike(0)), :conform(1, :insert(none, [])), :fetch_bill],
+    [:amend([(1, :replace(0, :fee, :reference(3, 2)))]), :query(:fetch_section(1))],
+    [conform([(1, :replace(0, :fee_under(2, 1), :a))]), :query(:fetch_section(1))],
+    [
+      :amend([(2, :strike(0)), (3, :strike(0))]),
+      conform([(1, :insert(none, []))]),
+      :query(:fetch_bill),
+    ],
   ])
 }
 
@@ -559,10 +570,7 @@ test "conforming amendments that don't meet are all applied, and in any order le
   (history, played) = play(start, earlier.map(intent => (intent, Age(0))))
   var chosen = List<Step>(), taken = List<Clause>()
   for index, (first, one, second, other) in drafts {
-    for part, intent in [
-      Intent.conform_twice(first, one, second, other),
-      Intent.conform(first, one),
-    ] {
+    for part, intent in [conform([(first, one), (second, other)]), conform([(first, one)])] {
       step = draft(intent, start, played.revisions_at(age), "C{index}.{part}")
       :conform(clauses) = step else panic("not conforming")
       var alone = copy played
@@ -594,7 +602,7 @@ test "a cross-reference that's copied from any fetch is the one replaced, or the
   var copies: List<Text> = [session.references()[quoted]]
   for index, instruction in moves {
     revisions = [0, session.sections[1].section.revision, 0]
-    _ = session.perform(draft(:amend(2, instruction), Start {}, revisions, "N{index}"))
+    _ = session.perform(draft(:amend([(2, instruction)]), Start {}, revisions, "N{index}"))
     copies.push(session.references()[quoted])
   }
 
