@@ -2,9 +2,8 @@
 # A journal can't be an input or --out, by any name. The simulated machine can't redirect standard
 # input from a file.
 set -eu
+. "$(dirname "$0")/helpers.sh"
 
-mkdir work
-cd work
 printf 'Section 1. Terms\n(a) A\n' > bill
 : > empty
 ln -s empty soft
@@ -12,24 +11,16 @@ ln empty hard
 ln -s missing dangling
 ln -s dangling chain
 ln -s . here
-ls -l > ../before
-
-expect_refused() {
-  code=0
-  eval "\"\$PROGRAM\" bill $1" > ../answers 2> ../errors || code=$?
-  [ "$code" = 2 ] && grep -q 'journal .* is also' ../errors || { echo "not refused: $1"; exit 1; }
-  ls -l | cmp -s - ../before || { echo "a file was changed by: $1"; exit 1; }
-}
 
 for journal in empty soft hard; do
   for other in here/empty soft hard '- < empty' '/dev/stdin < empty' '--out soft' '--out hard'; do
-    expect_refused "--journal $journal $other"
+    expect_refused 'journal .* is also' "bill --journal $journal $other"
   done
 done
 
 for journal in missing dangling chain; do
   for out in "$PWD/missing" here/missing dangling chain; do
-    expect_refused "--journal $journal --out '$out'"
+    expect_refused 'journal .* is also' "bill --journal $journal --out '$out'"
   done
 done
 

@@ -8,12 +8,10 @@ import random
 import resource
 import subprocess
 
+from helpers import label
+
 PARAGRAPHS, AMENDMENTS, TRACED = 1000, 50_000, [0, 1, 255, 256, 257, 25_000, 49_999]
 rng = random.Random(1)
-
-
-def label(position):
-    return "(" + chr(ord("a") + position % 26) * (position // 26 + 1) + ")"
 
 
 def printed(revision, names):

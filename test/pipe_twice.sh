@@ -1,21 +1,16 @@
 #!/bin/sh
 # Two readers of one pipe would each get pieces of its lines, so a pipe can only be given once.
 set -eu
+. "$(dirname "$0")/helpers.sh"
 
 printf 'Section 1. Terms\n(a) A\n' > bill
 mkfifo pipe
 exec 3<> pipe  # This lets the pipe be opened without waiting for a writer.
-
-expect_refused() {
-  code=0
-  eval "timeout 10 \"\$PROGRAM\" bill $1" > answers 2> errors || code=$?
-  [ "$code" = 2 ] && grep -q 'are the same pipe' errors || { echo "not refused: $1"; exit 1; }
-}
-
 ln -s pipe link
+
 for first in - pipe link /dev/stdin; do
   for second in pipe ./pipe link /dev/stdin /dev/fd/3; do
-    expect_refused "$first /dev/null $second < pipe"
+    expect_refused 'are the same pipe' "bill $first /dev/null $second < pipe"
   done
 done
 

@@ -9,13 +9,11 @@ import random
 import re
 import subprocess
 
+from helpers import label
+
 SECTIONS, PARAGRAPHS, COMMITTEES, AMENDMENTS, READERS, FETCHES = 200, 60, 12, 1000, 3, 25
 CONFORMING_COMMITTEES = REPLACING_COMMITTEES = 2
 rng = random.Random(1)
-
-
-def label(position):
-    return "(" + chr(ord("a") + position % 26) * (position // 26 + 1) + ")"
 
 
 def paragraph(name):
