@@ -1,29 +1,246 @@
 # markup
 
-Applies many committees' amendments to one bill in parallel, while readers fetch it. No reader sees
-a gap, a repeated designation or a cross-reference that's out of date.
+When several committees amend one bill at the same time, a clerk has to strike, insert and reletter
+paragraphs, and correct every cross-reference to them. markup does that job. It applies all of the
+committees' amendments as they arrive, while readers fetch the bill. No reader sees a skipped or
+repeated letter, or a cross-reference that's out of date.
 
-    stet build
-    tmp/main example/bill example/commerce example/finance example/reader
+Before you rely on it, read [Limits and warnings](#limits-and-warnings).
 
-The first file is the bill. Each of the others is one committee's or reader's requests, and may be
-a named pipe, or `-` for standard input. All are served at once, each in its own order, and each
-line is answered on standard output as it's done:
+## A first run
+Run `stet build` once in this folder, which makes the program `tmp/main`. This is the example bill:
 
-    example/commerce:1: applied: section 2 revision 1
-    example/commerce:4: refused: can't find section 2(d) of revision 0
+```console
+$ cat example/bill
+A bill to light the harbors.
 
-When they've all ended, the final bill is printed, or saved with `--out FILE`. The exit code is 0 if
-every request was carried out, 1 if any was refused or not understood, 2 for a bad bill, option or
-file, and 3 if output or the journal couldn't be written. Errors go to standard error, each on its
-own line and between answers, even with `2>&1`.
+Section 1. Duties
+(a) The keeper shall tend each lamp, as defined in [section 2(d)].
+(b) The keeper shall sound the horn, as defined in [section 2(c)].
+
+Section 2. Definitions
+(a) A "harbor" is a sheltered anchorage.
+(b) A "keeper" is an officer of a harbor.
+(c) A "horn" is a fog signal.
+(d) A "lamp" is a light that can be seen at sea.
+(e) "Dusk" is half an hour after sunset.
+(f) "Dawn" is half an hour before sunrise.
+```
+
+The letter that begins a paragraph, such as (c), is its *designation*. A *cross-reference*, such as
+`[section 2(d)]`, points to a paragraph by its section and designation.
+
+The Commerce Committee has sent two amendments, each on one line:
+
+```console
+$ cat example/commerce
+in section 2, strike (c) and redesignate (d) through (f) as (c) through (e)
+
+# This is refused: the (d) of revision 0 is gone, though another paragraph now has that letter.
+in section 2, strike (d)
+```
+
+Give the program the bill and then the amendments. It answers each one, with its file and line
+number, and then prints the amended bill:
+
+```console
+$ tmp/main example/bill example/commerce
+example/commerce:1: applied: section 2 revision 1
+example/commerce:4: refused: can't find section 2(d) of revision 0
+A bill to light the harbors.
+
+Section 1 (revision 0). Duties
+(a) The keeper shall tend each lamp, as defined in [section 2(c)].
+(b) The keeper shall sound the horn, as defined in [section 2(c), struck].
+
+Section 2 (revision 1). Definitions
+(a) A "harbor" is a sheltered anchorage.
+(b) A "keeper" is an officer of a harbor.
+(c) A "lamp" is a light that can be seen at sea.
+(d) "Dusk" is half an hour after sunset.
+(e) "Dawn" is half an hour before sunrise.
+```
+
+"Horn" is gone, and the paragraphs after it have closed up. In section 1, the reference to "lamp"
+has followed it to (c), and the reference to "horn" is marked as struck.
+
+Each heading now shows a *revision*, which counts the amendments to that section. Revision 0 is the
+bill as introduced, and an amendment is read against that unless it says otherwise. So the second
+amendment meant the (d) that was "lamp". That has moved, so the amendment was refused, and didn't
+strike "Dusk" by mistake.
+
+## Running a session
+    tmp/main BILL [REQUESTS...] [--out FILE] [--journal FILE]
+
+One run of the program is a *session*. Each file after the bill has one committee's or reader's
+requests, and may be a named pipe, or `-` for standard input. All are served at once, each in its
+own order, so answers to different files can come in any order. When they've all ended, the final
+bill is printed, or saved with `--out FILE`:
+
+    tmp/main example/bill example/commerce example/finance example/reader --out final
+
+For real work, add `--journal FILE`, or [a crash loses everything](#resuming-after-a-crash).
+
+The exit code is 0 if every request was carried out, 1 if any was refused or not understood, 2 for a
+bad bill, option or file, and 3 if output or the journal couldn't be written. Answers go to standard
+output. Errors go to standard error, each on its own line and between answers, even with `2>&1`.
+
+## Writing a bill
+A bill has an optional title, and then sections with one paragraph on each line. After (z) come
+(aa), (bb) and so on.
+
+Write a cross-reference in brackets, as in `[section 2(d)]`. It follows its paragraph, and becomes
+`[section 2(d), struck]` if that's struck. Any other designation in brackets is rejected, since it
+would go out of date, as in `[Section 2(d)]`, `[see section 2(d)]` or `[subsection (d)]`. `[sic]`,
+`[Reserved (2027)]` and `[see [section 2(d)]]` are fine.
+
+## Writing requests
+Each request is one line. Blank lines, and lines that begin with `#`, are skipped. Any one of these
+can be sent to the example bill as it was introduced:
+
+    fetch bill
+    fetch section 2
+    trace section 2
+    in section 2, strike (c) and redesignate (d) through (f) as (c) through (e)
+    in section 2, insert after (b) "A ""pier"" is part of a harbor."
+    in section 1, insert first "See [section 2(c)]."
+    in section 1, strike (b); in section 2, strike (e) through (f)
+    in section 2, replace "half an hour" with "an hour" in (e)
+    conform in section 2, strike (d)
+
+An amendment is applied whole or not at all. It has a *clause* for each section that it amends, with
+`;` between them. Inside quotes, `""` stands for one quote.
+
+Paragraphs close up or make room by themselves, so `redesignate` is optional, unless it's to reorder
+them. An amendment can't insert after a paragraph that it reorders. New paragraphs after the same
+one go in the order given.
+
+### Giving a revision
+Give the revision that you drafted against for each section that you amend, and use `citing` to give
+it for any other that you cite. If a paragraph that you name has been struck or redesignated since
+that revision, the amendment is refused with that designation. Fetch the section and draft it again,
+or [conform it](#conforming).
+
+```console
+$ tmp/main example/bill - --out final <<'END'
+in section 2, strike (a)
+in section 2, strike (e)
+in section 2 revision 1, strike (e)
+in section 1, insert first "See [section 2(c)]."; citing section 2 revision 2
+fetch section 1
+END
+-:1: applied: section 2 revision 1
+-:2: refused: can't find section 2(e) of revision 0
+-:3: applied: section 2 revision 2
+-:4: applied: section 1 revision 1
+-:5: fetched
+  Section 1 (revision 1). Duties
+  (a) See [section 2(c)].
+  (b) The keeper shall tend each lamp, as defined in [section 2(c)].
+  (c) The keeper shall sound the horn, as defined in [section 2(b)].
+```
+
+### Replacing words
+`replace` changes a few words, and leaves the paragraph in its place. It's still the same paragraph
+to whatever cites it, conforms to it or traces it, and earlier drafts that name it still apply.
+
+Both texts are quoted like inserted text, lose the spaces at their ends, and can't be blank. The old
+words are sought in the paragraph as it now reads, with exact case and spacing. They have to be
+there just once:
+
+```console
+$ tmp/main example/bill - --out final <<'END'
+in section 2, replace "half an hour" with "an hour" in (e)
+in section 2, replace "half an hour" with "ten minutes" in (e)
+in section 2, replace "sunset" with "sunset, and lasts an hour" in (e)
+in section 2, replace "an hour" with "two hours" in (e)
+END
+-:1: applied: section 2 revision 1
+-:2: refused: section 2(e) of revision 0 doesn't now say "half an hour"
+-:3: applied: section 2 revision 2
+-:4: refused: section 2(e) of revision 0 says "an hour" more than once
+```
+
+A match can't begin or end between two letters or digits, so "30" isn't in "300". **Part of a figure
+doesn't match,** so "$30" isn't in `$30,000`, nor "30" in `30½`. A fraction counts as a digit, and
+so does a `,` `.` `:` or `/` with a digit directly on each side. A soft hyphen counts as a letter.
+
+Several replacements in one paragraph are made in the order given. The amendment may also
+redesignate that paragraph or insert after it, but can't strike it. It's refused if its replacements
+would leave bracketed text that a bill can't have, as replacing "sic" with "see (c)" would in
+`[sic]`.
+
+**A cross-reference is matched whole or not at all,** so "(c)" isn't in `[section 2(c)]`. To change
+one, quote all of it. In the old words as in the new, it's read in the revision that you give for
+its section, and is refused like one in inserted text if its paragraph has moved since.
+
+### Conforming
+To *conform* an amendment is to bring it up to date with those that came before it. Begin the line
+with `conform`, and each designation that it strikes, replaces words in, inserts after or cites
+means the paragraph that had it in the revision given, wherever that is now. If one of those
+paragraphs has been struck, the amendment is refused:
+
+```console
+$ tmp/main example/bill - --out final <<'END'
+in section 2, strike (c)
+conform in section 2, strike (d)
+conform in section 2, insert after (c) "A ""bell"" is a fog signal."
+END
+-:1: applied: section 2 revision 1
+-:2: applied: section 2 revision 2
+-:3: refused: section 2(c) of revision 0 was struck in revision 1
+```
+
+That covers the whole line. New cross-references get today's designations, and a run such as
+`(c) through (e)` means just the paragraphs that were in it then.
+
+Redesignations are judged against the revision given. If they only closed up or made room there,
+they're dropped, and the section closes up as it now stands. A clause that reorders is refused with
+`can't find` if any paragraph that it strikes, redesignates, replaces words in or inserts after has
+moved.
+
+A cross-reference in a replacement's old words is conformed only if the line names its section, by
+`in` or `citing`, with or without a revision. Otherwise you may have copied it from any fetch, so
+it's refused if its paragraph has been redesignated since revision 0, even back again, and isn't
+struck:
+
+```console
+$ tmp/main example/bill - --out final <<'END'
+in section 2, strike (a)
+conform in section 1, replace "[section 2(c)]" with "the Code" in (a)
+conform in section 1, replace "[section 2(c)]" with "the Code" in (a); citing section 2 revision 1
+END
+-:1: applied: section 2 revision 1
+-:2: refused: section 2(c) has moved, so say which revision of section 2 you're citing
+-:3: applied: section 1 revision 1
+```
+
+### Tracing
+`trace section 2`, or `trace section 2 revision 1`, says what became of each paragraph of that
+revision, which is 0 unless it's given. It changes nothing, and doesn't list later paragraphs.
+
+```console
+$ tmp/main example/bill - --out final <<'END'
+in section 2, strike (b)
+trace section 2
+END
+-:1: applied: section 2 revision 1
+-:2: traced: section 2 from revision 0 to 1
+  (a) is now (a)
+  (b) was struck in revision 1
+  (c) is now (b)
+  (d) is now (c)
+  (e) is now (d)
+  (f) is now (e)
+```
+
+Conforming and tracing can use any revision since the bill started, and with a journal that holds
+across restarts.
 
 ## Resuming after a crash
-**Without `--journal`, a crash or an interruption loses everything,** even amendments that were
-answered as applied. The next session then gives their revision numbers to other texts.
-
-With `--journal FILE`, each amendment is safely on disk before any answer shows it, so it outlives a
-kill or a power cut. To resume, give the same bill and the same journal:
+A *journal* is a file that records each amendment. With `--journal FILE`, an amendment is safely on
+disk before any answer shows it, so it outlives a kill or a power cut. To resume, give the same bill
+and the same journal:
 
     tmp/main example/bill - --journal day1 --out final    # This is interrupted.
     tmp/main example/bill - --journal day1 --out final    # This carries on.
@@ -32,10 +249,6 @@ kill or a power cut. To resume, give the same bill and the same journal:
 The session carries on as if it had never stopped, but doesn't repeat earlier answers or count them
 in its exit code. If FILE is missing or empty, it starts from the bill.
 
-**An amendment that's sent again is a new amendment,** so an insertion may go in twice. Don't give a
-resumed session the files of requests that it has already had. An amendment that wasn't answered is
-wholly there or wholly absent, so fetch its section before you send it again.
-
 A journal is refused, with exit code 2 and no file changed, if it was started from a different bill,
 isn't a journal, is damaged, is in use, or is also an input or `--out`. To start from a saved bill,
 use a new journal.
@@ -43,149 +256,90 @@ use a new journal.
 A journal from an older version resumes to the same text, or is refused in the same way if it has an
 amendment that would now be refused, such as one that replaced part of a figure.
 
-**A journal that has lost its end isn't refused,** since it can't be told from one that a crash cut
-off. A partial copy, an older backup, or one whose last record has disk sectors that read as zeros
-opens with the amendments that are left. The lost revision numbers are then given to other texts.
+## Limits and warnings
+### Crashes and saved bills
+- **Without `--journal`, a crash or an interruption loses everything,** even amendments that were
+  answered as applied. The next session then gives their revision numbers to other texts.
+- **An amendment that's sent again is a new amendment,** so an insertion may go in twice. Don't give
+  a resumed session the files of requests that it has already had. An amendment that wasn't answered
+  is wholly there or wholly absent, so fetch its section before you send it again.
+- **A journal that has lost its end isn't refused,** since it can't be told from one that a crash
+  cut off. A partial copy, an older backup, or one whose last record has disk sectors that read as
+  zeros opens with the amendments that are left. The lost revision numbers are then given to other
+  texts.
+- **A journal's folder has to be writable and have room,** since each session begins by replacing
+  the journal with a fresh copy.
+- **A saved bill keeps its revision numbers, but has no history.** So a revision from before it was
+  saved gets `can't find`, even with `conform` or `trace`.
 
-With a journal, amendments are applied one at a time, and answers wait for the disk. Each session
-begins by replacing the journal with a fresh copy, so its folder has to be writable and have room.
-
-## The bill
-A bill has an optional title, and then sections with one paragraph on each line, as in
-[example/bill](example/bill). After (z) come (aa), (bb) and so on.
-
-A bill that comes through a pipe has to end with a newline, or it's rejected as `cut short`, with
-exit code 2, before any request is served. **A cut just after a newline can't be seen,** so such a
-bill is accepted without its later lines. A regular file needs no last newline.
-
-Write a cross-reference in brackets: `[section 2(d)]`. It follows its paragraph, and becomes
-`[section 2(d), struck]` if that's struck. Any other designation in brackets is rejected, since it
-would go out of date, as in `[Section 2(d)]`, `[see section 2(d)]` or `[subsection (d)]`. `[sic]`,
-`[Reserved (2027)]` and `[see [section 2(d)]]` are fine.
-
-Text outside brackets may be about another law, so it's left alone and **never updated**. That goes
-for "section 501(c) of the Code", but also for "section 2(d)" with no brackets. Bracketed text runs
-from a `[` to the next `]`, with no other `[` between, so nested brackets aren't matched. The (c) in
-`[see (c) and [section 2(d)]]` and the (e) in `[see [section 2(d)] and (e)]` are outside it too.
-They're accepted, and can go out of date.
-
-## Requests
-    fetch bill
-    fetch section 2
-    trace section 2 revision 1
-    in section 2, strike (c) and redesignate (d) through (f) as (c) through (e)
-    in section 2 revision 1, insert after (b) "A ""pier"" is part of a harbor."
-    in section 1, strike (b); in section 2 revision 2, strike (e) through (f)
-    in section 1, insert first "See [section 2(c)]."; citing section 2 revision 3
-    in section 2, replace "half an hour" with "an hour" in (e)
-    conform in section 2, strike (d)
-
-An amendment is one line, and is applied whole or not at all. Paragraphs close up or make room by
-themselves, so `redesignate` is optional, unless it's to reorder them. An amendment can't insert
-after a paragraph that it reorders, or leave a section with more than 1,000 paragraphs and more than
-it had. Blank lines, and lines that begin with `#`, are skipped.
-
-In a pipe, a request has to end with a newline, since otherwise its writer may have died partway.
-
-A file of requests is read into memory when the session opens it, and that version is served. Saving
-over it, appending to it or removing it later changes nothing, so a committee that's still writing
-has to use a pipe. Don't start a session during a save, since a half-written file looks finished.
-
-Each amendment to a section gives it a new *revision*, which is printed in its heading. Give the
-revision that you drafted against, for each section that you amend or cite. If you don't, it's 0,
-the bill as introduced. If a paragraph that you name has been struck or redesignated since then,
-the amendment is refused with that designation. Fetch the section and draft it again, or conform it.
-
-### Replacing words
-`replace` changes a few words, and leaves the paragraph in its place. It's still the same paragraph
-to whatever cites it, conforms to it or traces it, and earlier drafts that name it still apply.
-
-    in section 2, replace "30 days" with "60 days" in (e) and insert after (e) "Sundays don't count."
-
-Both texts are quoted like inserted text, lose the spaces at their ends, and can't be blank. The old
-words are sought in the paragraph as it now reads, with exact case and spacing. A match can't begin
-or end between two letters or digits, so "30" isn't in "300". They have to be there just once:
-
-    -:1: refused: section 2(e) of revision 0 doesn't now say "30 days"
-    -:2: refused: section 2(e) of revision 0 says "days" more than once
-
-**Part of a figure doesn't match,** so "$30" isn't in `$30,000`, nor "30" in `30½`. A fraction
-counts as a digit, and so does a `,` `.` `:` or `/` with a digit directly on each side. A soft
-hyphen counts as a letter. **A space ends a figure, so "$30" is still in `$30 million`.**
-
-Several replacements in one paragraph are made in the order given. The amendment may also
-redesignate that paragraph or insert after it, but can't strike it.
-
-**A cross-reference is matched whole or not at all,** so "(c)" isn't in `[section 2(c)]`. To change
-one, quote all of it. In the old words as in the new, it's read in the revision that you give for
-its section, and is refused like one in inserted text if its paragraph has moved since:
-
-    in section 1, replace "[section 2(c)]" with "[section 2(e)]" in (a); citing section 2 revision 1
-
-`conform` follows a cross-reference in the old words only if the line names its section, by `in` or
-`citing`, with or without a revision. Otherwise you may have copied it from any fetch, so it's
-refused if its paragraph has been redesignated since revision 0, even back again, and isn't struck:
-
-    -:3: refused: section 2(b) has moved, so say which revision of section 2 you're citing
-
-That has two limits:
-- **Such an amendment depends on the order,** unlike other conforming ones. It's applied if it comes
-  before the one that moves the paragraph, and refused after it. Name the section to avoid that.
-- **A cross-reference that you copy from a fetch can still be misread.** New words and inserted text
-  are always conformed, and so are old words whose section is named. With no revision they're read
-  in revision 0, and may mean another paragraph. So copy from `fetch bill`, and give the revision
-  that it shows for the cited section.
-
-An amendment is also refused if its replacements would leave bracketed text that a bill can't have,
-as replacing "sic" with "see (c)" would in `[sic]`.
-
-### Conforming
-Begin an amendment with `conform`, and each designation that it strikes, replaces words in, inserts
-after or cites means the paragraph that had it in the revision given, wherever that is now:
-
-    conform in section 2, strike (d); in section 1 revision 2, insert after (a) "See [section 2(e)]."
-
-That covers the whole line. New cross-references get today's designations, and a run means just the
-paragraphs that were in it then. If one of the paragraphs has been struck, the amendment is refused:
-
-    -:4: refused: section 2(d) of revision 0 was struck in revision 3
-
-Redesignations are judged against the revision given. If they only closed up or made room there,
-they're dropped, and the section closes up as it now stands. A clause that reorders is refused with
-`can't find` if any paragraph that it strikes, redesignates, replaces words in or inserts after has
-moved. The limit of 1,000 paragraphs applies to the section as it now stands.
-
-### Tracing
-`trace section 2`, or `trace section 2 revision 1`, says what became of each paragraph of that
-revision, which is 0 unless it's given. It changes nothing, and doesn't list later paragraphs.
-
-    -:3: traced: section 2 from revision 0 to 2
-      (a) is now (a)
-      (b) was struck in revision 1
-      (c) is now (b)
-
-Conforming and tracing can use any revision since the bill started, and with a journal that holds
-across restarts. **A saved bill keeps its revision numbers, but has no history,** so a revision from
-before it was saved gets `can't find`, even with `conform`. History stays in memory, where 50,000
-small amendments to a section of 1,000 paragraphs take well under 100 MB.
-
-## Limits
-- **A figure is only what "Replacing words" says it is.** So "5 percent" is still in `.5 percent`,
-  "10" in `10²`, and "30" in `30 000`, `30 1/2` and `30-40`.
+### Cross-references
+- **Text outside brackets is never updated,** since it may be about another law. That goes for
+  "section 501(c) of the Code", but also for "section 2(d)" with no brackets.
+- **Nested brackets aren't matched.** Bracketed text runs from a `[` to the next `]`, with no other
+  `[` between. So the (c) in `[see (c) and [section 2(d)]]` and the (e) in
+  `[see [section 2(d)] and (e)]` are outside it. They're accepted, and can go out of date.
+- **A cross-reference that you copy from a fetch can be misread.** With `conform`, new words and
+  inserted text are always conformed, and so are old words whose section is named. With no revision
+  they're read in revision 0, and may mean another paragraph. So copy from `fetch bill`, and give
+  the revision that it shows for the cited section.
+- **A conforming amendment depends on the order if its old words cite a section that it doesn't
+  name.** It's applied if it comes before the one that moves the cited paragraph, and refused after
+  it. Name the section to avoid that.
 - **Two struck cross-references that are printed alike can't be told apart,** so an amendment that
   quotes one may depend on the order.
+
+### Figures
+- **A figure is only what [Replacing words](#replacing-words) says it is.** So "5 percent" is still
+  in `.5 percent`, "10" in `10²`, and "30" in `30 000`, `30 1/2` and `30-40`.
+- **A space ends a figure,** so "$30" is still in `$30 million`.
+
+### Files and pipes
+- **A file of requests is read once,** when the session opens it, and that version is served. Saving
+  over it, appending to it or removing it later changes nothing, so a committee that's still writing
+  has to use a pipe.
+- **Don't start a session during a save,** since a half-written file looks finished.
+- **In a pipe, a request has to end with a newline,** since otherwise its writer may have died
+  partway. So does a bill, or it's rejected as `cut short`, with exit code 2, before any request is
+  served. A regular file needs no last newline.
+- **A piped bill that's cut just after a newline looks whole,** and is accepted without its later
+  lines.
+
+### Size and speed
+- **A section can't grow past 1,000 paragraphs,** counted as it now stands, even with `conform`. A
+  bill may begin with a longer one, which can be amended, but can't grow, even back to the size that
+  it had. Nothing else has a limit on its size.
 - **Each replacement takes time for its whole paragraph.** 1,000 in a paragraph of 1 MB take about 4
   seconds.
-- **A section can't grow past 1,000 paragraphs.** A bill may begin with a longer one, which can be
-  amended, but can't grow, even back to the size that it had. Nothing else has a limit on its size.
+- **With a journal, amendments are applied one at a time,** and answers wait for the disk.
+- **Files of requests and the history stay in memory.** The history of 50,000 small amendments to a
+  section of 1,000 paragraphs takes well under 100 MB.
 
 ## What's proved, and what's tested
-The proofs are about calls that return. Those about the bill start from a bill or an amendment that
-has been read, and end with a section's printed text.
+A rule that's *proved* has been checked by the compiler for every possible bill and amendment. One
+that's *tested* has been tried on many examples, and could still fail on another.
 
-Each step below is proved by itself. **That the steps add up is only tested:** that the whole bill's
-cross-references are right after any series of amendments, that conforming finds the paragraphs that
-the drafter saw, that a trace agrees with a fetch, and that every answer stays true through a crash.
+These are proved:
+- A printed section runs from (a), with no letter skipped or repeated.
+- An amendment without `conform` is refused if a paragraph that it amends has moved or been struck
+  since the revision that it gives.
+- A refused amendment changes no section, and amending a section loses no paragraph that wasn't
+  struck.
+- Whenever a section's cross-references are updated for an amendment, each one follows its paragraph
+  or is marked as struck.
+- No answer is printed until the journal, if there is one, has been saved.
+
+The proofs take the program's work one step at a time. **That the steps add up is only tested.** So
+it's only tested that the whole bill's cross-references are right after any series of amendments,
+that conforming finds the paragraphs that the drafter saw, that a trace agrees with a fetch, and
+that every answer stays true through a crash.
+
+It's also only tested that bills and requests are read correctly, that a replacement matches only
+whole words and figures, and that committees who work at once get answers that they could have got
+by taking turns.
+
+### In detail
+The rest of this page is for a programmer. The proofs are about calls that return. Those about the
+bill start from a bill or an amendment that has been read, and end with a section's printed text.
 
 Proved of designations:
 - A position's letters convert back to that position, and no position has a second spelling.
@@ -276,3 +430,8 @@ Only tested:
 - That an amendment and its cross-references change in one step, and that concurrent answers match
   some order of the calls. That's checked against a plain model in simulation, and test/stress.py
   checks what readers get on real threads.
+
+### Where the checks are
+The claims that are proved stand beside the code in src/, and `stet prove` proves them. The tests of
+the whole command are in src/command/, with a file for each subject, and the scripts in test/ try
+the built program. `stet test --scripts` runs them all, and the examples on this page too.
