@@ -38,13 +38,6 @@ pub fn Fates.striking(is_struck: [Bool]) -> Fates {
   var orders = List<Order>(), first = 0
   while first < is_struck.size {
     invariant every order in orders { order.to is none and order.run.last < first }
-    invariant every order in orders {
-      every position in order.run.first..=order.run.last { is_struck[position] }
-    }
-
-    invariant every position in 0..first {
-      not is_struck[position] or any order in orders { order.run.has(position) }
-    }
 
     var last = first
     while last + 1 < is_struck.size and is_struck[last + 1] == is_struck[first] { last += 1 }

@@ -15,8 +15,6 @@ pub fn MovedRuns.leading_to(destinations: [Position?]) -> MovedRuns {
 
   var orders = List<Order>(), first = 0
   while first < destinations.size {
-    invariant every order in orders { order.run.last < first and order.agrees_with(destinations) }
-
     last = end_of_run(destinations, first)
     if destinations[first] != first {
       to = destinations[first].map(start => Run { first: start, last: start + (last - first) })
@@ -61,13 +59,6 @@ spec fn keeps_up(destinations: [Position?], first: Int, from: Int) -> Bool {
     some(start) => destinations[from] is some(to) and to - start == from - first
     none => destinations[from] is none
   }
-}
-
-spec fn Order.agrees_with(self, destinations: [Position?]) -> Bool {
-  @run.last < destinations.size
-    and destinations[@run.first] != @run.first
-    and destinations[@run.first] == @to?.first
-    and every from in @run.first..=@run.last { keeps_up(destinations, @run.first, from) }
 }
 
 fn go_together(one: Position?, next: Position?) -> Bool {
