@@ -186,15 +186,29 @@ type Instruction =
   | insert(Letter?, Citations)
   | replace(Letter, sought: Phrase, new: Phrase)
 
-// An amendment's instructions, each with the section that it's for.
-type Parts = List<(Number, Instruction)> where 1 <= it.size <= 2
+// An instruction, with the section that it's for.
+type Part = (Number, Instruction)
+
+// A generated list of one or two would be slower to draw, and so leave the tests fewer runs.
+type Parts { first: Part, second: Part? }
+
+fn Parts.new(parts: [Part]) -> Parts {
+  require 1 <= parts.size <= 2
+
+  Parts { first: parts[0], second: parts.get(1) }
+}
+
+fn Parts.all(self) -> List<Part> {
+  if @second is some(second) { [@first, second] } else { [@first] }
+}
 
 // These are one case of an Intent, so that most generated intents are amendments.
 type Query = fetch_bill | fetch_section(Number) | trace(Number)
 
 type Intent = query(Query) | amend(Parts) | conform(Parts, has_citing: Bool)
 
-fn conform(parts: Parts) -> Intent { :conform(parts, has_citing: true) }
+fn amend(parts: [Part]) -> Intent { :amend(Parts(parts)) }
+fn conform(parts: [Part], has_citing: Bool = true) -> Intent { :conform(Parts(parts), has_citing) }
 
 // Returns the step for an intent, drafted against these revisions of sections 1 to 3. `tag` makes
 // the names of its new paragraphs unique.
@@ -217,13 +231,13 @@ fn draft_clauses(
 ) -> List<Clause> {
   // A section that the line doesn't name is read in revision 0.
   revisions = List.filled_by(3, at => {
-    is_named = has_citing or parts.any(((number, _)) => number == at + 1)
+    is_named = has_citing or parts.all().any(((number, _)) => number == at + 1)
     if is_named { known_revisions[at] } else { 0 }
   })
 
   var clauses = Map<Int, Clause>()
   base = start.padding.size
-  for index, (number, instruction) in parts {
+  for index, (number, instruction) in parts.all() {
     revision = revisions[number - 1]
     edit clause = clauses.get_or_insert(number, Clause {
       section: number,
@@ -340,11 +354,11 @@ test "one caller gets the answers that the model gives" (
 test "runs and paragraphs with several references are applied as in the model" {
   start = Start { revisions: [each(0, 2), 1, 0], padding: each(model.Padding.all) }
   intents: List<Intent> = [
-    :amend([(3, :insert(1, [(2, 2), (3, 0), (2, 0)]))]),
-    :amend([(2, :rotate(0, 2))]),
-    :amend([(3, :strike(0)), (3, :redesignate_run(1, 3, 0))]),
-    :amend([(2, :strike_run(1, 2))]),
-    :amend([(1, :strike_run(0, 2))]),
+    amend([(3, :insert(1, [(2, 2), (3, 0), (2, 0)]))]),
+    amend([(2, :rotate(0, 2))]),
+    amend([(3, :strike(0)), (3, :redesignate_run(1, 3, 0))]),
+    amend([(2, :strike_run(1, 2))]),
+    amend([(1, :strike_run(0, 2))]),
   ]
 
   answers = expect_like_model(start, intents.map(intent => (intent, Age(0))))
@@ -368,8 +382,8 @@ test "drafts against the first revision are conformed as in the model" {
 test "replacements of words and references are applied and conformed as in the model" {
   start = Start { revisions: [0, 0, 0], padding: each(model.Padding.all) }
   intents: List<Intent> = [
-    :amend([(2, :replace(2, :fee_under(2, 0), :reference(3, 1))), (2, :trade(0, 2))]),
-    :amend([(3, :replace(0, :a, :fee_fee)), (3, :make_room(0))]),
+    amend([(2, :replace(2, :fee_under(2, 0), :reference(3, 1))), (2, :trade(0, 2))]),
+    amend([(3, :replace(0, :a, :fee_fee)), (3, :make_room(0))]),
     conform([(2, :replace(2, :reference(3, 1), :fee_under(2, 2))), (1, :strike(1))]),
     conform([(1, :replace(2, :reference(2, 2), :a_fee)), (3, :replace(2, :a_fee, :fee))]),
     conform([(2, :replace(2, :a, :reference(1, 2)))]),
@@ -390,10 +404,10 @@ test "old words with no revision for their section are refused or applied as in 
   second =
     each(Instruction.trade(1, 2), Instruction.insert(none, []), Instruction.replace(1, :a, :fee))
   intents: List<Intent> = [
-    :amend([(2, first)]),
-    :amend([(2, second)]),
-    :conform([(1, :replace(0, :reference(2, 1), :reference(2, 0)))], has_citing: false),
-    :conform([(1, :replace(2, :fee, :fee_under(2, 2)))], has_citing: false),
+    amend([(2, first)]),
+    amend([(2, second)]),
+    conform([(1, :replace(0, :reference(2, 1), :reference(2, 0)))], has_citing: false),
+    conform([(1, :replace(2, :fee, :fee_under(2, 2)))], has_citing: false),
   ]
 
   _ = expect_like_model(Start {}, intents.map(intent => (intent, Age(0))))
@@ -468,7 +482,7 @@ test "concurrent committees and readers match some order of their calls" (
 }
 
 test "two committees strike the same paragraph, while a reader watches" {
-  strike = Intent.amend([(2, :strike(0))])
+  strike = amend([(2, :strike(0))])
   expect_as_if_in_turn([
     [strike],
     [strike],
@@ -478,17 +492,17 @@ test "two committees strike the same paragraph, while a reader watches" {
 
 test "a section gains its first citer while it's being renumbered" {
   expect_as_if_in_turn([
-    [:amend([(1, :insert(none, [(3, 2)]))]), :query(:fetch_section(1))],
-    [:amend([(3, :strike(0))]), :query(:fetch_section(1))],
+    [amend([(1, :insert(none, [(3, 2)]))]), :query(:fetch_section(1))],
+    [amend([(3, :strike(0))]), :query(:fetch_section(1))],
     [:query(:fetch_section(3)), :query(:fetch_section(1)), :query(:fetch_bill)],
   ])
 }
 
 test "two amendments take the same sections in opposite orders" {
   expect_as_if_in_turn([
-    [:amend([(1, :strike(2)), (3, :insert(2, [(2, 1)]))])],
-    [:amend([(3, :trade(0, 1)), (1, :strike(1))])],
-    [:amend([(2, :strike(0))]), :query(:fetch_bill)],
+    [amend([(1, :strike(2)), (3, :insert(2, [(2, 1)]))])],
+    [amend([(3, :trade(0, 1)), (1, :strike(1))])],
+    [amend([(2, :strike(0))]), :query(:fetch_bill)],
   ])
 }
 
@@ -502,10 +516,10 @@ test "committees conform to paragraphs that are being moved, while a reader trac
 
 test "committees replace the same words, and a reference whose paragraph is being moved" {
   expect_as_if_in_turn([
-    [:amend([(1, :replace(0, :fee, :reference(3, 2)))]), :query(:fetch_section(1))],
+    [amend([(1, :replace(0, :fee, :reference(3, 2)))]), :query(:fetch_section(1))],
     [conform([(1, :replace(0, :fee_under(2, 1), :a))]), :query(:fetch_section(1))],
     [
-      :amend([(2, :strike(0)), (3, :strike(0))]),
+      amend([(2, :strike(0)), (3, :strike(0))]),
       conform([(1, :insert(none, []))]),
       :query(:fetch_bill),
     ],
@@ -602,7 +616,7 @@ test "a cross-reference that's copied from any fetch is the one replaced, or the
   var copies: List<Text> = [session.references()[quoted]]
   for index, instruction in moves {
     revisions = [0, session.sections[1].section.revision, 0]
-    _ = session.perform(draft(:amend([(2, instruction)]), Start {}, revisions, "N{index}"))
+    _ = session.perform(draft(amend([(2, instruction)]), Start {}, revisions, "N{index}"))
     copies.push(session.references()[quoted])
   }
 
